@@ -1,0 +1,53 @@
+import ./pitch { Pitch }
+
+// Time is counted in ticks, and the quickest note lasts for one.
+pub const ticks_per_beat = 2
+
+// Each tick has the note that's due then, if there is one.
+pub data Tune { ticks: List<Pitch?> }
+
+// A bell rings on, so a note lasts until the next one.
+pub data Note { key tick: Int, pitch: Pitch, length: Int }
+
+// Reads a tune such as "C4 D4:1 E4:1 | G4:4". A note lasts for a beat, unless it gives its own
+// number of ticks. The bar lines are only for the reader.
+pub fn Tune.parse(text: Str) -> Tune? {
+  var tune = Tune { ticks: [] }
+  for word in text.words() {
+    if word == "|" { continue }
+    (name, count) = word.cut(':')
+    length = if count is some(digits) { try digits.to_int() } else { ticks_per_beat }
+    if length < 1 { return none }
+    tune.add(try pitch.parse(name), length)
+  }
+
+  tune
+}
+
+pub fn Tune.add(edit self, note: Pitch, length: Int) {
+  require length >= 1
+
+  @ticks.push(note)
+  @ticks.grow_by(length - 1, none)
+}
+
+pub fn Tune.notes(self) -> List<Note> {
+  var notes = List<Note>()
+  for tick, due in @ticks {
+    if due is some(note) {
+      notes.push(Note { tick, pitch: note, length: 1 })
+    } else if not notes.is_empty() {
+      notes[notes.size - 1].length += 1
+    }
+  }
+
+  notes
+}
+
+test "a note lasts for a beat unless it says otherwise" {
+  tune = Tune.parse("C4 D4:1 | E4:3") else panic("that's a tune")
+  expect tune.ticks == [60, none, 62, 64, none, none]
+  expect tune.notes().map(note => (note.tick, note.length)) == [(0, 2), (2, 1), (3, 3)]
+}
+
+expect Tune.parse(each("C4:0", "C4:x", "C")) is none
