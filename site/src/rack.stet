@@ -30,10 +30,15 @@ pub proof fn each_ringer_has_one_voice(hung: HungBell) {
 
 // The places are counted from the left, starting at 0.
 pub type Rack { pub readonly places: List<HungBell> }
+  claim not @places.is_empty()
   // Nothing that changes a rack can lose a bell, add one or retune one.
   claim every method { is_permutation(@bells(), (old self).bells()) }
 
-pub fn Rack.new(take places: List<HungBell>) -> Rack { Rack { places } }
+pub fn Rack.new(take places: List<HungBell>) -> Rack {
+  require not places.is_empty()
+
+  Rack { places }
+}
 
 // Reads a rack such as "C4/E4 F4/D4", where each bell has Amber's note and then Jade's.
 pub fn Rack.parse(text: Str) -> Rack? {
@@ -46,7 +51,7 @@ pub fn Rack.parse(text: Str) -> Rack? {
     places.push(HungBell { bell: Bell { center, edge }, is_turned: amber == edge })
   }
 
-  Rack { places }
+  if places.is_empty() { none } else { Rack { places } }
 }
 
 pub fn Rack.bells(self) -> List<Bell> { @places.map(hung => hung.bell) }

@@ -1,4 +1,4 @@
-fn rack_of(text: Str) -> Rack { Rack.parse(text) else panic("that isn't a rack") }
+import ./helpers { rack_of }
 
 test "turning a bell swaps its notes, and turning it again puts them back" {
   var rack = rack_of("C4/E4 D4/F4")
