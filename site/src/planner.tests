@@ -1,0 +1,101 @@
+import random
+import ./helpers { piece_of }
+import ./rack { Bell, HungBell, Rack, Ringer }
+import ./tune { Note, Tune }
+
+// Writes A for each note of Amber's, J for each of Jade's, and a dot for each that's missed.
+fn division(piece: Piece) -> Text {
+  route = best_route(piece)
+  marks = piece.tune.notes().map(note => {
+    strike = piece.strike(note.tick, route[note.tick]) else return "."
+    if strike.ringer == :amber { "A" } else { "J" }
+  })
+
+  marks.join("")
+}
+
+const three_bells = "C4/E4 D4/F4 G4/B4"
+
+test "a ringer covers a place in a beat, and no more" {
+  expect division(piece_of(three_bells, "C4 D4 G4")) == "AAA"
+  expect division(piece_of(three_bells, "C4 G4 C4")) == "A.A"
+  expect division(piece_of(three_bells, "C4:3 G4:3 C4")) == "A.A"
+  expect division(piece_of(three_bells, "C4:4 G4:4 C4")) == "AAA"
+  expect division(piece_of(three_bells, "C4:1 D4:1 C4")) == "A.A"
+}
+
+test "each ringer has their own pace" {
+  expect division(piece_of(three_bells, "C4 G4 C4 E4 B4 E4", amber: 2)) == "AAAJ.J"
+  expect division(piece_of(three_bells, "C4 G4 C4 E4 B4 E4", jade: 2)) == "A.AJJJ"
+}
+
+test "one ringer walks while the other plays" {
+  expect division(piece_of(three_bells, "C4 E4 G4")) == "AJA"
+}
+
+test "a note that could be struck is given up, if that saves two" {
+  expect division(piece_of(three_bells, "C4:1 G4:1 G4:1")) == ".AA"
+}
+
+test "a note that both ringers have goes to the one who's free" {
+  expect division(piece_of("E4/G4 D4/F4 C4/E4", "C4:1 E4:1 C4:4 G4:1 E4:1 G4")) == "AJAJAJ"
+}
+
+test "a tune may be empty, or have notes that no bell gives" {
+  expect division(piece_of("C4/E4", "")) == ""
+  expect division(piece_of("C4/E4", "D4 E4 D4")) == ".J."
+}
+
+test "the ringers set off early, and don't wander" {
+  route = best_route(piece_of(three_bells, "G4:5 D4:1 F4:1"))
+  expect route.map(stance => stance.amber) == [4, 3, 2, 2, 2, 2, 2]
+  expect route.all(stance => stance.jade == 2)
+}
+
+data LastStrike { beat: F64, place: Int }
+
+// This model knows nothing of steps or routes. It tries every way to hand out the notes.
+fn fewest_misses(piece: Piece, notes: [Note], amber: LastStrike?, jade: LastStrike?) -> Int {
+  note = notes.first() else return 0
+  beat = F64(note.tick) / 2.0
+  var fewest = 1 + fewest_misses(piece, notes[1..], amber, jade)
+  for place, hung in piece.rack.places {
+    here = LastStrike { beat, place }
+    if hung.facing(:amber) == note.pitch and has_time(amber, here, piece.paces.amber) {
+      fewest = min(fewest, fewest_misses(piece, notes[1..], here, jade))
+    }
+
+    if hung.facing(:jade) == note.pitch and has_time(jade, here, piece.paces.jade) {
+      fewest = min(fewest, fewest_misses(piece, notes[1..], amber, here))
+    }
+  }
+
+  fewest
+}
+
+fn has_time(last: LastStrike?, next: LastStrike, pace: Int) -> Bool {
+  from = last else return true
+  F64((next.place - from.place).abs()) <= F64(pace) * (next.beat - from.beat)
+}
+
+// The pitches are few, so that bells often share one.
+fn random_piece(seed: Int) -> Piece {
+  var rng = random.new(seed), places = List<HungBell>(), tune = Tune { ticks: [] }
+  for _ in 0..rng.between(1, 6) {
+    center = rng.between(60, 63)
+    places.push(HungBell { bell: Bell { center, edge: center + 3 }, is_turned: rng.chance(0.5) })
+  }
+
+  for _ in 0..rng.between(1, 10) { tune.add(rng.between(60, 66), rng.between(1, 3)) }
+  Piece {
+    rack: Rack(places),
+    tune,
+    paces: Paces { amber: rng.between(1, 3), jade: rng.between(1, 2) },
+  }
+}
+
+test "it misses as few as trying every division does" (seed: Int) {
+  piece = random_piece(seed)
+  missed = division(piece).bytes.count(mark => mark == '.')
+  expect missed == fewest_misses(piece, piece.tune.notes(), none, none)
+}
