@@ -32,6 +32,10 @@ pub fn Tune.add(edit self, note: Pitch, length: Int) {
 }
 
 pub fn Tune.notes(self) -> List<Note> {
+  claim every note in result {
+    0 <= note.tick < @ticks.size and @ticks[note.tick] == note.pitch
+  }
+
   var notes = List<Note>()
   for tick, due in @ticks {
     if due is some(note) {

@@ -1,0 +1,62 @@
+// A piece as the ringers will play it. Everything that the page shows or sounds is read from here.
+import ./piece { Piece, Stance, Strike, steps_per_place }
+import ./pitch { Pitch }
+import ./planner
+import ./rack { Ringer }
+
+// A note of the tune, and who strikes it. Without a strike, it's silent.
+pub data Cue { key tick: Int, pitch: Pitch, length: Int, strike: Strike? }
+
+pub type Performance { pub readonly piece: Piece, pub readonly route: List<Stance> }
+  // Nobody walks too fast, and no other way of walking would miss fewer notes.
+  claim @piece.is_walkable(@route)
+  claim every other: List<Stance> {
+    if @piece.is_walkable(other) {
+      @piece.misses_from(0, @route) <= @piece.misses_from(0, other)
+    }
+  }
+
+pub fn Performance.new(piece: Piece) -> Performance {
+  claim result.piece == piece
+
+  Performance { piece, route: planner.best_route(piece) }
+}
+
+pub fn Performance.cues(self) -> List<Cue> {
+  // No wrong note ever sounds, and no note is silent while a ringer stands at it.
+  claim every cue in result {
+    0 <= cue.tick < @route.size and @piece.tune.ticks[cue.tick] == cue.pitch and match cue.strike {
+      some(strike) => @piece.is_fair(strike, cue.tick, @route[cue.tick])
+      none => every strike: Strike { not @piece.is_fair(strike, cue.tick, @route[cue.tick]) }
+    }
+  }
+
+  @piece.tune.notes().map(note => {
+    strike = @piece.strike(note.tick, @route[note.tick])
+    Cue { tick: note.tick, pitch: note.pitch, length: note.length, strike }
+  })
+}
+
+pub fn Performance.misses(self) -> Int {
+  claim result == @piece.misses_from(0, @route)
+
+  var misses = 0
+  for tick, stance in reverse @route {
+    invariant misses == @piece.misses_from(tick, @route)
+
+    misses += @piece.misses_at(tick, stance)
+  }
+
+  misses
+}
+
+// Where a ringer is, in places, at a time in ticks. They walk evenly from one tick to the next, and
+// stand still before the tune and after it.
+pub fn Performance.position(self, ringer: Ringer, time: F64) -> F64 {
+  if @route.is_empty() { return 0.0 }
+  last = @route.size - 1
+  tick = time.floor().to_int_clamped(0, last)
+  (from, to) = (@route[tick].of(ringer), @route[min(tick + 1, last)].of(ringer))
+  progress = (time - F64(tick)).clamp(0.0, 1.0)
+  (F64(from) + F64(to - from) * progress) / F64(steps_per_place)
+}
