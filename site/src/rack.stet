@@ -58,6 +58,13 @@ pub fn Rack.bells(self) -> List<Bell> { @places.map(hung => hung.bell) }
 
 pub fn Rack.place_of(self, bell: Bell) -> Int? { @places.find_where(hung => hung.bell == bell) }
 
+pub fn Rack.has_same_bells(self, places: [HungBell]) -> Bool {
+  claim result == is_permutation(places.map(hung => hung.bell), @bells())
+
+  (ours, theirs) = (@bells(), places.map(hung => hung.bell))
+  (theirs + ours).all(bell => theirs.count(it => it == bell) == ours.count(it => it == bell))
+}
+
 pub fn Rack.turn(edit self, place: Int) {
   require 0 <= place < @places.size
   claim @bells() == (old self).bells()

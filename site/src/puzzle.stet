@@ -1,0 +1,20 @@
+import ./piece { Paces, Piece }
+import ./rack { Rack }
+import ./tune { Tune, ticks_per_beat }
+
+// The solution is one rack on which no note is missed. Any other such rack is just as good.
+pub data Puzzle {
+  key id: Text,
+  title: Text,
+  source: Text,
+  advice: Text,
+  beats_a_minute: Int,
+  paces: Paces,
+  first_rack: Rack,
+  solution: Rack,
+  tune: Tune,
+}
+
+pub fn Puzzle.played_on(self, rack: Rack) -> Piece { Piece { rack, tune: @tune, paces: @paces } }
+
+pub fn Puzzle.seconds_per_tick(self) -> F64 { 60.0 / F64(@beats_a_minute * ticks_per_beat) }

@@ -1,0 +1,184 @@
+// The tunes that come with the page, roughly from the easiest to the hardest.
+import ./piece { Paces }
+import ./puzzle { Puzzle }
+import ./rack { Rack }
+import ./tune { Tune }
+
+pub const puzzles: List<Puzzle> = [
+  Puzzle {
+    id: "twinkle",
+    title: "Twinkle, Twinkle",
+    source: "French folk tune",
+    advice: "Amber can't get from C to G in one beat. Could Jade take one of them?",
+    beats_a_minute: 104,
+    paces: Paces { amber: 1, jade: 1 },
+    first_rack: read_rack("C4/E4 F4/A4 D4/B3 G4/B4"),
+    solution: read_rack("B4/G4 A4/F4 C4/E4 B3/D4"),
+    tune: read_tune("""
+      C4 C4 G4 G4 | A4 A4 G4:4
+      F4 F4 E4 E4 | D4 D4 C4:4
+      """),
+  },
+  Puzzle {
+    id: "london-bridge",
+    title: "London Bridge",
+    source: "English singing game",
+    advice: "Half a beat is too short for any walk, so a quick note needs the other ringer to answer it.",
+    beats_a_minute: 112,
+    paces: Paces { amber: 1, jade: 1 },
+    first_rack: read_rack("F4/D4 A4/C5 C4/E4 G4/B4"),
+    solution: read_rack("C4/E4 D4/F4 B4/G4 A4/C5"),
+    tune: read_tune("""
+      G4:3 A4:1 G4 F4 | E4 F4 G4:4 | D4 E4 F4:4 | E4 F4 G4:4
+      G4:3 A4:1 G4 F4 | E4 F4 G4:4 | D4:4 G4:4 | E4 C4:6
+      """),
+  },
+  Puzzle {
+    id: "ode-to-joy",
+    title: "Ode to Joy",
+    source: "Beethoven",
+    advice: "Two notes that share a bell always go to different ringers.",
+    beats_a_minute: 112,
+    paces: Paces { amber: 1, jade: 1 },
+    first_rack: read_rack("F4/D4 G3/B3 E4/G4 A3/C4"),
+    solution: read_rack("E4/G4 D4/F4 A3/C4 B3/G3"),
+    tune: read_tune("""
+      D4 D4 E4 C4 | D4 E4:1 F4:1 E4 C4 | D4 E4:1 F4:1 E4 D4 | C4 D4 G3:4
+      E4 E4 F4 G4 | G4 F4 E4 D4 | C4 C4 D4 E4 | D4:3 C4:1 C4:4
+      """),
+  },
+  Puzzle {
+    id: "sakura",
+    title: "Sakura",
+    source: "Japanese folk song",
+    advice: "Two bells have an A, so both ringers could have one.",
+    beats_a_minute: 84,
+    paces: Paces { amber: 1, jade: 1 },
+    first_rack: read_rack("D5/B4 E4/C4 C5/A4 B3/D4 F4/A4"),
+    solution: read_rack("C5/A4 B4/D5 F4/A4 E4/C4 B3/D4"),
+    tune: read_tune("""
+      A4 A4 B4:4 | A4 A4 B4:4 | A4 B4 C5 B4
+      A4 B4:1 A4:1 F4:4 | E4 C4 E4 F4 | E4 E4:1 C4:1 B3:4
+      """),
+  },
+  Puzzle {
+    id: "frere-jacques",
+    title: "Frère Jacques",
+    source: "French round",
+    advice: "Amber is quicker here, and can reach the next bell in half a beat.",
+    beats_a_minute: 112,
+    paces: Paces { amber: 2, jade: 1 },
+    first_rack: read_rack("A4/F4 G3/E3 B4/G4 B3/D4 C4/E4"),
+    solution: read_rack("G4/B4 F4/A4 E4/C4 G3/E3 D4/B3"),
+    tune: read_tune("""
+      C4 D4 E4 C4 | C4 D4 E4 C4 | E4 F4 G4:4 | E4 F4 G4:4
+      G4:1 A4:1 G4:1 F4:1 E4 C4 | G4:1 A4:1 G4:1 F4:1 E4 C4 | C4 G3 C4:4 | C4 G3 C4:4
+      """),
+  },
+  Puzzle {
+    id: "jasmine-flower",
+    title: "Jasmine Flower",
+    source: "Chinese folk song",
+    advice: "Both are slow again. Share out the quick notes first, and then think about the order.",
+    beats_a_minute: 76,
+    paces: Paces { amber: 1, jade: 1 },
+    first_rack: read_rack("A4/C5 B3/D4 G4/E4 C4/E4 G4/B4"),
+    solution: read_rack("C4/E4 E4/G4 A4/C5 B3/D4 B4/G4"),
+    tune: read_tune("""
+      E4 E4:1 G4:1 A4:1 C5:1 C5:1 A4:1 | G4 G4:1 A4:1 G4:4 | G4 G4 G4 E4:1 G4:1
+      A4 A4 G4:4 | E4 D4:1 E4:1 G4 E4:1 D4:1 | C4 C4:1 D4:1 C4:4
+      """),
+  },
+  Puzzle {
+    id: "auld-lang-syne",
+    title: "Auld Lang Syne",
+    source: "Scottish air",
+    advice: "A bell that's seldom needed can hang at the far end.",
+    beats_a_minute: 96,
+    paces: Paces { amber: 1, jade: 1 },
+    first_rack: read_rack("C4/E4 C5/A4 F3/A3 E4/G4 D4/B3 E3/G3"),
+    solution: read_rack("A4/C5 G3/E3 C4/E4 E4/G4 B3/D4 F3/A3"),
+    tune: read_tune("""
+      G3 | C4:3 C4:1 C4 E4 | D4:3 C4:1 D4 E4 | C4:3 C4:1 E4 G4 | A4:6 A4
+      G4:3 E4:1 E4 C4 | D4:3 C4:1 D4 E4:1 D4:1 | C4:3 A3:1 A3 G3 | C4:6
+      """),
+  },
+  Puzzle {
+    id: "greensleeves",
+    title: "Greensleeves",
+    source: "English ballad",
+    advice: "Nine notes from five bells, so almost every turn changes two things.",
+    beats_a_minute: 116,
+    paces: Paces { amber: 1, jade: 1 },
+    first_rack: read_rack("G♯4/E4 E5/C5 F5/D5 G4/B4 F♯4/A4"),
+    solution: read_rack("F5/D5 C5/E5 B4/G4 F♯4/A4 E4/G♯4"),
+    tune: read_tune("""
+      A4 | C5:4 D5 | E5:3 F5:1 E5 | D5:4 B4
+      G4:3 A4:1 B4 | C5:3 B4:1 A4 | G♯4:3 F♯4:1 G♯4 | A4:6
+      """),
+  },
+  Puzzle {
+    id: "korobeiniki",
+    title: "Korobeiniki",
+    source: "Russian folk song",
+    advice: "This time Jade is the quick one.",
+    beats_a_minute: 116,
+    paces: Paces { amber: 1, jade: 2 },
+    first_rack: read_rack("C5/A4 B4/G4 E5/G5 B4/D5 D5/F5 A5/C6"),
+    solution: read_rack("G4/B4 A4/C5 E5/G5 D5/F5 C6/A5 B4/D5"),
+    tune: read_tune("""
+      E5 B4:1 C5:1 D5 C5:1 B4:1 | A4 A4:1 C5:1 E5 D5:1 C5:1 | B4:3 C5:1 D5 E5 | C5 A4 A4:5
+      D5 F5:1 A5 G5:1 F5:1 | E5:3 C5:1 E5 D5:1 C5:1 | B4 B4:1 C5:1 D5 E5 | C5 A4 A4:4
+      """),
+  },
+  Puzzle {
+    id: "jesu-joy",
+    title: "Jesu, Joy of Man's Desiring",
+    source: "After Bach",
+    advice: "This tune never pauses, so a ringer's only rest is while the other plays.",
+    beats_a_minute: 168,
+    paces: Paces { amber: 1, jade: 1 },
+    first_rack: read_rack("C5/A4 G5/E5 D4/F♯4 F♯5/A5 B4/G4 D5/F♯5"),
+    solution: read_rack("F♯5/A5 F♯4/D4 A4/C5 B4/G4 D5/F♯5 E5/G5"),
+    tune: read_tune("""
+      G4 A4 B4 | D5 C5 C5 | E5 D5 D5 | G5 F♯5 G5 | D5 B4 G4 | A4 B4 C5
+      D5 E5 D5 | C5 B4 A4 | B4 G4 F♯4 | G4 A4 D4 | F♯4 A4 C5 | B4 A4 B4 G4:4
+      """),
+  },
+  Puzzle {
+    id: "mountain-king",
+    title: "The Mountain King",
+    source: "Grieg",
+    advice: "Both ringers are quick, but the rack is long and the notes are short.",
+    beats_a_minute: 84,
+    paces: Paces { amber: 2, jade: 2 },
+    first_rack: read_rack("C4/D♯4 D♯4/G4 D4/A♯3 F4/A4 C4/A3 G3/A♯3 B3/D♯4 E4/G4"),
+    solution: read_rack("G4/D♯4 F4/A4 G4/E4 C4/A3 B3/D♯4 C4/D♯4 D4/A♯3 A♯3/G3"),
+    tune: read_tune("""
+      A3:1 B3:1 C4:1 D4:1 E4:1 C4:1 E4 | D♯4:1 B3:1 D♯4 D4:1 A♯3:1 D4
+      A3:1 B3:1 C4:1 D4:1 E4:1 C4:1 E4:1 A4:1 | G4:1 E4:1 C4:1 E4:1 G4:4
+      """),
+  },
+  Puzzle {
+    id: "minuet",
+    title: "Minuet in G",
+    source: "Petzold",
+    advice: "Very few racks can play this one. Begin with the runs, and find bells for Amber that are neighbors.",
+    beats_a_minute: 100,
+    paces: Paces { amber: 2, jade: 1 },
+    first_rack: read_rack("A4/C5 E5/G5 F♯4/A4 G4/B4 G5/B5 G4/E4 F♯5/D5"),
+    solution: read_rack("F♯4/A4 G4/E4 B4/G4 C5/A4 F♯5/D5 E5/G5 G5/B5"),
+    tune: read_tune("""
+      D5 G4:1 A4:1 B4:1 C5:1 | D5 G4 G4 | E5 C5:1 D5:1 E5:1 F♯5:1 | G5 G4 G4
+      C5 D5:1 C5:1 B4:1 A4:1 | B4 C5:1 B4:1 A4:1 G4:1 | F♯4 G4:1 A4:1 B4:1 G4:1 | B4 A4:4
+      """),
+  },
+]
+
+fn read_rack(text: Str) -> Rack {
+  Rack.parse(text) else panic("a rack in the songbook is misspelled")
+}
+
+fn read_tune(text: Str) -> Tune {
+  Tune.parse(text) else panic("a tune in the songbook is misspelled")
+}
