@@ -1,0 +1,23 @@
+.hall {
+  container-type: inline-size;
+  position: relative;
+  padding-block: 1rem 0.6rem;
+  overflow: clip;
+  border: 1px solid var(--rule);
+  border-radius: 0.9rem;
+  background: radial-gradient(ellipse 55% 80% at 50% 45%, transparent, #1a110d) #4a2c1a;
+  transition: background-color 1.2s, border-color 1.2s;
+}
+
+/* The lamps come up when the tune is whole. */
+.hall.solved { background-color: #7a4c1f; border-color: #8a6a34 }
+
+hgroup { position: absolute; top: 1rem; left: 1.4rem; max-width: 11rem }
+h2 { font: 500 1.55rem/1.1 var(--font-heading) }
+hgroup p, .how, .tally { margin: 0; color: var(--faded); font-size: 0.85rem }
+
+.tally { position: absolute; top: 1rem; right: 1.4rem; text-align: right }
+.tally b { display: block; color: var(--silent); font: 500 1.55rem/1.1 var(--font-heading) }
+.solved .tally b { color: var(--gold) }
+
+.how { margin-top: 1rem; padding-inline: 1rem; text-align: center; text-wrap: balance }

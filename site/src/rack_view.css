@@ -1,0 +1,79 @@
+.rack { --beam: max(1.6rem, var(--place) * 0.28); position: relative }
+
+.beam {
+  position: absolute;
+  inset: 0 calc(var(--place) * -0.33) auto;
+  height: var(--beam);
+  border-inline: calc(var(--place) * 0.1) solid #a98a4a;
+  border-radius: 4px;
+  background:
+    linear-gradient(#ffffff26, transparent 35%, #00000066),
+    repeating-linear-gradient(45deg, transparent 0 9px, #d8b56a40 9px 10px),
+    repeating-linear-gradient(-45deg, transparent 0 9px, #d8b56a40 9px 10px),
+    var(--lacquer);
+  box-shadow: 0 6px 14px #0009;
+}
+
+.post {
+  position: absolute;
+  inset-block: 0 calc(var(--place) * -0.1);
+  width: calc(var(--place) * 0.11);
+  background:
+    linear-gradient(90deg, #0007, #fff2 40%, #0009),
+    linear-gradient(#2a1712 30%, #a98a4a 0 33%, var(--lacquer) 0 72%, #a98a4a 0 75%, #2a1712 0);
+}
+
+.post.left { right: calc(100% + var(--place) * 0.05) }
+.post.right { left: calc(100% + var(--place) * 0.05) }
+
+.post::after {
+  content: "";
+  position: absolute;
+  inset: auto -110% 0;
+  height: 8%;
+  border-radius: 50% 50% 2px 2px / 100% 100% 2px 2px;
+  background: linear-gradient(90deg, #33402f, #b8964f 40%, #24362c);
+}
+
+.rack :global(.sortable) { display: flex; flex-wrap: nowrap; gap: 0; margin: 0; padding: 0 }
+
+.rack :global(.sortable-row) {
+  gap: 0;
+  padding: 0;
+  border: 0;
+  background: none;
+  box-shadow: none;
+}
+
+/* The handle lies across the bell's shank, with its grip to one side. */
+.rack :global(.sortable-handle) {
+  position: absolute;
+  z-index: 1;
+  inset: var(--beam) 0 auto;
+  width: 100%;
+  min-width: 0;
+  height: max(1.3rem, var(--place) * 0.28);
+  min-height: 0;
+  margin: 0;
+  padding: 0 40% 0 0;
+  background: none;
+  color: var(--faded);
+}
+
+.place { display: grid; justify-items: center; width: var(--place) }
+.turn { display: block; width: 100%; padding: 0; cursor: inherit }
+.turn:hover { background: none; filter: brightness(1.15) }
+
+.voice {
+  display: grid;
+  place-items: center;
+  width: min(3.2rem, 92%);
+  height: var(--beam);
+  border: 2px solid var(--ink);
+  border-radius: 0.5rem;
+  background: var(--voice);
+  color: var(--ink);
+  font-size: clamp(0.72rem, var(--place) * 0.16, 1.05rem);
+  font-weight: 700;
+  line-height: 1;
+}

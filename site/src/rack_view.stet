@@ -1,0 +1,47 @@
+// The rack and its bells, which are pressed to turn them and dragged to move them.
+import extra/sortable { Sortable }
+import ./bell_picture { BellPicture }
+import ./game { game }
+import ./pitch
+import ./rack { Bell, HungBell, Rack, Ringer }
+
+pub view RackView(game: game) {
+  <div class="rack">
+    <div class="post left"></div>
+    <div class="post right"></div>
+    <div class="beam"></div>
+    <Sortable
+      items={game.rack.places}
+      id={hung => hung.bell.name()}
+      name={hung => "the {hung.bell.name()} bell"}
+      label="Bells"
+      flow={:across}
+      on.move={game.move(value.from.index, value.to.index)}
+    >
+      view row(hung) {
+        <div class="place">
+          <Voice hung={hung} ringer={:jade}/>
+          <button
+            class="plain turn"
+            aria-label="Turn the {hung.bell.name()} bell"
+            on.click={game.turn(hung.bell)}
+          >
+            <BellPicture hung={hung} size={size_of(hung.bell, game.rack)}/>
+          </button>
+          <Voice hung={hung} ringer={:amber}/>
+        </div>
+      }
+    </Sortable>
+  </div>
+}
+
+// The note that a bell gives to one ringer.
+view Voice(hung: HungBell, ringer: Ringer) {
+  <span class="voice by-{ringer.name}">{pitch.name(hung.facing(ringer))}</span>
+}
+
+// The lowest bell is drawn at full size, and each semitone higher is a little smaller.
+fn size_of(bell: Bell, rack: Rack) -> F64 {
+  lowest = rack.bells().map(other => other.center).min() else bell.center
+  0.98.pow(F64(bell.center - lowest))
+}
