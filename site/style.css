@@ -17,7 +17,7 @@
   --faded: #b9a58c;
 }
 
-body { background: var(--ink); color: var(--paper) }
+html, body { background: var(--ink); color: var(--paper) }
 
 main {
   display: grid;

@@ -28,3 +28,20 @@ test "dragging a bell moves it, and doesn't turn it" {
   tab.drag("Turn the G4–B4 bell", "Turn the F4–A4 bell")
   expect ambers_notes(tab) == "C4 G4 F4 D4" and jades_notes(tab) == "E4 B4 A4 B3"
 }
+
+test "the score says who plays each note, and the chart shows their walks" {
+  tab = open_tab("/")
+  tab.click("Turn the C4–E4 bell")
+  expect tab.texts(css(".note")).join(" ") == "C4 C4 G4 G4 A4 A4 G4 F4 F4 E4 E4 D4 D4 C4"
+  expect tab.texts(css(".note.by-jade")).join(" ") == "C4 C4 A4 A4 C4"
+  expect tab.texts(css(".note.by-amber")).join(" ") == "G4 G4 G4 F4 F4 E4 D4 D4"
+  expect tab.name_of(css(".note.silent")) == "E4 on beat 12, silent"
+  expect tab.attribute(css(".note.silent"), "style") == "--tick: 22; --length: 2; --row: 3;"
+
+  // Amber leaves the E after beat 11, and takes two beats to get to the D.
+  walk = tab.attribute(css(".walk.by-amber"), "points") else ""
+  expect walk.contains("20,0 21,1 22,2 23,3 24,4 25,4")
+  expect tab.attribute(css(".mark.missed.by-amber"), "style") == "--tick: 22; --step: 0;"
+  expect tab.attribute(css(".mark:nth-of-type(3)"), "style") == "--tick: 4; --step: 6;"
+  expect tab.count(css(".mark")) == 14
+}

@@ -1,4 +1,5 @@
 // The rules of ringing: how far a ringer may walk, and which notes they can strike.
+import ./pitch { Pitch }
 import ./rack { Rack, Ringer }
 import ./tune { Tune, ticks_per_beat }
 
@@ -78,6 +79,18 @@ fn Piece.strike_by(self, ringer: Ringer, tick: Int, step: Int) -> Strike? {
   place = step / steps_per_place
   (hung, due) = (try @rack.places.get(place), try @tune.ticks.get(tick))
   if due == hung.facing(ringer) { Strike { ringer, place } } else { none }
+}
+
+// Every strike that would give this note, from left to right.
+pub fn Piece.ways_to_sound(self, note: Pitch) -> List<Strike> {
+  var strikes = List<Strike>()
+  for place, hung in @rack.places {
+    for ringer in Ringer.all {
+      if hung.facing(ringer) == note { strikes.push(Strike { ringer, place }) }
+    }
+  }
+
+  strikes
 }
 
 // This is 1 if a note is due and nobody can strike it, and otherwise 0.

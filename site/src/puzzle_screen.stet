@@ -1,5 +1,6 @@
 import ./game { game }
 import ./puzzle { Puzzle }
+import ./score { Score }
 import ./stage { Stage }
 
 pub view PuzzleScreen(puzzle: Puzzle) {
@@ -18,5 +19,6 @@ pub view PuzzleScreen(puzzle: Puzzle) {
       <Stage game={@state}/>
       <p class="how">"Press a bell to turn it. Drag it to move it. Leave no note out of reach."</p>
     </section>
+    <Score performance={@state.performance}/>
   </main>
 }

@@ -48,6 +48,17 @@ pub fn Tune.notes(self) -> List<Note> {
   notes
 }
 
+// Each different pitch that the tune has.
+pub fn Tune.pitches(self) -> Set<Pitch> { Set.of(@notes().map(note => note.pitch)) }
+
+// Musicians count from 1, so the first ticks are beats "1", "1½" and "2".
+pub fn beat_name(tick: Int) -> Text {
+  beat = tick / ticks_per_beat + 1
+  if tick % ticks_per_beat == 0 { "{beat}" } else { "{beat}½" }
+}
+
+expect [0, 1, 2].map(beat_name) == ["1", "1½", "2"]
+
 test "a note lasts for a beat unless it says otherwise" {
   tune = Tune.parse("C4 D4:1 | E4:3") else panic("that's a tune")
   expect tune.ticks == [60, none, 62, 64, none, none]

@@ -1,0 +1,34 @@
+section {
+  overflow: auto hidden;
+  padding: 0.75rem 1rem;
+  border: 1px solid var(--rule);
+  border-radius: 0.9rem;
+  background: var(--panel);
+}
+
+.sheet { --tick-width: calc(100% / var(--ticks)); position: relative; min-width: calc(var(--ticks) * 0.85rem) }
+.sheet.quick { min-width: calc(var(--ticks) * 1.1rem) }
+
+.notes { --note-height: 1.2rem; position: relative; height: calc(3rem + var(--rows) * 0.65rem) }
+
+.note {
+  position: absolute;
+  left: calc(var(--tick) * var(--tick-width));
+  top: calc((100% - var(--note-height)) * var(--row) / max(var(--rows) - 1, 1));
+  width: calc(var(--length) * var(--tick-width) - 2px);
+  min-width: max-content;
+  height: var(--note-height);
+  min-height: 0;
+  padding: 0 0 0 min(0.3rem, (var(--length) - 1) * 0.3rem);
+  border: 1px solid transparent;
+  border-radius: 0.3rem;
+  background: var(--voice);
+  color: var(--ink);
+  font-size: 0.72rem;
+  font-weight: 700;
+  line-height: 1;
+  text-align: left;
+  transition: background-color 0.3s;
+}
+
+.note.silent { border: 1px dashed var(--silent); background: var(--panel); color: var(--silent) }

@@ -1,0 +1,39 @@
+p {
+  position: sticky;
+  left: 0;
+  width: fit-content;
+  max-width: calc(100vw - 3.5rem);
+  margin: 0.5rem 0 0.7rem;
+  color: var(--faded);
+  font-size: 0.75rem;
+}
+
+/* It's shifted a little, so that each mark is under the name of its note. */
+.chart { position: relative; left: 0.55rem; height: calc(2rem + var(--steps) * 0.25rem) }
+
+svg { display: block; width: 100%; height: 100%; overflow: visible }
+line, .walk { vector-effect: non-scaling-stroke }
+line { stroke: var(--rule) }
+.walk { fill: none; stroke: var(--voice); stroke-width: 2; stroke-linejoin: round; opacity: 0.75 }
+
+.mark {
+  position: absolute;
+  left: calc(var(--tick) * var(--tick-width));
+  top: calc(100% * var(--step) / var(--steps));
+  width: 0.55rem;
+  aspect-ratio: 1;
+  translate: -50% -50%;
+  border-radius: 50%;
+  background: var(--voice);
+}
+
+.mark.missed {
+  --stroke: transparent 43%, var(--voice) 0 57%, transparent 0;
+  width: 1rem;
+  border: 1px dashed var(--silent);
+  padding: 2px;
+  background:
+    linear-gradient(45deg, var(--stroke)) content-box,
+    linear-gradient(-45deg, var(--stroke)) content-box,
+    var(--panel);
+}
