@@ -34,14 +34,14 @@ test "the score says who plays each note, and the chart shows their walks" {
   tab.click("Turn the C4–E4 bell")
   expect tab.texts(css(".note")).join(" ") == "C4 C4 G4 G4 A4 A4 G4 F4 F4 E4 E4 D4 D4 C4"
   expect tab.texts(css(".note.by-jade")).join(" ") == "C4 C4 A4 A4 C4"
-  expect tab.texts(css(".note.by-amber")).join(" ") == "G4 G4 G4 F4 F4 E4 D4 D4"
-  expect tab.name_of(css(".note.silent")) == "E4 on beat 12, silent"
-  expect tab.attribute(css(".note.silent"), "style") == "--tick: 22; --length: 2; --row: 3;"
+  expect tab.texts(css(".note.by-amber")).join(" ") == "G4 G4 G4 F4 F4 E4 E4 D4"
+  expect tab.name_of(css(".note.silent")) == "D4 on beat 13, silent"
+  expect tab.attribute(css(".note.silent"), "style") == "--tick: 24; --length: 2; --row: 4;"
 
-  // Amber leaves the E after beat 11, and takes two beats to get to the D.
+  // Amber leaves the E after beat 12, and takes two beats to get to the D.
   walk = tab.attribute(css(".walk.by-amber"), "points") else ""
-  expect walk.contains("20,0 21,1 22,2 23,3 24,4 25,4")
-  expect tab.attribute(css(".mark.missed.by-amber"), "style") == "--tick: 22; --step: 0;"
+  expect walk.contains("22,0 23,1 24,2 25,3 26,4 27,4")
+  expect tab.attribute(css(".mark.missed.by-amber"), "style") == "--tick: 24; --step: 4;"
   expect tab.attribute(css(".mark:nth-of-type(3)"), "style") == "--tick: 4; --step: 6;"
   expect tab.count(css(".mark")) == 14
 }

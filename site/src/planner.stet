@@ -7,7 +7,8 @@ import ./piece { Paces, Piece, Stance }
 part proofs/planner
 
 // The best future of a stance: the notes it misses, the steps it takes, and where it goes first.
-data Outlook { misses: Int, steps: Int, next: Stance }
+// `lateness` adds up the ticks of the missed notes.
+data Outlook { misses: Int, lateness: Int, steps: Int, next: Stance }
 
 // One tick's outlooks, by Amber's step and then by Jade's.
 data Chart { rows: List<List<Outlook>> }
@@ -38,7 +39,7 @@ fn chart_tune(piece: Piece) -> List<Chart> {
   claim are_right_from(piece, result, 0)
 
   (size, ticks) = (piece.floor_size(), piece.tune.ticks.size)
-  finished = Outlook { misses: 0, steps: 0, next: Stance { amber: 0, jade: 0 } }
+  finished = Outlook { misses: 0, lateness: 0, steps: 0, next: Stance { amber: 0, jade: 0 } }
   var charts =
     List.filled(ticks + 1, Chart { rows: List.filled(size, List.filled(size, finished)) })
   for tick in reverse 0..ticks {
@@ -77,13 +78,23 @@ fn chart_row(piece: Piece, tick: Int, amber: Int, later: Chart) -> List<Outlook>
       is_right_outlook(piece, tick, Stance { amber, jade: done }, outlook, later)
     }
 
-    stance = Stance { amber, jade }
-    next = best_move(piece, stance, later)
-    misses = piece.misses_at(tick, stance) + later.at(next).misses
-    row.push(Outlook { misses, steps: steps_between(stance, next) + later.at(next).steps, next })
+    row.push(best_outlook(piece, tick, Stance { amber, jade }, later))
   }
 
   row
+}
+
+fn best_outlook(piece: Piece, tick: Int, stance: Stance, later: Chart) -> Outlook {
+  proved require covers_floor(piece, later) and piece.is_on_floor(stance)
+
+  next = best_move(piece, stance, later)
+  (missed, rest) = (piece.misses_at(tick, stance), later.at(next))
+  Outlook {
+    misses: missed + rest.misses,
+    lateness: missed * tick + rest.lateness,
+    steps: steps_between(stance, next) + rest.steps,
+    next,
+  }
 }
 
 fn best_move(piece: Piece, from: Stance, later: Chart) -> Stance {
@@ -111,10 +122,12 @@ fn reach(step: Int, pace: Int, floor_size: Int) -> (Int, Int) {
   (max(step - pace, 0), min(step + pace + 1, floor_size))
 }
 
-// Misses matter most. Among equals the ringers walk as little as they can, and set off early.
+// Misses matter most. Among equals the ringers keep up for as long as they can, so that a tune
+// seldom opens with a silence. After that, they walk as little as they can, and set off early.
 fn is_better(from: Stance, to: Stance, rival: Stance, later: Chart) -> Bool {
   (ours, theirs) = (later.at(to), later.at(rival))
   if ours.misses != theirs.misses { return ours.misses < theirs.misses }
+  if ours.lateness != theirs.lateness { return ours.lateness > theirs.lateness }
   (our_move, their_move) = (steps_between(from, to), steps_between(from, rival))
   (our_move + ours.steps, ours.steps) < (their_move + theirs.steps, theirs.steps)
 }

@@ -37,6 +37,10 @@ test "a note that could be struck is given up, if that saves two" {
   expect division(piece_of(three_bells, "C4:1 G4:1 G4:1")) == ".AA"
 }
 
+test "when either of two notes has to go, it's the later one" {
+  expect division(piece_of(three_bells, "C4 G4 G4")) == "A.A"
+}
+
 test "a note that both ringers have goes to the one who's free" {
   expect division(piece_of("E4/G4 D4/F4 C4/E4", "C4:1 E4:1 C4:4 G4:1 E4:1 G4")) == "AJAJAJ"
 }
