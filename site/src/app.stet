@@ -1,5 +1,8 @@
 import ./puzzle_screen { PuzzleScreen }
 import ./songbook
+import ./speaker { Speaker, WebAudio }
+
+with Speaker = WebAudio {}
 
 view Page() {
   <div>

@@ -1,12 +1,7 @@
-import test_tabs { BrowserTab, css, open_tab }
+import test_tabs { css, open_tab }
+import ./page_helpers { QuietSpeaker, ambers_notes, jades_notes, names_of, tally }
 
 with test_tabs
-
-fn ambers_notes(tab: BrowserTab) -> Text { tab.texts(css(".voice.by-amber")).join(" ") }
-
-fn jades_notes(tab: BrowserTab) -> Text { tab.texts(css(".voice.by-jade")).join(" ") }
-
-fn tally(tab: BrowserTab) -> Text { tab.texts(css(".tally")).join("") }
 
 test "turning a bell swaps the ringers' notes, and the tally follows" {
   tab = open_tab("/")
@@ -44,4 +39,13 @@ test "the score says who plays each note, and the chart shows their walks" {
   expect tab.attribute(css(".mark.missed.by-amber"), "style") == "--tick: 24; --step: 4;"
   expect tab.attribute(css(".mark:nth-of-type(3)"), "style") == "--tick: 4; --step: 6;"
   expect tab.count(css(".mark")) == 14
+}
+
+test "a note's label sounds it, and a turned bell sounds both of its notes"
+    with Speaker = QuietSpeaker {} {
+  tab = open_tab("/")
+  tab.click("Hear Jade's A4")
+  expect ambers_notes(tab) == "C4 F4 D4 G4"
+  tab.click("Turn the C4–E4 bell")
+  expect Speaker.ring.calls.map(call => names_of(call.args.chimes)) == ["A4", "E4", "C4"]
 }

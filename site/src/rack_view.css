@@ -69,6 +69,8 @@
   place-items: center;
   width: min(3.2rem, 92%);
   height: var(--beam);
+  min-height: 0;
+  padding: 0;
   border: 2px solid var(--ink);
   border-radius: 0.5rem;
   background: var(--voice);

@@ -20,7 +20,7 @@ pub view RackView(game: game) {
     >
       view row(hung) {
         <div class="place">
-          <Voice hung={hung} ringer={:jade}/>
+          <Voice hung={hung} ringer={:jade} on.press={game.sound(hung.bell, :jade)}/>
           <button
             class="plain turn"
             aria-label="Turn the {hung.bell.name()} bell"
@@ -28,7 +28,7 @@ pub view RackView(game: game) {
           >
             <BellPicture hung={hung} size={size_of(hung.bell, game.rack)}/>
           </button>
-          <Voice hung={hung} ringer={:amber}/>
+          <Voice hung={hung} ringer={:amber} on.press={game.sound(hung.bell, :amber)}/>
         </div>
       }
     </Sortable>
@@ -36,8 +36,16 @@ pub view RackView(game: game) {
 }
 
 // The note that a bell gives to one ringer.
-view Voice(hung: HungBell, ringer: Ringer) {
-  <span class="voice by-{ringer.name}">{pitch.name(hung.facing(ringer))}</span>
+view Voice(hung: HungBell, ringer: Ringer, on.press) {
+  note = pitch.name(hung.facing(ringer))
+
+  <button
+    class="plain voice by-{ringer.name}"
+    aria-label="Hear {ringer.title}'s {note}"
+    on.click={on.press()}
+  >
+    {note}
+  </button>
 }
 
 // The lowest bell is drawn at full size, and each semitone higher is a little smaller.
