@@ -1,4 +1,5 @@
 // A bronze bell, with its shank, its rows of studs and its arched mouth.
+import ./motion { Ringing }
 import ./rack { HungBell }
 
 const outline = "M27 36 Q50 30 73 36 Q82 76 88 122 Q50 98 12 122 Q18 76 27 36Z"
@@ -17,9 +18,11 @@ pub view Bronze() {
   </svg>
 }
 
-pub view BellPicture(hung: HungBell, size: F64) {
+pub view BellPicture(hung: HungBell, size: F64, ringing: Ringing?) {
+  sway = ringing.map(it => it.sway()) else 0.0
+
   <svg class="bell" class.turned={hung.is_turned} viewBox="0 0 100 126" aria-hidden="true">
-    <g transform="translate(50 0) scale({size}) translate(-50 0)">
+    <g transform="translate(50 0) rotate({sway}) scale({size}) translate(-50 0)">
       <path class="hook" d="M50 1 V9"/>
       <path class="metal" d="M46 7 H54 L56 35 H44Z"/>
       <rect class="metal" x="42" y="20" width="16" height="5" rx="2.5"/>
@@ -33,8 +36,17 @@ pub view BellPicture(hung: HungBell, size: F64) {
       // The two spots show who has the center and who has the edge.
       <circle class="spot center" cx="50" cy="98" r="5"/>
       <circle class="spot edge" cx="77" cy="107" r="3.6"/>
+      if ringing is some(struck) { <Glow ringing={struck}/> }
     </g>
   </svg>
+}
+
+// A struck bell lights up in its ringer's color, and sends out a ring.
+view Glow(ringing: Ringing) {
+  <g class="glow by-{ringing.ringer.name}" opacity={ringing.strength * ringing.strength}>
+    <path d={outline}/>
+    <circle cx="50" cy="80" r={100.0 - 55.0 * ringing.strength}/>
+  </g>
 }
 
 // The left half of a bell's face.

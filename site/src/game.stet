@@ -8,7 +8,7 @@ import ./speaker { Speaker }
 
 const seconds_between_voices = 0.18
 
-pub helper game(puzzle: Puzzle) {
+pub helper game(puzzle: Puzzle, on.change) {
   pub var rack = puzzle.first_rack
   pub live performance = Performance(puzzle.played_on(@rack))
   pub live misses = @performance.misses()
@@ -16,11 +16,15 @@ pub helper game(puzzle: Puzzle) {
   // The bell answers with Amber's new note, and then Jade's.
   pub fn turn(bell: Bell) {
     @rack.turn(place_of(bell))
+    on.change()
     sound(bell, :amber)
     sound(bell, :jade, start: seconds_between_voices)
   }
 
-  pub fn move(from: Int, to: Int) { @rack.move(from, to) }
+  pub fn move(from: Int, to: Int) {
+    @rack.move(from, to)
+    on.change()
+  }
 
   pub fn sound(bell: Bell, ringer: Ringer, start: F64 = 0.0) {
     Speaker.ring([chime.of_strike(@rack, Strike { ringer, place: place_of(bell) }, start: start)])

@@ -2,10 +2,13 @@
 import extra/sortable { Sortable }
 import ./bell_picture { BellPicture }
 import ./game { game }
+import ./motion
 import ./pitch
 import ./rack { Bell, HungBell, Rack, Ringer }
 
-pub view RackView(game: game) {
+pub view RackView(game: game, time: F64?) {
+  live cues = game.performance.cues()
+
   <div class="rack">
     <div class="post left"></div>
     <div class="post right"></div>
@@ -19,19 +22,24 @@ pub view RackView(game: game) {
       on.move={game.move(value.from.index, value.to.index)}
     >
       view row(hung) {
-        <div class="place">
-          <Voice hung={hung} ringer={:jade} on.press={game.sound(hung.bell, :jade)}/>
-          <button
-            class="plain turn"
-            aria-label="Turn the {hung.bell.name()} bell"
-            on.click={game.turn(hung.bell)}
-          >
-            <BellPicture hung={hung} size={size_of(hung.bell, game.rack)}/>
-          </button>
-          <Voice hung={hung} ringer={:amber} on.press={game.sound(hung.bell, :amber)}/>
-        </div>
+        place = game.rack.place_of(hung.bell) else return
+        <Place game={game} hung={hung} ringing={motion.ringing(@cues, place, time)}/>
       }
     </Sortable>
+  </div>
+}
+
+view Place(game: game, hung: HungBell, ringing: motion.Ringing?) {
+  <div class="place">
+    <Voice hung={hung} ringer={:jade} on.press={game.sound(hung.bell, :jade)}/>
+    <button
+      class="plain turn"
+      aria-label="Turn the {hung.bell.name()} bell"
+      on.click={game.turn(hung.bell)}
+    >
+      <BellPicture hung={hung} size={size_of(hung.bell, game.rack)} ringing={ringing}/>
+    </button>
+    <Voice hung={hung} ringer={:amber} on.press={game.sound(hung.bell, :amber)}/>
   </div>
 }
 

@@ -1,16 +1,16 @@
 import ./rack { Ringer }
 
 // A ringer in a long robe. We see Jade's face across the rack, and Amber's back.
-pub view RingerPicture(ringer: Ringer) {
+pub view RingerPicture(ringer: Ringer, swing: F64) {
   // The mallet is drawn upright, and turned about the hand that holds it.
-  angle = if ringer == :amber { 24.0 } else { 128.0 }
+  angle = if ringer == :amber { 24.0 - 36.0 * swing } else { 128.0 + 60.0 * swing }
 
   <svg class="by-{ringer.name}" viewBox="0 0 100 80" aria-hidden="true">
     <ellipse class="shadow" cx="50" cy="77" rx="23" ry="4"/>
     <ellipse class="hair" cx="43" cy="76" rx="5" ry="2.6"/>
     <ellipse class="hair" cx="57" cy="76" rx="5" ry="2.6"/>
-    <g transform="translate(70 38) rotate({angle})">
-      <path class="pole" d="M0 10 V-78"/>
+    <g transform="translate(70 38) rotate({angle}) translate(0 {-24.0 * swing})">
+      <path class="pole" d="M0 26 V-78"/>
       <rect class="head" x="-8" y="-84" width="16" height="8" rx="3"/>
     </g>
     <path class="robe" d="M40 27 Q50 22 60 27 L62 48 Q63 64 69 74 Q50 78 31 74 Q37 64 38 48Z"/>

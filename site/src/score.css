@@ -6,7 +6,14 @@ section {
   background: var(--panel);
 }
 
-.sheet { --tick-width: calc(100% / var(--ticks)); position: relative; min-width: calc(var(--ticks) * 0.85rem) }
+.sheet {
+  --tick-width: calc(100% / var(--ticks));
+  /* The chart and the playhead are shifted by this, to line up with the notes' names. */
+  --indent: 0.55rem;
+  position: relative;
+  min-width: calc(var(--ticks) * 0.85rem);
+}
+
 .sheet.quick { min-width: calc(var(--ticks) * 1.1rem) }
 
 .notes { --note-height: 1.2rem; position: relative; height: calc(3rem + var(--rows) * 0.65rem) }
@@ -32,3 +39,13 @@ section {
 }
 
 .note.silent { border: 1px dashed var(--silent); background: var(--panel); color: var(--silent) }
+.note.current { z-index: 1; box-shadow: 0 0 0 2px var(--paper), 0 0 14px var(--voice, var(--silent)) }
+
+.playhead {
+  position: absolute;
+  inset-block: -0.4rem;
+  left: calc(var(--time) * var(--tick-width) + var(--indent));
+  border-left: 1px solid var(--paper);
+  opacity: 0.6;
+  pointer-events: none;
+}

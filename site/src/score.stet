@@ -4,9 +4,10 @@ import ./pitch
 import ./tune
 import ./walks { Walks }
 
-pub view Score(performance: Performance) {
+pub view Score(performance: Performance, playhead: F64?) {
   live cues = performance.cues()
   live pitches = performance.piece.tune.pitches()
+  live current = @cues.last_where(cue => playhead is some(time) and F64(cue.tick) <= time)?.tick
 
   <section aria-label="Score">
     <div
@@ -17,15 +18,22 @@ pub view Score(performance: Performance) {
     >
       <div class="notes">
         for cue in @cues {
-          <NoteMark cue={cue} row={@pitches.count(other => other > cue.pitch)}/>
+          <NoteMark
+            cue={cue}
+            row={@pitches.count(other => other > cue.pitch)}
+            is_current={@current == cue.tick}
+          />
         }
       </div>
       <Walks performance={performance}/>
+      if playhead is some(time) {
+        <div class="playhead" style.--time={time.clamp(0.0, F64(performance.route.size))}></div>
+      }
     </div>
   </section>
 }
 
-view NoteMark(cue: Cue, row: Int) {
+view NoteMark(cue: Cue, row: Int, is_current: Bool) {
   ringer = cue.strike?.ringer
   player = ringer?.title else "silent"
 
@@ -34,6 +42,7 @@ view NoteMark(cue: Cue, row: Int) {
     class.by-amber={ringer is some(:amber)}
     class.by-jade={ringer is some(:jade)}
     class.silent={ringer is none}
+    class.current={is_current}
     style.--tick={cue.tick}
     style.--length={cue.length}
     style.--row={row}

@@ -21,7 +21,15 @@
 
 .lane.by-jade { margin-bottom: calc(var(--place) * 0.04) }
 
-.ringer { position: absolute; width: var(--place); translate: calc(var(--position) * 100%) }
+/* A ringer rocks from foot to foot between places, and stands upright at each one. */
+.ringer {
+  position: absolute;
+  width: var(--place);
+  translate: calc(var(--position) * 100%);
+  rotate: calc(sin(var(--position) * 1turn) * 4deg);
+  transform-origin: bottom;
+}
+
 .by-amber .ringer { z-index: 2 }
 
 .pace {

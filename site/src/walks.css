@@ -8,8 +8,7 @@ p {
   font-size: 0.75rem;
 }
 
-/* It's shifted a little, so that each mark is under the name of its note. */
-.chart { position: relative; left: 0.55rem; height: calc(2rem + var(--steps) * 0.25rem) }
+.chart { position: relative; left: var(--indent); height: calc(2rem + var(--steps) * 0.25rem) }
 
 svg { display: block; width: 100%; height: 100%; overflow: visible }
 line, .walk { vector-effect: non-scaling-stroke }

@@ -1,0 +1,2 @@
+.controls { display: flex; flex-wrap: wrap; align-items: center; gap: 0.25rem }
+.play { min-width: 8rem }

@@ -1,0 +1,56 @@
+// Plays a performance. The sound is handed to the speaker all at once, so that it keeps exact time,
+// and the picture follows the clock.
+import ./chime
+import ./performance { Performance }
+import ./speaker { Speaker }
+
+// In a preview the whole tune is heard, and the ringers stand still.
+pub type Program = performance | preview
+
+data Playing { program: Program, since: MonotonicTime }
+
+const lead_in_seconds = 0.4
+const ring_out_seconds = 0.8
+
+pub helper playback(performance: Performance, seconds_per_tick: F64) {
+  var playing: Playing? = none
+
+  // How far the tune has got, in ticks.
+  pub var playhead: F64? = none
+  pub live program = @playing?.program
+
+  // The moment that the ringers are acting out, if any.
+  pub live stage_time = if @program is some(:preview) { none } else { @playhead }
+
+  pub fn toggle(chosen: Program) {
+    was_playing = @program == chosen
+    stop()
+    if was_playing { return }
+
+    Speaker.ring(match chosen {
+      :performance => chime.of_performance(performance, seconds_per_tick, lead_in_seconds)
+      :preview => chime.of_tune(performance.piece.tune, seconds_per_tick, lead_in_seconds)
+    })
+
+    @playing = Playing { program: chosen, since: Clock.monotonic() }
+  }
+
+  pub fn stop() {
+    Speaker.hush()
+    (@playing, @playhead) = (none, none)
+  }
+
+  task follow_the_clock {
+    run while @playing is not none
+
+    loop {
+      _ = await Window.next_frame()
+      since = @playing?.since else return
+      seconds = F64((Clock.monotonic() - since).ms()) / 1000.0 - lead_in_seconds
+      @playhead = seconds / seconds_per_tick
+      if seconds > F64(performance.route.size) * seconds_per_tick + ring_out_seconds {
+        (@playing, @playhead) = (none, none)
+      }
+    }
+  }
+}

@@ -1,0 +1,76 @@
+import test_tabs { BrowserTab, css, open_tab, wait }
+import ./page_helpers { QuietSpeaker, names_of }
+
+with test_tabs, Speaker = QuietSpeaker {}
+
+// The first tune has 104 beats a minute.
+const beat = 577ms
+const lead_in = 400ms
+
+fn position_of(tab: BrowserTab, ringer: Str) -> F64 {
+  style = tab.attribute(css(".by-{ringer} .ringer"), "style") else ""
+  style.replace("--position: ", "").replace(";", "").to_float() else panic("no position")
+}
+
+test "a performance leaves out the silent notes, and the whole tune has them all" {
+  tab = open_tab("/")
+  tab.click("Perform")
+  tab.click("Hear the whole tune")
+  expect Speaker.ring.calls.map(call => names_of(call.args.chimes))
+    == ["C4 C4 A4 A4 G4 F4 F4 E4 E4 D4 D4", "C4 C4 G4 G4 A4 A4 G4 F4 F4 E4 E4 D4 D4 C4"]
+
+  expect Speaker.ring.calls[0].args.chimes[2].start.to_fixed(2) == "2.71"
+  wait(lead_in + beat * 4 + 100ms)
+  expect tab.name_of(css(".note.current")) == "A4 on beat 5, Jade"
+  expect position_of(tab, "amber") == 0.0 and tab.count(css(".glow")) == 0
+}
+
+test "the ringer, the bell and the score agree with the sound" {
+  tab = open_tab("/")
+  tab.click("Perform")
+  wait(lead_in + beat * 6 + 50ms)
+  expect tab.name_of(css(".note.current")) == "G4 on beat 7, Amber"
+  expect 2.85 < position_of(tab, "amber") <= 3.0
+  expect tab.count(css("li:nth-child(4) .glow.by-amber")) == 1
+  expect tab.count(css(".glow.by-amber")) == 1
+}
+
+test "nobody on the screen moves more than a place in a beat, and the performance ends by itself" {
+  tab = open_tab("/")
+  tab.set_frame_rate(10)
+  tab.click("Perform")
+  var amber = position_of(tab, "amber"), jade = position_of(tab, "jade"), walked = 0.0
+  for _ in 0..22 {
+    wait(500ms)
+    (amber_now, jade_now) = (position_of(tab, "amber"), position_of(tab, "jade"))
+    expect max((amber_now - amber).abs(), (jade_now - jade).abs()) <= 0.87
+    walked += (amber_now - amber).abs()
+    (amber, jade) = (amber_now, jade_now)
+    if tab.is_visible(css(".note.current:last-child")) { break }
+  }
+
+  expect walked > 5.0
+  wait(2s)
+  expect tab.is_visible("Perform") and tab.count(css(".playhead")) == 0
+}
+
+test "Stop, or a change to the rack, ends the sound and the picture" {
+  tab = open_tab("/")
+  tab.click("Perform")
+  wait(1s)
+  expect tab.count(css(".playhead")) == 1
+  hushes = Speaker.hush.calls.size
+  tab.click(each("Stop", "Turn the C4–E4 bell"))
+  expect Speaker.hush.calls.size == hushes + 1
+  expect tab.is_visible("Perform") and tab.count(css(".playhead")) == 0
+}
+
+test "the picture catches up with the sound after the tab was hidden" {
+  tab = open_tab("/")
+  tab.click("Perform")
+  tab.hide()
+  wait(lead_in + beat * 8)
+  tab.show()
+  wait(100ms)
+  expect tab.name_of(css(".note.current")) == "F4 on beat 9, Amber"
+}
