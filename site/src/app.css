@@ -2,9 +2,7 @@ header {
   display: flex;
   align-items: center;
   gap: 0.25rem;
-  max-width: 76rem;
-  margin-inline: auto;
-  padding: 0.5rem clamp(0.75rem, 2vw, 1.5rem);
+  padding-top: 0.6rem;
 }
 
 h1 {

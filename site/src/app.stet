@@ -5,8 +5,7 @@ import ./speaker { Speaker, WebAudio }
 with Speaker = WebAudio {}
 
 view Page() {
-  <div>
+  <PuzzleScreen puzzle={songbook.puzzles[0]}>
     <header><h1>"Bells With Two Voices"</h1></header>
-    <PuzzleScreen puzzle={songbook.puzzles[0]}/>
-  </div>
+  </PuzzleScreen>
 }

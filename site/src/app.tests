@@ -1,4 +1,4 @@
-import test_tabs { css, open_tab }
+import test_tabs { css, open_tab, wait }
 import ./page_helpers { QuietSpeaker, ambers_notes, jades_notes, names_of, tally }
 
 with test_tabs
@@ -48,4 +48,45 @@ test "a note's label sounds it, and a turned bell sounds both of its notes"
   expect ambers_notes(tab) == "C4 F4 D4 G4"
   tab.click("Turn the C4–E4 bell")
   expect Speaker.ring.calls.map(call => names_of(call.args.chimes)) == ["A4", "E4", "C4"]
+}
+
+test "each change can be undone and redone, even starting over" {
+  tab = open_tab("/")
+  expect tab.is_disabled("Undo") and tab.is_disabled("Redo") and tab.is_disabled("Start over")
+  tab.click("Turn the C4–E4 bell")
+  tab.click("Start over")
+  expect ambers_notes(tab) == "C4 F4 D4 G4"
+  tab.click("Undo")
+  expect ambers_notes(tab) == "E4 F4 D4 G4" and tally(tab) == "1 silent of 14 notes"
+  tab.click("Undo")
+  expect ambers_notes(tab) == "C4 F4 D4 G4" and tab.is_disabled("Undo")
+  tab.click("Redo")
+  expect ambers_notes(tab) == "E4 F4 D4 G4"
+}
+
+test "it can be played by the keyboard alone" {
+  tab = open_tab("/")
+  tab.press("p")
+  expect tab.is_visible("Stop")
+  tab.press_in("Move the C4–E4 bell", "space")
+  tab.press("right")
+  tab.press("space")
+  expect ambers_notes(tab) == "F4 C4 D4 G4" and tab.is_visible("Perform")
+  tab.press_in("Turn the C4–E4 bell", "enter")
+  tab.press("ctrl+z")
+  expect ambers_notes(tab) == "F4 C4 D4 G4"
+  tab.press("ctrl+shift+z")
+  expect ambers_notes(tab) == "F4 E4 D4 G4"
+}
+
+test "a drag that's abandoned changes nothing" {
+  tab = open_tab("/")
+  tab.hover("Turn the C4–E4 bell")
+  tab.pointer_down()
+  tab.point_at(css(".rack"), 250.0, 100.0)
+  wait(300ms)
+  expect tab.bounding_box("Turn the F4–A4 bell").x == tab.bounding_box(css(".rack")).x
+  tab.press("escape")
+  tab.pointer_up()
+  expect ambers_notes(tab) == "C4 F4 D4 G4" and tab.is_disabled("Undo")
 }

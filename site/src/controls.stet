@@ -1,7 +1,8 @@
 import icons { Icon }
+import ./game { game }
 import ./playback { playback }
 
-pub view Controls(playback: playback) {
+pub view Controls(game: game, playback: playback) {
   <div class="controls">
     <button class="primary play" on.click={playback.toggle(:performance)}>
       if playback.program is some(:performance) {
@@ -20,5 +21,33 @@ pub view Controls(playback: playback) {
       <Icon name={icons.ear}/>
       "Hear the whole tune"
     </button>
+    <div class="tools">
+      <Tool
+        label="Undo"
+        icon={icons.undo_2}
+        disabled={not game.history.can_undo()}
+        on.click={game.undo()}
+      />
+      <Tool
+        label="Redo"
+        icon={icons.redo_2}
+        disabled={not game.history.can_redo()}
+        on.click={game.redo()}
+      />
+      <Tool
+        label="Start over"
+        icon={icons.rotate_ccw}
+        disabled={game.is_at_start}
+        on.click={game.start_over()}
+      />
+    </div>
   </div>
+}
+
+// On a phone there's only room for its icon.
+pub view Tool(label: Str, icon: icons.Drawing, ...button) {
+  <button class="ghost" aria-label={label} ...>
+    <Icon name={icon}/>
+    <span class="wide-only">{label}</span>
+  </button>
 }

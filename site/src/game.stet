@@ -1,29 +1,46 @@
 // The state of one puzzle while it's being played.
+import extra/undo { History }
 import ./chime
 import ./performance { Performance }
 import ./piece { Strike }
 import ./puzzle { Puzzle }
-import ./rack { Bell, Ringer }
+import ./rack { Bell, Rack, Ringer }
 import ./speaker { Speaker }
 
 const seconds_between_voices = 0.18
 
 pub helper game(puzzle: Puzzle, on.change) {
   pub var rack = puzzle.first_rack
+  pub var history = History<Rack>.new()
   pub live performance = Performance(puzzle.played_on(@rack))
   pub live misses = @performance.misses()
+  pub live is_at_start = @rack == puzzle.first_rack
 
   // The bell answers with Amber's new note, and then Jade's.
   pub fn turn(bell: Bell) {
-    @rack.turn(place_of(bell))
+    place = place_of(bell)
+    @history.change(edit @rack, it => it.turn(place))
     on.change()
     sound(bell, :amber)
     sound(bell, :jade, start: seconds_between_voices)
   }
 
   pub fn move(from: Int, to: Int) {
-    @rack.move(from, to)
+    @history.change(edit @rack, it => it.move(from, to))
     on.change()
+  }
+
+  pub fn start_over() {
+    @history.change(edit @rack, it => it.rehang(puzzle.first_rack.places))
+    on.change()
+  }
+
+  pub fn undo() {
+    if @history.undo(edit @rack) { on.change() }
+  }
+
+  pub fn redo() {
+    if @history.redo(edit @rack) { on.change() }
   }
 
   pub fn sound(bell: Bell, ringer: Ringer, start: F64 = 0.0) {

@@ -1,3 +1,4 @@
+import widgets/shortcuts { Command }
 import ./controls { Controls }
 import ./game { game }
 import ./playback { playback }
@@ -5,12 +6,32 @@ import ./puzzle { Puzzle }
 import ./score { Score }
 import ./stage { Stage }
 
-pub view PuzzleScreen(puzzle: Puzzle) {
+pub type Shortcut = perform | undo | redo
+
+pub const commands: List<Command<Shortcut>> = [
+  Command { id: :perform, label: "Perform, or stop", keys: "p" },
+  Command { id: :undo, label: "Undo", keys: "mod+z" },
+  Command { id: :redo, label: "Redo", keys: "mod+shift+z" },
+]
+
+// The page's header comes as `children`, since only the outermost element hears every key.
+pub view PuzzleScreen(puzzle: Puzzle, children: view()) {
   // A change of rack ends the performance, or the ringers would leap to their new routes.
   live state = game(puzzle, on.change: @show.stop())
   live show = playback(@state.performance, puzzle.seconds_per_tick())
+  var keys = shortcuts.Listener()
 
-  <main>
+  fn press(key: KeyEvent) {
+    shortcut = @keys.press(key, commands) else return
+    match shortcut {
+      :perform => @show.toggle(:performance)
+      :undo => @state.undo()
+      :redo => @state.redo()
+    }
+  }
+
+  <main on.keydown={press(event)}>
+    children()
     <section class="hall" class.solved={@state.misses == 0}>
       <hgroup><h2>{puzzle.title}</h2><p>{puzzle.source}</p></hgroup>
       <p class="tally" role="status">
@@ -23,7 +44,7 @@ pub view PuzzleScreen(puzzle: Puzzle) {
       <Stage game={@state} time={@show.stage_time}/>
       <p class="how">"Press a bell to turn it. Drag it to move it. Leave no note out of reach."</p>
     </section>
-    <Controls playback={@show}/>
+    <Controls game={@state} playback={@show}/>
     <Score performance={@state.performance} playhead={@show.playhead}/>
   </main>
 }

@@ -85,3 +85,10 @@ pub fn Rack.move(edit self, from: Int, to: Int) {
   hung = @places.remove(from)
   @places.insert(to, hung)
 }
+
+// Hangs the bells as they were at some other time. It does nothing if they aren't this rack's.
+pub fn Rack.rehang(edit self, places: [HungBell]) {
+  claim @places == if (old self).has_same_bells(places) { places } else { old @places }
+
+  if @has_same_bells(places) { @places = places }
+}

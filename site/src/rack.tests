@@ -21,3 +21,11 @@ test "a bell moves either way, and the others slide along" {
 test "a bell needs two notes that are a third apart" {
   expect Rack.parse(each("C4", "C4/C4", "C4/G4", "C4/X")) is none
 }
+
+test "a rack can't be rehung with a bell missing, doubled or retuned" {
+  var rack = rack_of("C4/E4 D4/F4")
+  rack.rehang(rack_of(each("C4/E4", "C4/E4 E4/C4", "C4/E4 D4/F♯4", "C4/E4 D4/F4 D4/F4")).places)
+  expect rack == rack_of("C4/E4 D4/F4")
+  rack.rehang(rack_of("F4/D4 C4/E4").places)
+  expect rack == rack_of("F4/D4 C4/E4")
+}
