@@ -1,11 +1,41 @@
+import icons { Icon }
+import router
+import site
+import ./progress
+import ./puzzle { Puzzle }
 import ./puzzle_screen { PuzzleScreen }
 import ./songbook
 import ./speaker { Speaker, WebAudio }
+import ./tune_list { TuneList }
+
+const config = site.Config { base: "./" }
 
 with Speaker = WebAudio {}
 
+// This is chosen once, as the page opens, so that solving it doesn't whisk it away.
+var first_unsolved: Puzzle =
+  songbook.puzzles.first_where(it => not progress.was_solved(it)) else songbook.puzzles[0]
+
+live puzzle = songbook.find(router.query("tune") else "") else @first_unsolved
+
 view Page() {
-  <PuzzleScreen puzzle={songbook.puzzles[0]}>
-    <header><h1>"Bells With Two Voices"</h1></header>
-  </PuzzleScreen>
+  <title>"{@puzzle.title} · Bells With Two Voices"</title>
+  <PuzzleScreen key={@puzzle.id} puzzle={@puzzle}><Header/></PuzzleScreen>
+}
+
+view Header() {
+  var is_choosing = false
+  live solved = songbook.puzzles.count(it => progress.was_solved(it))
+
+  <header>
+    <h1>"Bells With Two Voices"</h1>
+    <button id="tunes" class="ghost" on.click={@is_choosing = true}>
+      <Icon name={icons.list_music}/>
+      "Tunes "
+      <small>"{@solved}/{songbook.puzzles.size}"</small>
+    </button>
+  </header>
+  if @is_choosing {
+    <TuneList current_id={@puzzle.id} on.close={@is_choosing = false}/>
+  }
 }

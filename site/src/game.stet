@@ -3,6 +3,7 @@ import extra/undo { History }
 import ./chime
 import ./performance { Performance }
 import ./piece { Strike }
+import ./progress
 import ./puzzle { Puzzle }
 import ./rack { Bell, Rack, Ringer }
 import ./speaker { Speaker }
@@ -10,7 +11,7 @@ import ./speaker { Speaker }
 const seconds_between_voices = 0.18
 
 pub helper game(puzzle: Puzzle, on.change) {
-  pub var rack = puzzle.first_rack
+  pub var rack = progress.rack_for(puzzle)
   pub var history = History<Rack>.new()
   pub live performance = Performance(puzzle.played_on(@rack))
   pub live misses = @performance.misses()
@@ -20,31 +21,36 @@ pub helper game(puzzle: Puzzle, on.change) {
   pub fn turn(bell: Bell) {
     place = place_of(bell)
     @history.change(edit @rack, it => it.turn(place))
-    on.change()
+    changed()
     sound(bell, :amber)
     sound(bell, :jade, start: seconds_between_voices)
   }
 
   pub fn move(from: Int, to: Int) {
     @history.change(edit @rack, it => it.move(from, to))
-    on.change()
+    changed()
   }
 
   pub fn start_over() {
     @history.change(edit @rack, it => it.rehang(puzzle.first_rack.places))
-    on.change()
+    changed()
   }
 
   pub fn undo() {
-    if @history.undo(edit @rack) { on.change() }
+    if @history.undo(edit @rack) { changed() }
   }
 
   pub fn redo() {
-    if @history.redo(edit @rack) { on.change() }
+    if @history.redo(edit @rack) { changed() }
   }
 
   pub fn sound(bell: Bell, ringer: Ringer, start: F64 = 0.0) {
     Speaker.ring([chime.of_strike(@rack, Strike { ringer, place: place_of(bell) }, start: start)])
+  }
+
+  fn changed() {
+    progress.save(puzzle, @rack, @misses == 0)
+    on.change()
   }
 
   fn place_of(bell: Bell) -> Int {

@@ -40,6 +40,11 @@ pub helper playback(performance: Performance, seconds_per_tick: F64) {
     (@playing, @playhead) = (none, none)
   }
 
+  task hush_on_leaving {
+    _leaving = on_exit(() => Speaker.hush())
+    await until false
+  }
+
   task follow_the_clock {
     run while @playing is not none
 

@@ -16,7 +16,7 @@ hgroup { position: absolute; top: 1rem; left: 1.4rem; max-width: 11rem }
 h2 { font: 500 1.55rem/1.1 var(--font-heading) }
 hgroup p, .how, .tally { margin: 0; color: var(--faded); font-size: 0.85rem }
 
-.tally { position: absolute; top: 1rem; right: 1.4rem; text-align: right }
+.outcome { position: absolute; top: 1rem; right: 1.4rem; display: grid; gap: 0.5rem; text-align: right }
 .tally b { display: block; color: var(--silent); font: 500 1.55rem/1.1 var(--font-heading) }
 .solved .tally b { color: var(--gold) }
 

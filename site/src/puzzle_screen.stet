@@ -1,9 +1,11 @@
+import icons { Icon }
 import widgets/shortcuts { Command }
 import ./controls { Controls }
 import ./game { game }
 import ./playback { playback }
 import ./puzzle { Puzzle }
 import ./score { Score }
+import ./songbook
 import ./stage { Stage }
 
 pub type Shortcut = perform | undo | redo
@@ -34,17 +36,26 @@ pub view PuzzleScreen(puzzle: Puzzle, children: view()) {
     children()
     <section class="hall" class.solved={@state.misses == 0}>
       <hgroup><h2>{puzzle.title}</h2><p>{puzzle.source}</p></hgroup>
-      <p class="tally" role="status">
-        if @state.misses == 0 {
-          <b>"Every note"</b>" is in reach"
-        } else {
-          <b>"{@state.misses} silent"</b>" of {puzzle.tune.notes().size} notes"
-        }
-      </p>
+      <Outcome puzzle={puzzle} misses={@state.misses}/>
       <Stage game={@state} time={@show.stage_time}/>
       <p class="how">"Press a bell to turn it. Drag it to move it. Leave no note out of reach."</p>
     </section>
     <Controls game={@state} playback={@show}/>
     <Score performance={@state.performance} playhead={@show.playhead}/>
   </main>
+}
+
+view Outcome(puzzle: Puzzle, misses: Int) {
+  <div class="outcome">
+    <p class="tally" role="status">
+      if misses == 0 {
+        <b>"Every note"</b>" is in reach"
+      } else {
+        <b>"{misses} silent"</b>" of {puzzle.tune.notes().size} notes"
+      }
+    </p>
+    if misses == 0 and songbook.id_after(puzzle.id) is some(next) {
+      <a class="button" href="?tune={next}">"Next tune"<Icon name={icons.arrow_right}/></a>
+    }
+  </div>
 }

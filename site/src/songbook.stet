@@ -175,6 +175,13 @@ pub const puzzles: List<Puzzle> = [
   },
 ]
 
+pub fn find(id: Str) -> Puzzle? { puzzles.first_where(puzzle => puzzle.id == id) }
+
+pub fn id_after(id: Str) -> Text? {
+  index = try puzzles.find_where(puzzle => puzzle.id == id)
+  puzzles.get(index + 1)?.id
+}
+
 fn read_rack(text: Str) -> Rack {
   Rack.parse(text) else panic("a rack in the songbook is misspelled")
 }

@@ -1,0 +1,29 @@
+// What the browser remembers: how each rack was left, and which tunes have ever been solved.
+import json { Json }
+import storage
+import ./puzzle { Puzzle }
+import ./rack { HungBell, Rack }
+
+data Attempt is Json { places: List<HungBell> = [], was_solved: Bool = false }
+
+data Progress is Json { attempts: Map<Text, Attempt> = Map() }
+
+live saved = storage.slot("bells-with-two-voices", Progress {})
+
+pub fn was_solved(puzzle: Puzzle) -> Bool {
+  @saved.value.attempts.get(puzzle.id)?.was_solved else false
+}
+
+pub fn rack_for(puzzle: Puzzle) -> Rack {
+  var rack = puzzle.first_rack
+  if @saved.value.attempts.get(puzzle.id) is some(attempt) { rack.rehang(attempt.places) }
+  rack
+}
+
+pub fn save(puzzle: Puzzle, rack: Rack, is_solved: Bool) {
+  @saved.change(it => {
+    edit attempt = it.attempts.get_or_insert(puzzle.id, Attempt {})
+    attempt.places = rack.places
+    if is_solved { attempt.was_solved = true }
+  })
+}

@@ -1,0 +1,57 @@
+import test_tabs { BrowserTab, css, open_blank_tab, open_tab, role }
+import ./helpers { rack_of }
+import ./page_helpers { QuietSpeaker, ambers_notes, tally }
+import ./speaker { Speaker }
+
+with test_tabs, Speaker = QuietSpeaker {}
+
+// Amber is left with D, E, F and G in a row, and Jade with C and A.
+fn solve_twinkle(tab: BrowserTab) {
+  tab.click("Turn the C4–E4 bell")
+  tab.drag("Turn the B3–D4 bell", "Turn the C4–E4 bell")
+}
+
+test "solving a tune marks it for good, and offers the next" {
+  tab = open_tab("/")
+  expect not tab.is_visible("Next tune") and tab.is_visible("Tunes 0/12")
+  solve_twinkle(tab)
+  expect tally(tab) == "Every note is in reach" and tab.is_visible("Tunes 1/12")
+  tab.click("Next tune")
+  expect tab.is_visible("London Bridge") and tab.is_disabled("Undo")
+  tab.back()
+  expect tab.is_visible("Twinkle, Twinkle") and tally(tab) == "Every note is in reach"
+  tab.click("Start over")
+  tab.click("Tunes 1/12")
+  expect tab.texts(css("a.solved")) == ["1. Twinkle, Twinkle 4 bells · Solved"]
+  expect open_tab("/").is_visible("London Bridge")
+}
+
+test "each tune's rack is kept, even when two tabs are in use" {
+  (first, second) = (open_tab("/"), open_tab("/?tune=ode-to-joy"))
+  first.click("Turn the C4–E4 bell")
+  second.click("Turn the D4–F4 bell")
+  first.reload()
+  second.reload()
+  expect ambers_notes(first) == "E4 F4 D4 G4" and ambers_notes(second) == "D4 G3 E4 A3"
+  expect first.is_visible("Tunes 0/12")
+}
+
+test "choosing another tune silences the one that's playing" {
+  tab = open_tab("/")
+  tab.click("Perform")
+  hushes = Speaker.hush.calls.size
+  tab.click("Tunes 0/12")
+  tab.click(css("a", showing: "Frère Jacques"))
+  expect Speaker.hush.calls.size == hushes + 1
+  expect tab.is_visible("Perform") and not tab.is_visible(role(:dialog))
+  expect tab.texts(css(".pace")) == ["Jade walks 1 place a beat", "Amber walks 2 places a beat"]
+}
+
+test "a save that's damaged or has other bells is ignored, and so is an unknown tune" {
+  var attempts = Map<Text, Attempt>()
+  attempts["twinkle"] = Attempt { places: rack_of("C4/E4 C4/E4").places }
+  tab = open_blank_tab()
+  tab.store(:local, "bells-with-two-voices", each(json.encode(Progress { attempts }), "[1,"))
+  tab.visit("/?tune=nonsense")
+  expect ambers_notes(tab) == "C4 F4 D4 G4"
+}

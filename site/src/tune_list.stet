@@ -1,0 +1,49 @@
+import icons { Icon }
+import widgets/dialog { Dialog }
+import ./progress
+import ./puzzle { Puzzle }
+import ./songbook
+import ./tune { Tune }
+
+pub view TuneList(current_id: Str, on.close) {
+  <Dialog class="tunes" aria-label="Tunes" on.close={on.close()}>
+    <header>
+      <h2>"Choose a tune"</h2>
+      <button class="ghost icon" aria-label="Close" on.click={on.close()}>
+        <Icon name={icons.x}/>
+      </button>
+    </header>
+    <ol>
+      for index, puzzle in songbook.puzzles {
+        <li>
+          <a
+            href="?tune={puzzle.id}"
+            class.solved={progress.was_solved(puzzle)}
+            aria-current={if puzzle.id == current_id { "page" }}
+            on.click={on.close()}
+          >
+            <Outline tune={puzzle.tune}/>
+            <b>"{index + 1}. {puzzle.title}"</b>
+            <small>
+              "{puzzle.first_rack.places.size} bells"
+              if progress.was_solved(puzzle) { " · Solved" }
+            </small>
+          </a>
+        </li>
+      }
+    </ol>
+  </Dialog>
+}
+
+// The shape of a melody, in a box that's 20 semitones high.
+view Outline(tune: Tune) {
+  notes = tune.notes()
+  pitches = notes.map(note => note.pitch)
+  middle = ((pitches.min() else 0) + (pitches.max() else 0)) / 2
+
+  <svg viewBox="0 -10 {tune.ticks.size} 20" preserveAspectRatio="none" aria-hidden="true">
+    for note in notes {
+      <rect x={note.tick} y={middle - note.pitch - 1} width={F64(note.length) - 0.3} height="2"/>
+    }
+  </svg>
+}
