@@ -21,6 +21,7 @@ pub view Controls(game: game, playback: playback) {
       <Icon name={icons.ear}/>
       "Hear the whole tune"
     </button>
+    <p>"Press a bell to turn it. Drag it to move it."</p>
     <div class="tools">
       <Tool
         label="Undo"

@@ -1,6 +1,7 @@
 // How the ringers and the bells look at a moment of a performance. Times are in ticks.
 import math { tau }
 import ./performance { Cue }
+import ./pitch { Pitch }
 import ./rack { Ringer }
 
 const swing_ticks = 0.7
@@ -27,4 +28,11 @@ pub fn swing(cues: [Cue], ringer: Ringer, time: F64?) -> F64 {
   strokes = cues.filter(cue => cue.strike?.ringer == ringer)
   nearest = strokes.map(cue => (F64(cue.tick) - now).abs()).min() else return 0.0
   max(1.0 - nearest / swing_ticks, 0.0).pow(2.0)
+}
+
+// The note that should be sounding now, if it was missed.
+pub fn missed_note(cues: [Cue], time: F64?) -> Pitch? {
+  now = try time
+  cue = try cues.last_where(cue => F64(cue.tick) <= now)
+  if cue.strike is none { cue.pitch } else { none }
 }

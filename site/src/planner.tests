@@ -1,7 +1,5 @@
-import random
-import ./helpers { piece_of }
-import ./rack { Bell, HungBell, Rack, Ringer }
-import ./tune { Note, Tune }
+import ./helpers { piece_of, random_piece }
+import ./tune { Note }
 
 // Writes A for each note of Amber's, J for each of Jade's, and a dot for each that's missed.
 fn division(piece: Piece) -> Text {
@@ -80,22 +78,6 @@ fn fewest_misses(piece: Piece, notes: [Note], amber: LastStrike?, jade: LastStri
 fn has_time(last: LastStrike?, next: LastStrike, pace: Int) -> Bool {
   from = last else return true
   F64((next.place - from.place).abs()) <= F64(pace) * (next.beat - from.beat)
-}
-
-// The pitches are few, so that bells often share one.
-fn random_piece(seed: Int) -> Piece {
-  var rng = random.new(seed), places = List<HungBell>(), tune = Tune { ticks: [] }
-  for _ in 0..rng.between(1, 6) {
-    center = rng.between(60, 63)
-    places.push(HungBell { bell: Bell { center, edge: center + 3 }, is_turned: rng.chance(0.5) })
-  }
-
-  for _ in 0..rng.between(1, 10) { tune.add(rng.between(60, 66), rng.between(1, 3)) }
-  Piece {
-    rack: Rack(places),
-    tune,
-    paces: Paces { amber: rng.between(1, 3), jade: rng.between(1, 2) },
-  }
 }
 
 test "it misses as few as trying every division does" (seed: Int) {

@@ -1,7 +1,7 @@
 // Plays a performance. The sound is handed to the speaker all at once, so that it keeps exact time,
 // and the picture follows the clock.
 import ./chime
-import ./performance { Performance }
+import ./performance { Cue, Performance }
 import ./speaker { Speaker }
 
 // In a preview the whole tune is heard, and the ringers stand still.
@@ -22,6 +22,10 @@ pub helper playback(performance: Performance, seconds_per_tick: F64) {
   // The moment that the ringers are acting out, if any.
   pub live stage_time = if @program is some(:preview) { none } else { @playhead }
 
+  // The note that the playhead has been left on, while nothing is playing.
+  pub live inspected =
+    performance.cues().first_where(cue => @playing is none and @playhead == F64(cue.tick))
+
   pub fn toggle(chosen: Program) {
     was_playing = @program == chosen
     stop()
@@ -38,6 +42,15 @@ pub helper playback(performance: Performance, seconds_per_tick: F64) {
   pub fn stop() {
     Speaker.hush()
     (@playing, @playhead) = (none, none)
+  }
+
+  // Freezes the performance at one note.
+  pub fn inspect(cue: Cue) {
+    stop()
+    @playhead = F64(cue.tick)
+    if cue.strike is some(strike) {
+      Speaker.ring([chime.of_strike(performance.piece.rack, strike)])
+    }
   }
 
   task hush_on_leaving {

@@ -74,3 +74,21 @@ test "the picture catches up with the sound after the tab was hidden" {
   wait(100ms)
   expect tab.name_of(css(".note.current")) == "F4 on beat 9, Amber"
 }
+
+test "pressing a note shows that moment and explains it, until the rack changes" {
+  tab = open_tab("/")
+  tab.click("Perform")
+  tab.click("G4 on beat 3, silent")
+  wait(2s)
+  expect tab.texts(css(".caption")) == [
+    "G4 on beat 3 is silent. To get there from C4, Amber would have to walk 3 places in 1 beat.",
+  ]
+
+  expect position_of(tab, "amber") == 1.0 and tab.texts(css(".voice.missed")) == ["G4"]
+  expect Speaker.ring.calls.size == 1
+  tab.click("A4 on beat 5, Jade")
+  expect names_of(Speaker.ring.calls[1].args.chimes) == "A4"
+  expect tab.count(css(".voice.missed")) == 0
+  tab.click("Turn the F4–A4 bell")
+  expect tab.has_text(css(".caption"), "Hang the bells so that no note is missed.")
+}

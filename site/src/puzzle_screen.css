@@ -14,10 +14,10 @@
 
 hgroup { position: absolute; top: 1rem; left: 1.4rem; max-width: 11rem }
 h2 { font: 500 1.55rem/1.1 var(--font-heading) }
-hgroup p, .how, .tally { margin: 0; color: var(--faded); font-size: 0.85rem }
+hgroup p, .tally { margin: 0; color: var(--faded); font-size: 0.85rem }
 
 .outcome { position: absolute; top: 1rem; right: 1.4rem; display: grid; gap: 0.5rem; text-align: right }
 .tally b { display: block; color: var(--silent); font: 500 1.55rem/1.1 var(--font-heading) }
 .solved .tally b { color: var(--gold) }
 
-.how { margin-top: 1rem; padding-inline: 1rem; text-align: center; text-wrap: balance }
+.caption { margin: 1rem 0 0; font-size: 0.95rem; padding-inline: 1rem; text-align: center; text-wrap: balance }

@@ -1,5 +1,6 @@
 import icons { Icon }
 import widgets/shortcuts { Command }
+import ./commentary
 import ./controls { Controls }
 import ./game { game }
 import ./playback { playback }
@@ -23,6 +24,15 @@ pub view PuzzleScreen(puzzle: Puzzle, children: view()) {
   live show = playback(@state.performance, puzzle.seconds_per_tick())
   var keys = shortcuts.Listener()
 
+  fn caption() -> Text {
+    if @show.inspected is some(cue) { return commentary.about(@state.performance, cue) }
+    if @state.misses == 0 {
+      "Between them, Amber and Jade can now perform the whole tune."
+    } else {
+      puzzle.advice
+    }
+  }
+
   fn press(key: KeyEvent) {
     shortcut = @keys.press(key, commands) else return
     match shortcut {
@@ -38,10 +48,14 @@ pub view PuzzleScreen(puzzle: Puzzle, children: view()) {
       <hgroup><h2>{puzzle.title}</h2><p>{puzzle.source}</p></hgroup>
       <Outcome puzzle={puzzle} misses={@state.misses}/>
       <Stage game={@state} time={@show.stage_time}/>
-      <p class="how">"Press a bell to turn it. Drag it to move it. Leave no note out of reach."</p>
+      <p class="caption" role="status">{caption()}</p>
     </section>
     <Controls game={@state} playback={@show}/>
-    <Score performance={@state.performance} playhead={@show.playhead}/>
+    <Score
+      performance={@state.performance}
+      playhead={@show.playhead}
+      on.choose={@show.inspect(value)}
+    />
   </main>
 }
 

@@ -79,3 +79,10 @@
   font-weight: 700;
   line-height: 1;
 }
+
+.voice.missed {
+  border: 2px dashed var(--silent);
+  background: var(--ink);
+  color: var(--silent);
+  box-shadow: 0 0 16px var(--silent);
+}

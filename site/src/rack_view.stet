@@ -3,11 +3,12 @@ import extra/sortable { Sortable }
 import ./bell_picture { BellPicture }
 import ./game { game }
 import ./motion
-import ./pitch
+import ./pitch { Pitch }
 import ./rack { Bell, HungBell, Rack, Ringer }
 
 pub view RackView(game: game, time: F64?) {
   live cues = game.performance.cues()
+  live missed = motion.missed_note(@cues, time)
 
   <div class="rack">
     <div class="post left"></div>
@@ -23,15 +24,20 @@ pub view RackView(game: game, time: F64?) {
     >
       view row(hung) {
         place = game.rack.place_of(hung.bell) else return
-        <Place game={game} hung={hung} ringing={motion.ringing(@cues, place, time)}/>
+        <Place
+          game={game}
+          hung={hung}
+          ringing={motion.ringing(@cues, place, time)}
+          missed={@missed}
+        />
       }
     </Sortable>
   </div>
 }
 
-view Place(game: game, hung: HungBell, ringing: motion.Ringing?) {
+view Place(game: game, hung: HungBell, ringing: motion.Ringing?, missed: Pitch?) {
   <div class="place">
-    <Voice hung={hung} ringer={:jade} on.press={game.sound(hung.bell, :jade)}/>
+    <Voice hung={hung} ringer={:jade} missed={missed} on.press={game.sound(hung.bell, :jade)}/>
     <button
       class="plain turn"
       aria-label="Turn the {hung.bell.name()} bell"
@@ -39,16 +45,17 @@ view Place(game: game, hung: HungBell, ringing: motion.Ringing?) {
     >
       <BellPicture hung={hung} size={size_of(hung.bell, game.rack)} ringing={ringing}/>
     </button>
-    <Voice hung={hung} ringer={:amber} on.press={game.sound(hung.bell, :amber)}/>
+    <Voice hung={hung} ringer={:amber} missed={missed} on.press={game.sound(hung.bell, :amber)}/>
   </div>
 }
 
 // The note that a bell gives to one ringer.
-view Voice(hung: HungBell, ringer: Ringer, on.press) {
+view Voice(hung: HungBell, ringer: Ringer, missed: Pitch?, on.press) {
   note = pitch.name(hung.facing(ringer))
 
   <button
     class="plain voice by-{ringer.name}"
+    class.missed={missed == hung.facing(ringer)}
     aria-label="Hear {ringer.title}'s {note}"
     on.click={on.press()}
   >

@@ -4,7 +4,7 @@ import ./pitch
 import ./tune
 import ./walks { Walks }
 
-pub view Score(performance: Performance, playhead: F64?) {
+pub view Score(performance: Performance, playhead: F64?, on.choose: Cue) {
   live cues = performance.cues()
   live pitches = performance.piece.tune.pitches()
   live current = @cues.last_where(cue => playhead is some(time) and F64(cue.tick) <= time)?.tick
@@ -22,6 +22,7 @@ pub view Score(performance: Performance, playhead: F64?) {
             cue={cue}
             row={@pitches.count(other => other > cue.pitch)}
             is_current={@current == cue.tick}
+            on.press={on.choose(cue)}
           />
         }
       </div>
@@ -33,7 +34,7 @@ pub view Score(performance: Performance, playhead: F64?) {
   </section>
 }
 
-view NoteMark(cue: Cue, row: Int, is_current: Bool) {
+view NoteMark(cue: Cue, row: Int, is_current: Bool, on.press) {
   ringer = cue.strike?.ringer
   player = ringer?.title else "silent"
 
@@ -47,6 +48,7 @@ view NoteMark(cue: Cue, row: Int, is_current: Bool) {
     style.--length={cue.length}
     style.--row={row}
     aria-label="{pitch.name(cue.pitch)} on beat {tune.beat_name(cue.tick)}, {player}"
+    on.click={on.press()}
   >
     {pitch.name(cue.pitch)}
   </button>

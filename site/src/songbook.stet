@@ -9,7 +9,7 @@ pub const puzzles: List<Puzzle> = [
     id: "twinkle",
     title: "Twinkle, Twinkle",
     source: "French folk tune",
-    advice: "Amber can't get from C to G in one beat. Could Jade take one of them?",
+    advice: "Each ringer can only strike the notes that face them. Hang the bells so that no note is missed.",
     beats_a_minute: 104,
     paces: Paces { amber: 1, jade: 1 },
     first_rack: read_rack("C4/E4 F4/A4 D4/B3 G4/B4"),

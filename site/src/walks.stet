@@ -8,7 +8,9 @@ pub view Walks(performance: Performance) {
   piece = performance.piece
   (ticks, last_step) = (performance.route.size, piece.floor_size() - 1)
 
-  <p>"Their walks, with the leftmost bell on top. A cross is a bell that nobody got to."</p>
+  <p>
+    "Their walks, with the leftmost bell on top. A cross is a bell that nobody got to. Press a note to see why."
+  </p>
   <div class="chart" role="img" aria-label="The ringers' walks" style.--steps={last_step}>
     <svg viewBox="0 0 {ticks} {last_step}" preserveAspectRatio="none">
       for place in 0..piece.rack.places.size {
