@@ -90,3 +90,17 @@ test "a drag that's abandoned changes nothing" {
   tab.pointer_up()
   expect ambers_notes(tab) == "C4 F4 D4 G4" and tab.is_disabled("Undo")
 }
+
+test "a hint names a bell and lights it, and goes when the rack changes" {
+  tab = open_tab("/")
+  tab.click("G4 on beat 3, silent")
+  tab.click("Hint")
+  expect tab.has_text(css(".caption"), "Try moving the B3–D4 bell to the far left.")
+  expect tab.name_of(css(".hinted")) == "Turn the B3–D4 bell"
+  tab.drag("Turn the B3–D4 bell", "Turn the C4–E4 bell")
+  expect tab.count(css(".hinted")) == 0
+  tab.click("Hint")
+  expect tab.has_text(css(".caption"), "Try turning the C4–E4 bell.")
+  tab.click(css(".hinted"))
+  expect tally(tab) == "Every note is in reach" and tab.is_disabled("Hint")
+}

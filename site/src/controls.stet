@@ -24,6 +24,15 @@ pub view Controls(game: game, playback: playback) {
     <p>"Press a bell to turn it. Drag it to move it."</p>
     <div class="tools">
       <Tool
+        label="Hint"
+        icon={icons.lightbulb}
+        disabled={game.misses == 0}
+        on.click={
+          playback.stop()
+          game.ask_for_hint()
+        }
+      />
+      <Tool
         label="Undo"
         icon={icons.undo_2}
         disabled={not game.history.can_undo()}

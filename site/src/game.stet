@@ -1,6 +1,7 @@
 // The state of one puzzle while it's being played.
 import extra/undo { History }
 import ./chime
+import ./hints { Hint }
 import ./performance { Performance }
 import ./piece { Strike }
 import ./progress
@@ -13,6 +14,7 @@ const seconds_between_voices = 0.18
 pub helper game(puzzle: Puzzle, on.change) {
   pub var rack = progress.rack_for(puzzle)
   pub var history = History<Rack>.new()
+  pub var hint: Hint? = none
   pub live performance = Performance(puzzle.played_on(@rack))
   pub live misses = @performance.misses()
   pub live is_at_start = @rack == puzzle.first_rack
@@ -44,11 +46,14 @@ pub helper game(puzzle: Puzzle, on.change) {
     if @history.redo(edit @rack) { changed() }
   }
 
+  pub fn ask_for_hint() { @hint = hints.next(puzzle, @rack) }
+
   pub fn sound(bell: Bell, ringer: Ringer, start: F64 = 0.0) {
     Speaker.ring([chime.of_strike(@rack, Strike { ringer, place: place_of(bell) }, start: start)])
   }
 
   fn changed() {
+    @hint = none
     progress.save(puzzle, @rack, @misses == 0)
     on.change()
   }

@@ -26,6 +26,10 @@ pub view PuzzleScreen(puzzle: Puzzle, children: view()) {
 
   fn caption() -> Text {
     if @show.inspected is some(cue) { return commentary.about(@state.performance, cue) }
+    if @state.hint is some(hint) {
+      return "{hint.words(@state.rack)} It's a step toward one answer, and may not help at once."
+    }
+
     if @state.misses == 0 {
       "Between them, Amber and Jade can now perform the whole tune."
     } else {

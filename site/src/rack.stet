@@ -1,5 +1,6 @@
 // The bells, and the two things that a player can do to them: turn one, and move one.
 import json { Json }
+import random { Rng }
 import ./pitch { Pitch }
 
 // Amber walks in front of the rack, and Jade behind it.
@@ -91,4 +92,14 @@ pub fn Rack.rehang(edit self, places: [HungBell]) {
   claim @places == if (old self).has_same_bells(places) { places } else { old @places }
 
   if @has_same_bells(places) { @places = places }
+}
+
+pub fn Rack.shuffled(self, edit rng: Rng) -> Rack {
+  var rack = self
+  for place in 0..@places.size {
+    rack.move(rng.between(place, @places.size - 1), place)
+    if rng.chance(0.5) { rack.turn(place) }
+  }
+
+  rack
 }

@@ -63,6 +63,7 @@
 .place { display: grid; justify-items: center; width: var(--place) }
 .turn { display: block; width: 100%; padding: 0; cursor: inherit }
 .turn:hover { background: none; filter: brightness(1.15) }
+.turn.hinted { filter: brightness(1.25) drop-shadow(0 0 10px var(--paper)) }
 
 .voice {
   display: grid;

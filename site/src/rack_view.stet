@@ -40,6 +40,7 @@ view Place(game: game, hung: HungBell, ringing: motion.Ringing?, missed: Pitch?)
     <Voice hung={hung} ringer={:jade} missed={missed} on.press={game.sound(hung.bell, :jade)}/>
     <button
       class="plain turn"
+      class.hinted={game.hint?.bell == hung.bell}
       aria-label="Turn the {hung.bell.name()} bell"
       on.click={game.turn(hung.bell)}
     >
