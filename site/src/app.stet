@@ -1,6 +1,7 @@
 import icons { Icon }
 import router
 import site
+import ./composer
 import ./progress
 import ./puzzle { Puzzle }
 import ./puzzle_screen { PuzzleScreen }
@@ -16,7 +17,8 @@ with Speaker = WebAudio {}
 var first_unsolved: Puzzle =
   songbook.puzzles.first_where(it => not progress.was_solved(it)) else songbook.puzzles[0]
 
-live puzzle = songbook.find(router.query("tune") else "") else @first_unsolved
+live asked_for = router.query("tune") else ""
+live puzzle = songbook.find(@asked_for) else composer.find(@asked_for) else @first_unsolved
 
 view Page() {
   <title>"{@puzzle.title} · Bells With Two Voices"</title>

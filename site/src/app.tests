@@ -104,3 +104,13 @@ test "a hint names a bell and lights it, and goes when the rack changes" {
   tab.click(css(".hinted"))
   expect tally(tab) == "Every note is in reach" and tab.is_disabled("Hint")
 }
+
+test "a new air's address gives a friend the same puzzle" {
+  tab = open_tab("/")
+  tab.click("Tunes 0/12")
+  tab.click("A new air")
+  expect tab.has_text(css("h2"), "Air No.") and not tab.is_visible("Choose a tune")
+  friend = open_tab(tab.address(), browser: "friend")
+  expect friend.texts(css(".note")) == tab.texts(css(".note"))
+  expect ambers_notes(friend) == ambers_notes(tab)
+}

@@ -1,6 +1,6 @@
 // Says in words who plays a note, or why nobody can.
 import ./performance { Cue, Performance }
-import ./piece { Strike, steps_per_place }
+import ./piece { Paces, Strike }
 import ./pitch
 import ./tune { ticks_per_beat }
 
@@ -22,22 +22,22 @@ pub fn about(performance: Performance, cue: Cue) -> Text {
 fn obstacle(performance: Performance, tick: Int, wanted: Strike) -> Text {
   who = wanted.ringer.title
   own = performance.cues().filter(cue => cue.strike?.ringer == wanted.ringer)
-  pace = performance.piece.paces.of(wanted.ringer)
+  paces = performance.piece.paces
   if own.last_where(cue => cue.tick < tick) is some(previous)
-      and overlong_walk(previous, wanted.place, tick, pace) is some(walk) {
+      and overlong_walk(previous, wanted.place, tick, paces) is some(walk) {
     return "To get there from {pitch.name(previous.pitch)}, {who} would have to walk {walk}."
   }
 
   next = own.first_where(cue => cue.tick > tick) else panic("the note was in reach")
-  walk = overlong_walk(next, wanted.place, tick, pace) else panic("the note was in reach")
+  walk = overlong_walk(next, wanted.place, tick, paces) else panic("the note was in reach")
   "To go on to {pitch.name(next.pitch)}, {who} would have to walk {walk}."
 }
 
 // Describes the walk between a cue's bell and a place, if there's too little time for it.
-fn overlong_walk(cue: Cue, place: Int, tick: Int, pace: Int) -> Text? {
+fn overlong_walk(cue: Cue, place: Int, tick: Int, paces: Paces) -> Text? {
   strike = try cue.strike
   (places, ticks) = ((strike.place - place).abs(), (cue.tick - tick).abs())
-  if places * steps_per_place <= pace * ticks { return none }
+  if paces.allow(strike.ringer, places, ticks) { return none }
   "{places.with_noun("place", "places")} in {beats(ticks)}"
 }
 

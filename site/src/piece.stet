@@ -16,6 +16,10 @@ pub fn Paces.of(self, ringer: Ringer) -> Pace {
   if ringer == :amber { @amber } else { @jade }
 }
 
+pub fn Paces.allow(self, ringer: Ringer, places: Int, ticks: Int) -> Bool {
+  places * steps_per_place <= @of(ringer) * ticks
+}
+
 // Where the ringers stand, in steps from the leftmost bell.
 pub data Stance { amber: Int, jade: Int }
 

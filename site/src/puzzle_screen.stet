@@ -8,6 +8,7 @@ import ./puzzle { Puzzle }
 import ./score { Score }
 import ./songbook
 import ./stage { Stage }
+import ./tune_list { NewAirButton }
 
 pub type Shortcut = perform | undo | redo
 
@@ -74,6 +75,8 @@ view Outcome(puzzle: Puzzle, misses: Int) {
     </p>
     if misses == 0 and songbook.id_after(puzzle.id) is some(next) {
       <a class="button" href="?tune={next}">"Next tune"<Icon name={icons.arrow_right}/></a>
+    } else if misses == 0 {
+      <NewAirButton/>
     }
   </div>
 }

@@ -31,3 +31,6 @@ svg { width: 100%; height: 2.4rem; margin-bottom: 0.4rem; fill: currentColor; op
 .solved svg { opacity: 1 }
 b { color: var(--paper); font: 500 1.05rem/1.2 var(--font-heading) }
 small { color: inherit }
+
+footer { display: flex; align-items: center; justify-content: space-between; margin-top: 1rem }
+footer p { margin: 0; color: var(--faded) }

@@ -1,9 +1,13 @@
 import icons { Icon }
+import router
 import widgets/dialog { Dialog }
+import ./composer
 import ./progress
 import ./puzzle { Puzzle }
 import ./songbook
 import ./tune { Tune }
+
+const air_count = 99_999
 
 pub view TuneList(current_id: Str, on.close) {
   <Dialog class="tunes" aria-label="Tunes" on.close={on.close()}>
@@ -32,7 +36,18 @@ pub view TuneList(current_id: Str, on.close) {
         </li>
       }
     </ol>
+    <footer>
+      <p>"Or have the page make up a tune, with a rack that can play it."</p>
+      <NewAirButton/>
+    </footer>
   </Dialog>
+}
+
+pub view NewAirButton() {
+  <button on.click={router.push("?tune={composer.id_of(1 + Random.below(air_count))}")}>
+    <Icon name={icons.dices}/>
+    "A new air"
+  </button>
 }
 
 // The shape of a melody, in a box that's 20 semitones high.
