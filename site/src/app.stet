@@ -2,6 +2,8 @@ import icons { Icon }
 import router
 import site
 import ./composer
+import ./controls { Tool }
+import ./help { Help }
 import ./progress
 import ./puzzle { Puzzle }
 import ./puzzle_screen { PuzzleScreen }
@@ -27,16 +29,19 @@ view Page() {
 
 view Header() {
   var is_choosing = false
+  var shows_help = false
   live solved = songbook.puzzles.count(it => progress.was_solved(it))
 
   <header>
     <h1>"Bells With Two Voices"</h1>
-    <button id="tunes" class="ghost" on.click={@is_choosing = true}>
+    <button class="ghost" on.click={@is_choosing = true}>
       <Icon name={icons.list_music}/>
       "Tunes "
       <small>"{@solved}/{songbook.puzzles.size}"</small>
     </button>
+    <Tool label="How to play" icon={icons.book_open} on.click={@shows_help = true}/>
   </header>
+  if @shows_help { <Help on.close={@shows_help = false}/> }
   if @is_choosing {
     <TuneList current_id={@puzzle.id} on.close={@is_choosing = false}/>
   }

@@ -114,3 +114,12 @@ test "a new air's address gives a friend the same puzzle" {
   expect friend.texts(css(".note")) == tab.texts(css(".note"))
   expect ambers_notes(friend) == ambers_notes(tab)
 }
+
+test "the help opens and closes, and its keys don't reach the puzzle" {
+  tab = open_tab("/")
+  tab.click("How to play")
+  expect tab.has_text(css("dialog"), "Perform, or stop")
+  tab.press("p")
+  tab.press("escape")
+  expect tab.count(css("dialog")) == 0 and tab.is_visible("Perform")
+}
