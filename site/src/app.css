@@ -8,6 +8,9 @@ header {
 h1 {
   margin-right: auto;
   color: var(--gold);
-  font: 500 clamp(1.1rem, 4vw, 1.4rem) var(--font-heading);
+  font: 500 clamp(1rem, 4.6vw, 1.4rem) var(--font-heading);
   letter-spacing: 0.02em;
 }
+
+button { padding-inline: 0.5rem }
+small { color: var(--faded) }

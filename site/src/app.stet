@@ -2,7 +2,6 @@ import icons { Icon }
 import router
 import site
 import ./composer
-import ./controls { Tool }
 import ./help { Help }
 import ./progress
 import ./puzzle { Puzzle }
@@ -39,7 +38,10 @@ view Header() {
       "Tunes "
       <small>"{@solved}/{songbook.puzzles.size}"</small>
     </button>
-    <Tool label="How to play" icon={icons.book_open} on.click={@shows_help = true}/>
+    <button class="ghost" aria-label="How to play" on.click={@shows_help = true}>
+      <Icon name={icons.book_open}/>
+      <span class="wide-only">"How to play"</span>
+    </button>
   </header>
   if @shows_help { <Help on.close={@shows_help = false}/> }
   if @is_choosing {

@@ -123,3 +123,22 @@ test "the help opens and closes, and its keys don't reach the puzzle" {
   tab.press("escape")
   expect tab.count(css("dialog")) == 0 and tab.is_visible("Perform")
 }
+
+test "the longest rack fits a phone, and the score follows the tune"
+    with Speaker = QuietSpeaker {} {
+  tab = open_tab("/?tune=mountain-king")
+  tab.resize(360, 740)
+  tab.set_reduced_motion(true)
+  expect not tab.overflows_horizontally(css("html"))
+  expect tab.bounding_boxes(css(".place")).all(box => box.x > 0.0 and box.x + box.width < 360.0)
+  tab.set_frame_rate(4)
+  tab.click("Perform")
+  wait(11s)
+  expect tab.texts(css(".note.current:last-child")) == ["G4"]
+  expect tab.bounding_box(css(".note.current")).x < 340.0
+}
+
+test "random use never breaks the page" {
+  set_time_limit(120s)
+  open_tab("/").run_random_steps(60)
+}

@@ -54,10 +54,9 @@ pub view Controls(game: game, playback: playback) {
   </div>
 }
 
-// On a phone there's only room for its icon.
-pub view Tool(label: Str, icon: icons.Drawing, ...button) {
-  <button class="ghost" aria-label={label} ...>
+view Tool(label: Str, icon: icons.Drawing, ...button) {
+  <button class="ghost" ...>
     <Icon name={icon}/>
-    <span class="wide-only">{label}</span>
+    {label}
   </button>
 }

@@ -21,3 +21,15 @@ hgroup p, .tally { margin: 0; color: var(--faded); font-size: 0.85rem }
 .solved .tally b { color: var(--gold) }
 
 .caption { margin: 1rem 0 0; font-size: 0.95rem; padding-inline: 1rem; text-align: center; text-wrap: balance }
+
+@media (width < 62rem) {
+  hgroup { position: static; max-width: none; min-height: 2.8rem; padding-inline: 0.9rem 8.5rem }
+  h2, .tally b { font-size: 1.2rem }
+  .outcome { display: contents }
+  .tally { position: absolute; top: 1rem; right: 0.9rem }
+
+  /* The caption keeps its height, so that the score stays put, and makes way for the next tune. */
+  .caption { min-height: 3lh; margin-top: 0.6rem; font-size: 0.85rem; align-content: center }
+  .solved .caption { padding-right: 9rem; text-align: left }
+  .onward { position: absolute; right: 0.9rem; bottom: 1rem }
+}

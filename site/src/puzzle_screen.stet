@@ -73,10 +73,14 @@ view Outcome(puzzle: Puzzle, misses: Int) {
         <b>"{misses} silent"</b>" of {puzzle.tune.notes().size} notes"
       }
     </p>
-    if misses == 0 and songbook.id_after(puzzle.id) is some(next) {
-      <a class="button" href="?tune={next}">"Next tune"<Icon name={icons.arrow_right}/></a>
-    } else if misses == 0 {
-      <NewAirButton/>
+    if misses == 0 {
+      <div class="onward">
+        if songbook.id_after(puzzle.id) is some(next) {
+          <a class="button" href="?tune={next}">"Next tune"<Icon name={icons.arrow_right}/></a>
+        } else {
+          <NewAirButton/>
+        }
+      </div>
     }
   </div>
 }

@@ -6,6 +6,10 @@ section {
   background: var(--panel);
 }
 
+@media (prefers-reduced-motion: no-preference) {
+  section { scroll-behavior: smooth }
+}
+
 .sheet {
   --tick-width: calc(100% / var(--ticks));
   /* The chart and the playhead are shifted by this, to line up with the notes' names. */

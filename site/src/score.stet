@@ -1,4 +1,5 @@
 // The tune from left to right, colored by who plays each note, and under it the ringers' walks.
+import browser
 import ./performance { Cue, Performance }
 import ./pitch
 import ./tune
@@ -9,7 +10,17 @@ pub view Score(performance: Performance, playhead: F64?, on.choose: Cue) {
   live pitches = performance.piece.tune.pitches()
   live current = @cues.last_where(cue => playhead is some(time) and F64(cue.tick) <= time)?.tick
 
-  <section aria-label="Score">
+  // On a narrow screen the score scrolls sideways, to keep the note that's sounding in the middle.
+  task follow_the_playhead {
+    restart on @current
+
+    tick = @current else return
+    pane = document.element("section#score")
+    along = F64(pane.scroll_width * tick) / F64(performance.route.size)
+    pane.scroll_left = along - F64(pane.client_width) / 2.0
+  }
+
+  <section id="score" aria-label="Score">
     <div
       class="sheet"
       class.quick={@cues.any(cue => cue.length == 1)}

@@ -1,6 +1,8 @@
 /* Everything on the stage is measured in --place, which is the room that one bell takes. */
 .stage {
-  --place: min(clamp(5.6rem, 12.5vh, 8.5rem), 100cqw / (var(--places) + 0.7));
+  --margins: 21rem;
+  --tallest: clamp(5.2rem, (100vh - 28rem) / 3.5, 9.5rem);
+  --place: min(var(--tallest), (100cqw - var(--margins)) / (var(--places) + 0.7));
   width: calc(var(--place) * var(--places));
   margin-inline: auto;
 }
@@ -44,3 +46,11 @@
 }
 
 .pace b { display: block; color: var(--voice); font: 600 1.1rem var(--font-heading) }
+
+/* Without room at the sides, the ringers' names go above and below the stage. */
+@media (width < 62rem) {
+  .stage { --margins: 0rem; padding-block: 1.8rem }
+  .pace { inset: auto 0 -2rem; width: auto; text-align: center }
+  .by-jade .pace { inset: -1.6rem 0 auto }
+  .pace b { display: inline }
+}
