@@ -32,6 +32,9 @@ main {
 .by-amber { --voice: var(--amber); --robe: #b9701f; --robe-shade: #8a4e14 }
 .by-jade { --voice: var(--jade); --robe: #2c8069; --robe-shade: #1d5b4b }
 
+.gilded { border: 1px solid var(--gold); background: var(--lacquer); color: var(--paper) }
+.gilded:hover { filter: brightness(1.2) }
+
 dialog { border-color: var(--rule); background: var(--panel); color: var(--paper) }
 dialog header { display: flex; align-items: center; justify-content: space-between }
 dialog h2 { color: var(--gold); font: 500 1.5rem var(--font-heading) }

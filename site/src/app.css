@@ -6,7 +6,7 @@ header {
 }
 
 h1 {
-  margin-right: auto;
+  margin: 0 auto 0 0;
   color: var(--gold);
   font: 500 clamp(1rem, 4.6vw, 1.4rem) var(--font-heading);
   letter-spacing: 0.02em;

@@ -16,7 +16,9 @@ hgroup { position: absolute; top: 1rem; left: 1.4rem; max-width: 11rem }
 h2 { font: 500 1.55rem/1.1 var(--font-heading) }
 hgroup p, .tally { margin: 0; color: var(--faded); font-size: 0.85rem }
 
-.outcome { position: absolute; top: 1rem; right: 1.4rem; display: grid; gap: 0.5rem; text-align: right }
+.onward { position: absolute; top: 45%; right: 1.4rem }
+
+.tally { position: absolute; top: 1rem; right: 1.4rem; text-align: right }
 .tally b { display: block; color: var(--silent); font: 500 1.55rem/1.1 var(--font-heading) }
 .solved .tally b { color: var(--gold) }
 
@@ -25,11 +27,10 @@ hgroup p, .tally { margin: 0; color: var(--faded); font-size: 0.85rem }
 @media (width < 62rem) {
   hgroup { position: static; max-width: none; min-height: 2.8rem; padding-inline: 0.9rem 8.5rem }
   h2, .tally b { font-size: 1.2rem }
-  .outcome { display: contents }
-  .tally { position: absolute; top: 1rem; right: 0.9rem }
+  .tally { right: 0.9rem }
 
   /* The caption keeps its height, so that the score stays put, and makes way for the next tune. */
   .caption { min-height: 3lh; margin-top: 0.6rem; font-size: 0.85rem; align-content: center }
   .solved .caption { padding-right: 9rem; text-align: left }
-  .onward { position: absolute; right: 0.9rem; bottom: 1rem }
+  .onward { inset: auto 0.9rem 1rem auto }
 }

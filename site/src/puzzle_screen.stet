@@ -65,22 +65,20 @@ pub view PuzzleScreen(puzzle: Puzzle, children: view()) {
 }
 
 view Outcome(puzzle: Puzzle, misses: Int) {
-  <div class="outcome">
-    <p class="tally" role="status">
-      if misses == 0 {
-        <b>"Every note"</b>" is in reach"
-      } else {
-        <b>"{misses} silent"</b>" of {puzzle.tune.notes().size} notes"
-      }
-    </p>
+  <p class="tally" role="status">
     if misses == 0 {
-      <div class="onward">
-        if songbook.id_after(puzzle.id) is some(next) {
-          <a class="button" href="?tune={next}">"Next tune"<Icon name={icons.arrow_right}/></a>
-        } else {
-          <NewAirButton/>
-        }
-      </div>
+      <b>"Every note"</b>" is in reach"
+    } else {
+      <b>"{misses} silent"</b>" of {puzzle.tune.notes().size} notes"
     }
-  </div>
+  </p>
+  if misses == 0 {
+    <div class="onward">
+      if songbook.id_after(puzzle.id) is some(next) {
+        <a class="button gilded" href="?tune={next}">"Next tune"<Icon name={icons.arrow_right}/></a>
+      } else {
+        <NewAirButton/>
+      }
+    </div>
+  }
 }

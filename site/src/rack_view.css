@@ -45,19 +45,28 @@
   box-shadow: none;
 }
 
-/* The handle lies across the bell's shank, with its grip to one side. */
+/* The grip is six dots beside the bell's shank. */
 .rack :global(.sortable-handle) {
+  --dot: radial-gradient(circle, var(--faded) 1.2px, transparent 1.6px);
   position: absolute;
   z-index: 1;
-  inset: var(--beam) 0 auto;
-  width: 100%;
+  inset: var(--beam) auto auto 0;
+  display: grid;
+  place-items: center;
+  width: 44%;
   min-width: 0;
-  height: max(1.3rem, var(--place) * 0.28);
+  height: max(1.3rem, var(--place) * 0.3);
   min-height: 0;
   margin: 0;
-  padding: 0 40% 0 0;
+  padding: 0;
   background: none;
-  color: var(--faded);
+}
+
+.rack :global(.sortable-handle)::before {
+  content: "";
+  width: 15px;
+  height: 10px;
+  background: var(--dot) 0 0 / 5px 5px;
 }
 
 .place { display: grid; justify-items: center; width: var(--place) }

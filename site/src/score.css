@@ -16,6 +16,8 @@ section {
   --indent: 0.55rem;
   position: relative;
   min-width: calc(var(--ticks) * 0.85rem);
+  /* A faint line marks each beat. */
+  background: linear-gradient(90deg, #ffffff0d 1px, transparent 0) 0 0 / calc(2 * var(--tick-width));
 }
 
 .sheet.quick { min-width: calc(var(--ticks) * 1.1rem) }
@@ -30,7 +32,7 @@ section {
   min-width: max-content;
   height: var(--note-height);
   min-height: 0;
-  padding: 0 0 0 min(0.3rem, (var(--length) - 1) * 0.3rem);
+  padding: 0 0 0 clamp(0rem, (var(--length) * var(--tick-width) - 1.3rem) / 2, 0.3rem);
   border: 1px solid transparent;
   border-radius: 0.3rem;
   background: var(--voice);

@@ -23,7 +23,7 @@ pub const puzzles: List<Puzzle> = [
     id: "london-bridge",
     title: "London Bridge",
     source: "English singing game",
-    advice: "Half a beat is too short for any walk, so a quick note needs the other ringer to answer it.",
+    advice: "Half a beat is too short to reach the next bell, so the ringers have to share quick notes.",
     beats_a_minute: 112,
     paces: Paces { amber: 1, jade: 1 },
     first_rack: read_rack("F4/D4 A4/C5 C4/E4 G4/B4"),

@@ -44,7 +44,10 @@ pub view TuneList(current_id: Str, on.close) {
 }
 
 pub view NewAirButton() {
-  <button on.click={router.push("?tune={composer.id_of(1 + Random.below(air_count))}")}>
+  <button
+    class="gilded"
+    on.click={router.push("?tune={composer.id_of(1 + Random.below(air_count))}")}
+  >
     <Icon name={icons.dices}/>
     "A new air"
   </button>
