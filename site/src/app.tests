@@ -142,3 +142,28 @@ test "random use never breaks the page" {
   set_time_limit(120s)
   open_tab("/").run_random_steps(60)
 }
+
+test "a finger turns a bell with a tap, and drags one by its grip unless it's interrupted" {
+  tab = open_tab("/")
+  tab.resize(390, 844)
+  tab.tap("Turn the C4–E4 bell")
+  tab.finger_down("Move the B3–D4 bell", 10.0, 10.0)
+  tab.finger_move(css(".rack"), 10.0, 40.0)
+  tab.cancel_touch()
+  wait(1s)
+  expect ambers_notes(tab) == "E4 F4 D4 G4"
+  tab.finger_down("Move the B3–D4 bell", 10.0, 10.0)
+  tab.finger_move(css(".rack"), 10.0, 40.0)
+  tab.finger_up()
+  expect ambers_notes(tab) == "D4 E4 F4 G4"
+}
+
+test "undoing while a bell is lifted still moves that bell" {
+  tab = open_tab("/")
+  tab.drag("Turn the G4–B4 bell", "Turn the C4–E4 bell")
+  tab.press_in("Move the F4–A4 bell", "space")
+  tab.press("right")
+  tab.press("ctrl+z")
+  tab.press("space")
+  expect ambers_notes(tab) == "C4 D4 G4 F4"
+}

@@ -92,3 +92,11 @@ test "pressing a note shows that moment and explains it, until the rack changes"
   tab.click("Turn the F4–A4 bell")
   expect tab.has_text(css(".caption"), "Hang the bells so that no note is missed.")
 }
+
+test "holding P down doesn't stop the performance that it began" {
+  tab = open_tab("/")
+  tab.key_down("p")
+  tab.key_repeat("p")
+  tab.key_up("p")
+  expect tab.is_visible("Stop") and Speaker.ring.calls.size == 1
+}

@@ -41,7 +41,7 @@ pub view PuzzleScreen(puzzle: Puzzle, children: view()) {
   fn press(key: KeyEvent) {
     shortcut = @keys.press(key, commands) else return
     match shortcut {
-      :perform => @show.toggle(:performance)
+      :perform => if not key.repeat { @show.toggle(:performance) }
       :undo => @state.undo()
       :redo => @state.redo()
     }

@@ -38,6 +38,7 @@
 .rack :global(.sortable) { display: flex; flex-wrap: nowrap; gap: 0; margin: 0; padding: 0 }
 
 .rack :global(.sortable-row) {
+  position: relative;
   gap: 0;
   padding: 0;
   border: 0;
@@ -45,14 +46,11 @@
   box-shadow: none;
 }
 
-/* The grip is six dots beside the bell's shank. */
+/* The grip goes beside the bell's shank. */
 .rack :global(.sortable-handle) {
-  --dot: radial-gradient(circle, var(--faded) 1.2px, transparent 1.6px);
   position: absolute;
   z-index: 1;
   inset: var(--beam) auto auto 0;
-  display: grid;
-  place-items: center;
   width: 44%;
   min-width: 0;
   height: max(1.3rem, var(--place) * 0.3);
@@ -60,13 +58,7 @@
   margin: 0;
   padding: 0;
   background: none;
-}
-
-.rack :global(.sortable-handle)::before {
-  content: "";
-  width: 15px;
-  height: 10px;
-  background: var(--dot) 0 0 / 5px 5px;
+  color: var(--faded);
 }
 
 .place { display: grid; justify-items: center; width: var(--place) }
