@@ -14,7 +14,7 @@ pub data Chime {
   pan: F64 = 0.0,
 }
 
-const stereo_width = 1.4
+const stereo_width = 0.9
 
 pub fn of_strike(rack: Rack, strike: Strike, start: F64 = 0.0) -> Chime {
   claim result.pitch == rack.places[strike.place].facing(strike.ringer)

@@ -17,8 +17,8 @@ data Partial { ratio: F64, level: F64, fade: F64 }
 // The first two are slightly apart, so that they beat as cast bronze does. The last ones are brief
 // and out of tune, and make the knock of the mallet.
 const center_partials: List<Partial> = [
-  Partial { ratio: 1.0, level: 0.7, fade: 0.6 },
-  Partial { ratio: 1.004, level: 0.25, fade: 0.7 },
+  Partial { ratio: 1.0, level: 0.8, fade: 0.48 },
+  Partial { ratio: 1.004, level: 0.16, fade: 0.55 },
   Partial { ratio: 2.0, level: 0.2, fade: 0.35 },
   Partial { ratio: 2.76, level: 0.26, fade: 0.2 },
   Partial { ratio: 4.07, level: 0.12, fade: 0.12 },
@@ -27,8 +27,8 @@ const center_partials: List<Partial> = [
 
 // A stroke near the edge is brighter, and doesn't last as long.
 const edge_partials: List<Partial> = [
-  Partial { ratio: 1.0, level: 0.65, fade: 0.5 },
-  Partial { ratio: 1.005, level: 0.22, fade: 0.55 },
+  Partial { ratio: 1.0, level: 0.78, fade: 0.42 },
+  Partial { ratio: 1.005, level: 0.15, fade: 0.5 },
   Partial { ratio: 2.0, level: 0.14, fade: 0.3 },
   Partial { ratio: 3.01, level: 0.26, fade: 0.22 },
   Partial { ratio: 4.6, level: 0.15, fade: 0.1 },
@@ -76,6 +76,15 @@ fn fade_out() {
   output = @fader else return
   output.gain.set_target_at_time(0, output.context.current_time, damping_fade)
   @fader = none
+  unplug(output)
+}
+
+// Otherwise the browser would go on working out the rest of a tune that nobody can hear.
+action unplug(output: GainNode) {
+  overlap if running
+
+  await sleep(1s)
+  output.disconnect()
 }
 
 // A phone suspends a page's sound when it's locked, or takes a call.
