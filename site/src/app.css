@@ -13,4 +13,4 @@ h1 {
 }
 
 button { padding-inline: 0.5rem }
-small { color: var(--faded) }
+small { color: var(--faded); font: inherit }

@@ -167,3 +167,15 @@ test "undoing while a bell is lifted still moves that bell" {
   tab.press("space")
   expect ambers_notes(tab) == "C4 D4 G4 F4"
 }
+
+test "a bell is dropped in the place that's under the pointer" {
+  tab = open_tab("/")
+  place = each(1, 2, 3)
+  width = tab.bounding_box(css(".rack")).width / 4.0
+  tab.hover("Turn the C4–E4 bell")
+  tab.pointer_down()
+  tab.point_at(css(".rack"), (F64(place) + each(0.2, 0.8)) * width, 100.0)
+  wait(500ms)
+  tab.pointer_up()
+  expect tab.texts(css(".voice.by-amber"))[place] == "C4"
+}

@@ -38,7 +38,7 @@
 .rack :global(.sortable) { display: flex; flex-wrap: nowrap; gap: 0; margin: 0; padding: 0 }
 
 .rack :global(.sortable-row) {
-  position: relative;
+  display: grid;
   gap: 0;
   padding: 0;
   border: 0;
@@ -48,20 +48,29 @@
 
 /* The grip goes beside the bell's shank. */
 .rack :global(.sortable-handle) {
-  position: absolute;
   z-index: 1;
-  inset: var(--beam) auto auto 0;
+  grid-area: 1 / 1;
+  place-self: start;
+  display: grid;
+  place-items: center;
   width: 44%;
   min-width: 0;
   height: max(1.3rem, var(--place) * 0.3);
   min-height: 0;
-  margin: 0;
+  margin: var(--beam) 0 0;
   padding: 0;
   background: none;
-  color: var(--faded);
 }
 
-.place { display: grid; justify-items: center; width: var(--place) }
+.rack :global(.sortable-handle)::before {
+  content: "";
+  width: 15px;
+  height: 10px;
+  background: radial-gradient(circle, var(--faded) 1.1px, transparent 1.5px) 0 0 / 5px 5px;
+  opacity: 0.7;
+}
+
+.place { grid-area: 1 / 1; display: grid; justify-items: center; width: var(--place) }
 .turn { display: block; width: 100%; padding: 0; cursor: inherit }
 .turn:hover { background: none; filter: brightness(1.15) }
 .turn.hinted { filter: brightness(1.25) drop-shadow(0 0 10px var(--paper)) }

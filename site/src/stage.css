@@ -45,6 +45,7 @@
   line-height: 1.25;
 }
 
+.by-jade .pace { bottom: -2.1rem }
 .pace b { display: block; color: var(--voice); font: 600 1.1rem var(--font-heading) }
 
 /* Without room at the sides, the ringers' names go above and below the stage. */
