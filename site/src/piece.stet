@@ -33,7 +33,11 @@ pub data Strike { ringer: Ringer, place: Int }
 pub data Piece { rack: Rack, tune: Tune, paces: Paces }
 
 // How many different steps a ringer can stand on.
-pub fn Piece.floor_size(self) -> Int { (@rack.places.size - 1) * steps_per_place + 1 }
+pub fn Piece.floor_size(self) -> Int {
+  claim every place in 0..@rack.places.size { place * steps_per_place < result }
+
+  (@rack.places.size - 1) * steps_per_place + 1
+}
 
 pub spec fn Piece.is_on_floor(self, stance: Stance) -> Bool {
   0 <= stance.amber < @floor_size() and 0 <= stance.jade < @floor_size()
@@ -99,6 +103,10 @@ pub fn Piece.ways_to_sound(self, note: Pitch) -> List<Strike> {
 
 // This is 1 if a note is due and nobody can strike it, and otherwise 0.
 pub fn Piece.misses_at(self, tick: Int, stance: Stance) -> Int {
+  spec is_due = 0 <= tick < @tune.ticks.size and @tune.ticks[tick] is not none
+  spec is_in_reach = any strike: Strike { @is_fair(strike, tick, stance) }
+  claim result == if is_due and not is_in_reach { 1 } else { 0 }
+
   if @tune.ticks.get(tick) is some(some(_)) and @strike(tick, stance) is none { 1 } else { 0 }
 }
 
