@@ -41,11 +41,7 @@ pub fn Performance.misses(self) -> Int {
   claim result == @piece.misses_from(0, @route)
 
   var misses = 0
-  for tick, stance in reverse @route {
-    invariant misses == @piece.misses_from(tick, @route)
-
-    misses += @piece.misses_at(tick, stance)
-  }
+  for tick, stance in reverse @route { misses += @piece.misses_at(tick, stance) }
 
   misses
 }

@@ -43,6 +43,7 @@ fn chart_tune(piece: Piece) -> List<Chart> {
   var charts =
     List.filled(ticks + 1, Chart { rows: List.filled(size, List.filled(size, finished)) })
   for tick in reverse 0..ticks {
+    // The charts that are done are right, and the next is made from the earliest of them.
     invariant are_right_from(piece, charts, tick)
 
     charts[tick] = chart_tick(piece, tick, charts[tick + 1])
@@ -56,12 +57,7 @@ fn chart_tick(piece: Piece, tick: Int, later: Chart) -> Chart {
   claim is_right_chart(piece, tick, result, later)
 
   var rows = List<List<Outlook>>()
-  for amber in 0..piece.floor_size() {
-    invariant rows.size == amber
-    invariant every done, row in rows { is_right_row(piece, tick, done, row, later) }
-
-    rows.push(chart_row(piece, tick, amber, later))
-  }
+  for amber in 0..piece.floor_size() { rows.push(chart_row(piece, tick, amber, later)) }
 
   Chart { rows }
 }
@@ -73,11 +69,6 @@ fn chart_row(piece: Piece, tick: Int, amber: Int, later: Chart) -> List<Outlook>
 
   var row = List<Outlook>()
   for jade in 0..piece.floor_size() {
-    invariant row.size == jade
-    invariant every done, outlook in row {
-      is_right_outlook(piece, tick, Stance { amber, jade: done }, outlook, later)
-    }
-
     row.push(best_outlook(piece, tick, Stance { amber, jade }, later))
   }
 
@@ -105,8 +96,6 @@ fn best_move(piece: Piece, from: Stance, later: Chart) -> Stance {
   (jade_first, jade_end) = reach(from.jade, piece.paces.jade, piece.floor_size())
   var best = from
   for amber in amber_first..amber_end {
-    invariant is_best_so_far(piece, from, best, later, amber, jade_first)
-
     for jade in jade_first..jade_end {
       invariant is_best_so_far(piece, from, best, later, amber, jade)
 

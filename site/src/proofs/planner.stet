@@ -90,10 +90,7 @@ proof fn no_route_beats_the_charts(piece: Piece, charts: [Chart], route: [Stance
 
   decreases route.size - tick
 
-  if tick < route.size {
-    no_route_beats_the_charts(piece, charts, route, tick + 1)
-    prove is_right_outlook(piece, tick, route[tick], charts[tick].at(route[tick]), charts[tick + 1])
-  }
+  if tick < route.size { no_route_beats_the_charts(piece, charts, route, tick + 1) }
 }
 
 // A route that follows the charts misses just as many as they say.
@@ -105,8 +102,5 @@ proof fn charted_route_is_exact(piece: Piece, charts: [Chart], route: [Stance], 
 
   decreases route.size - tick
 
-  if tick < route.size {
-    charted_route_is_exact(piece, charts, route, tick + 1)
-    prove is_right_outlook(piece, tick, route[tick], charts[tick].at(route[tick]), charts[tick + 1])
-  }
+  if tick < route.size { charted_route_is_exact(piece, charts, route, tick + 1) }
 }
