@@ -6,6 +6,7 @@ with test_tabs
 test "turning a bell swaps the ringers' notes, and the tally follows" {
   tab = open_tab("/")
   expect ambers_notes(tab) == "C4 F4 D4 G4" and jades_notes(tab) == "E4 A4 B3 B4"
+  expect tab.name_of(css("button:has(.turned)")) == "Turn the B3–D4 bell"
 
   // Amber loses two notes between C and G, and one between D and C.
   expect tally(tab) == "3 silent of 14 notes"
@@ -178,4 +179,13 @@ test "a bell is dropped in the place that's under the pointer" {
   wait(500ms)
   tab.pointer_up()
   expect tab.texts(css(".voice.by-amber"))[place] == "C4"
+}
+
+test "a tune's outline rises where the tune does" {
+  tab = open_tab("/")
+  tab.click("Tunes 0/12")
+
+  // Twinkle's C and G are four semitones below its middle, and three above.
+  expect tab.attribute(css("a[aria-current] rect:nth-child(2)"), "y") == "3"
+  expect tab.attribute(css("a[aria-current] rect:nth-child(3)"), "y") == "-4"
 }

@@ -100,3 +100,16 @@ test "holding P down doesn't stop the performance that it began" {
   tab.key_up("p")
   expect tab.is_visible("Stop") and Speaker.ring.calls.size == 1
 }
+
+test "at one of Jade's notes, Jade is at its bell, and only Jade's mallet has swung" {
+  tab = open_tab("/")
+  tab.click("A4 on beat 6, Jade")
+  expect position_of(tab, "jade") == 1.0 and position_of(tab, "amber") == 3.0
+  expect tab.count(css(".by-jade g[transform*='rotate(188']")) == 1
+  expect tab.count(css(".by-amber g[transform*='rotate(24']")) == 1
+  expect tab.bounding_box(css(".playhead")).overlaps(tab.bounding_box(css(".note.current")))
+
+  // From there Jade goes straight to the E, which is the leftmost bell.
+  walk = tab.attribute(css(".walk.by-jade"), "points") else ""
+  expect walk.contains("9,2 10,2 11,1 12,0 13,0")
+}
