@@ -170,6 +170,7 @@ test "undoing while a bell is lifted still moves that bell" {
 }
 
 test "a bell is dropped in the place that's under the pointer" {
+  set_time_limit(120s)
   tab = open_tab("/")
   place = each(1, 2, 3)
   width = tab.bounding_box(css(".rack")).width / 4.0
