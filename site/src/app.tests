@@ -116,6 +116,15 @@ test "a new air's address gives a friend the same puzzle" {
   expect ambers_notes(friend) == ambers_notes(tab)
 }
 
+// composer.tests pins the airs too, but only a page test runs the JavaScript that players get.
+test "an address that was shared still opens the same air" {
+  tab = open_tab("/?tune=air-1")
+  expect tab.texts(css("h2")) == ["Air No. 1"]
+  expect ambers_notes(tab) == "C5 D5 D4 C4 B4 E4" and jades_notes(tab) == "A4 B4 B3 A3 G4 G4"
+  expect tab.texts(css(".note")).join(" ")
+    == "G4 D5 E4 A4 E4 A4 G4 A4 G4 C5 D5 D5 C5 A4 D4 C5 A4 C5 D5 C5 A4 C5 D5 D5 C5"
+}
+
 test "the help opens and closes, and its keys don't reach the puzzle" {
   tab = open_tab("/")
   tab.click("How to play")

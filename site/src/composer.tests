@@ -1,3 +1,6 @@
+import codec
+import sha256
+
 test "every air begins with silent notes, and can be played with none" (number: Int) {
   puzzle = compose(number)
   expect Performance(puzzle.played_on(puzzle.first_rack)).misses() > 0
@@ -10,4 +13,40 @@ test "an air is found by its id" {
   expect find(id_of(7))?.title == "Air No. 7"
   expect find("air-7")?.tune != find("air-8")?.tune
   expect find(each("air-", "air-x", "7", "air-99999999999999999999")) is none
+}
+
+// People share airs by their addresses, so these have to stay as they are for good. The draft
+// that's chosen depends on the planner's count and on `random` too. A new way of composing needs a
+// new prefix for its ids, and not new answers here.
+fn written_out(id: Str) -> Text {
+  air = find(id) else panic("there's no such air")
+  notes = air.tune.notes().map(note => "{pitch.name(note.pitch)}:{note.length}")
+  """
+    paces {air.paces.amber} and {air.paces.jade}, at {air.beats_a_minute} beats a minute
+    from {voices_of(air.first_rack)}
+    to {voices_of(air.solution)}
+    {notes.join(" ")}
+    """
+}
+
+fn voices_of(rack: Rack) -> Text {
+  rack.places
+    .map(hung => "{pitch.name(hung.facing(:amber))}/{pitch.name(hung.facing(:jade))}")
+    .join(" ")
+}
+
+test "a shared air keeps its rack and its tune" {
+  expect written_out("air-1").lines() == [
+    "paces 1 and 1, at 96 beats a minute",
+    "from C5/A4 D5/B4 D4/B3 C4/A3 B4/G4 E4/G4",
+    "to G4/E4 C4/A3 B4/G4 D5/B4 A4/C5 B3/D4",
+    "G4:2 D5:2 E4:1 A4:1 E4:2 A4:2 G4:1 A4:1 G4:4 C5:3 D5:1 D5:2 C5:2 A4:2 D4:2 C5:4 A4:2 C5:2 D5:1 C5:1 A4:2 C5:2 D5:1 D5:1 C5:4",
+  ]
+}
+
+test "so do a hundred more, from all over the numbers that the page hands out" {
+  set_time_limit(120s)
+  airs = List.filled_by(100, index => written_out("air-{99_999 - index * 1009}"))
+  expect codec.hex(sha256.sha256(airs.join("\n")))
+    == "a5a1afe3a0296c5ab41cd1027ccd58fd97893cbde2f6f1e1e112cfa4727c4c0f"
 }
