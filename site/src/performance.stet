@@ -23,6 +23,12 @@ pub fn Performance.new(piece: Piece) -> Performance {
 }
 
 pub fn Performance.cues(self) -> List<Cue> {
+  // Each note has exactly one cue, in order, and lasts until the next.
+  claim result.map(cue => cue.tick) == @piece.tune.due_ticks()
+  claim every index, cue in result {
+    cue.tick + cue.length == (result.get(index + 1)?.tick else @piece.tune.ticks.size)
+  }
+
   // No wrong note ever sounds, and no note is silent while a ringer stands at it.
   claim every cue in result {
     0 <= cue.tick < @route.size and @piece.tune.ticks[cue.tick] == cue.pitch and match cue.strike {
@@ -39,10 +45,14 @@ pub fn Performance.cues(self) -> List<Cue> {
 
 pub fn Performance.misses(self) -> Int {
   claim result == @piece.misses_from(0, @route)
+  claim result == @cues().count(cue => cue.strike is none)
 
   var misses = 0
   for tick, stance in reverse @route { misses += @piece.misses_at(tick, stance) }
 
+  proof piece.misses_are_unstruck_notes(@piece, @route, 0)
+  prove @cues().count(cue => cue.strike is none)
+    == @cues().map(cue => cue.tick).count(tick => @piece.strike(tick, @route[tick]) is none)
   misses
 }
 

@@ -117,3 +117,19 @@ pub spec fn Piece.misses_from(self, tick: Int, route: [Stance]) -> Int {
   if not (0 <= tick < route.size) { return 0 }
   @misses_at(tick, route[tick]) + @misses_from(tick + 1, route)
 }
+
+// That's the number of the tune's notes that nobody strikes.
+pub proof fn misses_are_unstruck_notes(piece: Piece, route: [Stance], from: Int) {
+  require route.size == piece.tune.ticks.size and 0 <= from <= route.size
+  claim piece.misses_from(from, route)
+    == range_list(from, route.size)
+      .filter(tick => piece.tune.is_due(tick))
+      .count(tick => piece.strike(tick, route[tick]) is none)
+
+  decreases route.size - from
+
+  if from < route.size {
+    misses_are_unstruck_notes(piece, route, from + 1)
+    range_list_join(from, from + 1, route.size)
+  }
+}

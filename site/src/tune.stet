@@ -31,9 +31,23 @@ pub fn Tune.add(edit self, note: Pitch, length: Int) {
   @ticks.grow_by(length - 1, none)
 }
 
+pub spec fn Tune.is_due(self, tick: Int) -> Bool {
+  0 <= tick < @ticks.size and @ticks[tick] is not none
+}
+
+// The ticks at which a note is due, in order.
+pub spec fn Tune.due_ticks(self) -> [Int] {
+  range_list(0, @ticks.size).filter(tick => @is_due(tick))
+}
+
 pub fn Tune.notes(self) -> List<Note> {
+  claim result.map(note => note.tick) == @due_ticks()
   claim every note in result {
     0 <= note.tick < @ticks.size and @ticks[note.tick] == note.pitch
+  }
+
+  claim every index, note in result {
+    note.tick + note.length == (result.get(index + 1)?.tick else @ticks.size)
   }
 
   var notes = List<Note>()
@@ -66,3 +80,8 @@ test "a note lasts for a beat unless it says otherwise" {
 }
 
 expect Tune.parse(each("C4:0", "C4:x", "C")) is none
+
+test "a tune may be empty, or begin with a rest" {
+  expect Tune { ticks: [] }.notes().is_empty()
+  expect Tune { ticks: [none, 60, none] }.notes() == [Note { tick: 1, pitch: 60, length: 2 }]
+}
