@@ -25,6 +25,10 @@ pub fn Performance.new(piece: Piece) -> Performance {
 pub fn Performance.cues(self) -> List<Cue> {
   // Each note has exactly one cue, in order, and lasts until the next.
   claim result.map(cue => cue.tick) == @piece.tune.due_ticks()
+  claim every later in 0..result.size {
+    every earlier in 0..later { result[earlier].tick < result[later].tick }
+  }
+
   claim every index, cue in result {
     cue.tick + cue.length == (result.get(index + 1)?.tick else @piece.tune.ticks.size)
   }
