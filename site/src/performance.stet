@@ -1,4 +1,5 @@
 // A piece as the ringers will play it. Everything that the page shows or sounds is read from here.
+import ./division
 import ./piece { Piece, Stance, Strike, steps_per_place }
 import ./pitch { Pitch }
 import ./planner
@@ -33,6 +34,13 @@ pub fn Performance.cues(self) -> List<Cue> {
     cue.tick + cue.length == (result.get(index + 1)?.tick else @piece.tune.ticks.size)
   }
 
+  // Each ringer has time to get from any of their notes to any other.
+  claim every one in result {
+    every other in result {
+      not division.clash(@piece, one.strike, one.tick, other.strike, other.tick)
+    }
+  }
+
   // No wrong note ever sounds, and no note is silent while a ringer stands at it.
   claim every cue in result {
     0 <= cue.tick < @route.size and @piece.tune.ticks[cue.tick] == cue.pitch and match cue.strike {
@@ -41,6 +49,7 @@ pub fn Performance.cues(self) -> List<Cue> {
     }
   }
 
+  proof division.route_gives_a_division(@piece, @route)
   @piece.tune.notes().map(note => {
     strike = @piece.strike(note.tick, @route[note.tick])
     Cue { tick: note.tick, pitch: note.pitch, length: note.length, strike }
@@ -50,6 +59,13 @@ pub fn Performance.cues(self) -> List<Cue> {
 pub fn Performance.misses(self) -> Int {
   claim result == @piece.misses_from(0, @route)
   claim result == @cues().count(cue => cue.strike is none)
+
+  // No other division of the notes misses fewer.
+  claim every other: List<Strike?> {
+    if division.is_playable(@piece, other) { result <= division.notes_left_out(@piece, other) }
+  } by {
+    division.division_has_a_route(@piece, other)
+  }
 
   var misses = 0
   for tick, stance in reverse @route { misses += @piece.misses_at(tick, stance) }

@@ -16,7 +16,15 @@ pub fn Paces.of(self, ringer: Ringer) -> Pace {
   if ringer == :amber { @amber } else { @jade }
 }
 
+// The places are at most the pace times the beats, multiplied out to keep to whole numbers.
+// division.stet proves that routes allow the same walks between bells as this does.
+pub spec fn Paces.have_time(self, ringer: Ringer, places: Int, ticks: Int) -> Bool {
+  places * ticks_per_beat <= @of(ringer) * ticks
+}
+
 pub fn Paces.allow(self, ringer: Ringer, places: Int, ticks: Int) -> Bool {
+  claim result == @have_time(ringer, places, ticks)
+
   places * steps_per_place <= @of(ringer) * ticks
 }
 
