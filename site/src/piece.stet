@@ -97,11 +97,23 @@ fn Piece.strike_by(self, ringer: Ringer, tick: Int, step: Int) -> Strike? {
   if due == hung.facing(ringer) { Strike { ringer, place } } else { none }
 }
 
+pub spec fn Piece.sounds(self, strike: Strike, note: Pitch) -> Bool {
+  0 <= strike.place < @rack.places.size and @rack.places[strike.place].facing(strike.ringer) == note
+}
+
 // Every strike that would give this note, from left to right.
 pub fn Piece.ways_to_sound(self, note: Pitch) -> List<Strike> {
+  claim every strike: Strike { result.has(strike) == @sounds(strike, note) }
+
   var strikes = List<Strike>()
   for place, hung in @rack.places {
+    invariant every strike: Strike {
+      strikes.has(strike) == (strike.place < place and @sounds(strike, note))
+    }
+
     for ringer in Ringer.all {
+      invariant every strike in strikes { strike.place <= place and @sounds(strike, note) }
+
       if hung.facing(ringer) == note { strikes.push(Strike { ringer, place }) }
     }
   }
