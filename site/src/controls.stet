@@ -35,13 +35,13 @@ pub view Controls(game: game, playback: playback) {
       <Tool
         label="Undo"
         icon={icons.undo_2}
-        disabled={not game.history.can_undo()}
+        disabled={not game.board.can_undo()}
         on.click={game.undo()}
       />
       <Tool
         label="Redo"
         icon={icons.redo_2}
-        disabled={not game.history.can_redo()}
+        disabled={not game.board.can_redo()}
         on.click={game.redo()}
       />
       <Tool

@@ -1,49 +1,51 @@
 // The state of one puzzle while it's being played.
-import extra/undo { History }
+import ./board { Board }
 import ./chime
 import ./hints { Hint }
 import ./performance { Performance }
 import ./piece { Strike }
 import ./progress
 import ./puzzle { Puzzle }
-import ./rack { Bell, Rack, Ringer }
+import ./rack { Bell, Ringer }
 import ./speaker { Speaker }
 
 const seconds_between_voices = 0.18
 
 pub helper game(puzzle: Puzzle, on.change) {
-  pub var rack = progress.rack_for(puzzle)
-  pub var history = History<Rack>.new()
+  pub var board = Board(puzzle, progress.saved_places(puzzle))
   pub var hint: Hint? = none
-  pub live performance = Performance(puzzle.played_on(@rack))
+  pub live rack = @board.rack
+  pub live performance = Performance(@board.piece())
   pub live misses = @performance.misses()
   pub live is_at_start = @rack == puzzle.first_rack
 
+  // A board is proved to keep its puzzle's bells. This says that it's the puzzle on the screen.
+  tested claim @board.puzzle == puzzle
+
   // The bell answers with Amber's new note, and then Jade's.
   pub fn turn(bell: Bell) {
-    place = place_of(bell)
-    @history.change(edit @rack, it => it.turn(place))
+    @board.turn(place_of(bell))
     changed()
     sound(bell, :amber)
     sound(bell, :jade, start: seconds_between_voices)
   }
 
   pub fn move(from: Int, to: Int) {
-    @history.change(edit @rack, it => it.move(from, to))
+    @board.move(from, to)
     changed()
   }
 
   pub fn start_over() {
-    @history.change(edit @rack, it => it.rehang(puzzle.first_rack.places))
+    @board.start_over()
     changed()
   }
 
   pub fn undo() {
-    if @history.undo(edit @rack) { changed() }
+    if @board.undo() { changed() }
   }
 
   pub fn redo() {
-    if @history.redo(edit @rack) { changed() }
+    if @board.redo() { changed() }
   }
 
   pub fn ask_for_hint() { @hint = hints.next(puzzle, @rack) }

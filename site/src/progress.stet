@@ -14,10 +14,8 @@ pub fn was_solved(puzzle: Puzzle) -> Bool {
   @saved.value.attempts.get(puzzle.id)?.was_solved else false
 }
 
-pub fn rack_for(puzzle: Puzzle) -> Rack {
-  var rack = puzzle.first_rack
-  if @saved.value.attempts.get(puzzle.id) is some(attempt) { rack.rehang(attempt.places) }
-  rack
+pub fn saved_places(puzzle: Puzzle) -> List<HungBell> {
+  @saved.value.attempts.get(puzzle.id)?.places else []
 }
 
 pub fn save(puzzle: Puzzle, rack: Rack, is_solved: Bool) {

@@ -55,7 +55,12 @@ pub fn Rack.parse(text: Str) -> Rack? {
   if places.is_empty() { none } else { Rack { places } }
 }
 
-pub fn Rack.bells(self) -> List<Bell> { @places.map(hung => hung.bell) }
+// The claims on a rack are in terms of this, so it has one of its own.
+pub fn Rack.bells(self) -> List<Bell> {
+  claim result.size == @places.size and every place, hung in @places { result[place] == hung.bell }
+
+  @places.map(hung => hung.bell)
+}
 
 pub fn Rack.place_of(self, bell: Bell) -> Int? { @places.find_where(hung => hung.bell == bell) }
 
@@ -95,6 +100,8 @@ pub fn Rack.rehang(edit self, places: [HungBell]) {
 }
 
 pub fn Rack.shuffled(self, edit rng: Rng) -> Rack {
+  claim is_permutation(result.bells(), @bells())
+
   var rack = self
   for place in 0..@places.size {
     rack.move(rng.between(place, @places.size - 1), place)
