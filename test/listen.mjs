@@ -1,0 +1,116 @@
+#!/usr/bin/env node
+// Presses the built page's buttons, and measures the sound that comes out of speaker.stet.
+import assert from "node:assert/strict"
+import { after, test } from "node:test"
+import { openRecorder, sampleRate } from "./recorder.mjs"
+
+const recorder = await openRecorder(process.env.SITE)
+after(() => recorder.close())
+
+// From a table of equal temperament, so that a slip in pitch.stet isn't repeated here.
+const hertz = { C4: 261.63, D4: 293.66, E4: 329.63, F4: 349.23, G4: 392, A4: 440, B4: 493.88 }
+
+// Twinkle has 104 beats a minute, and a performance begins 0.4 s after its button is pressed.
+const beat = 60 / 104
+const timeOf = (beats, pressedAt) => pressedAt + 0.4 + beats * beat
+const twinkle = [
+  [0, "C4"], [1, "C4"], [2, "G4"], [3, "G4"], [4, "A4"], [5, "A4"], [6, "G4"],
+  [8, "F4"], [9, "F4"], [10, "E4"], [11, "E4"], [12, "D4"], [13, "D4"], [14, "C4"],
+]
+
+const between = (samples, from, to) => samples.subarray(from * sampleRate, to * sampleRate)
+
+function level(samples, from, to) {
+  const part = between(samples, from, to)
+  return Math.sqrt(part.reduce((sum, sample) => sum + sample * sample, 0) / part.length)
+}
+
+// The strongest frequency in the quarter of a second after a time, to the nearest five cents.
+function frequencyAt(samples, time) {
+  const part = between(samples, time, time + 0.25)
+    .map((sample, at, all) => sample * Math.sin(Math.PI * at / all.length) ** 2)
+  let best = { power: 0 }
+  for (let frequency = 100; frequency < 2000; frequency *= 2 ** (5 / 1200)) {
+    // This is Goertzel's algorithm.
+    const factor = 2 * Math.cos(2 * Math.PI * frequency / sampleRate)
+    let last = 0, older = 0
+    for (const sample of part) [last, older] = [sample + factor * last - older, last]
+    const power = last * last + older * older - factor * last * older
+    if (power > best.power) best = { power, frequency }
+  }
+
+  return best.frequency
+}
+
+// The mallet's knock is brief and high, so a stroke is where the high frequencies leap.
+function strokeTimes(samples) {
+  const slope = values => values.map((value, at) => value - (values[at - 1] ?? 0))
+  const highs = slope(slope(samples)), frame = 0.01, times = []
+  for (let time = 0; time + frame < samples.length / sampleRate; time += frame) {
+    const before = time < 5 * frame ? 0 : level(highs, time - 5 * frame, time - frame)
+    const isLeap = level(highs, time, time + frame) > Math.max(1.5 * before, 1e-4)
+    if (isLeap && time - (times.at(-1) ?? -1) > 0.1) times.push(time)
+  }
+
+  return times
+}
+
+// There are just these strokes, each within 25 ms of its time and 15 cents of its note.
+function expectStrokes({ both }, expected) {
+  const times = strokeTimes(both)
+  assert.equal(times.length, expected.length, `there were strokes at ${times}`)
+  for (const [index, [time, note]] of expected.entries()) {
+    assert(Math.abs(times[index] - time) < 0.025, `${note} came at ${times[index]} s, not ${time} s`)
+    const heard = frequencyAt(both, time)
+    assert(Math.abs(1200 * Math.log2(heard / hertz[note])) < 15, `${note} was ${heard} Hz`)
+  }
+}
+
+test("a label sounds its note at once, from its bell's side of the rack", async () => {
+  const sound = await recorder.record("twinkle", 6, [[0.5, "Hear Amber's C4"], [4, "Hear Jade's B4"]])
+  expectStrokes(sound, [[0.5, "C4"], [4, "B4"]])
+  assert(level(sound.left, 0.5, 0.55) > 1.3 * level(sound.right, 0.5, 0.55))
+  assert(level(sound.right, 4, 4.05) > 1.3 * level(sound.left, 4, 4.05))
+})
+
+test("a turned bell sounds Amber's new note, and then Jade's", async () => {
+  const sound = await recorder.record("twinkle", 2, [[0.5, "Turn the C4–E4 bell"]])
+  expectStrokes(sound, [[0.5, "E4"], [0.68, "C4"]])
+})
+
+test("a performance has the struck notes, and silence at each missed one", async () => {
+  // The label starts the speaker's clock, so that the performance's times aren't counted from zero.
+  const sound = await recorder.record("twinkle", 13, [[0.5, "Hear Jade's A4"], [2, "Perform"]])
+  const missed = [2, 3, 14]
+  const struck = twinkle.filter(([beats]) => !missed.includes(beats))
+  expectStrokes(sound, [[0.5, "A4"], ...struck.map(([beats, note]) => [timeOf(beats, 2), note])])
+
+  const levelDuring = (from, to) => level(sound.both, timeOf(from, 2), timeOf(to, 2))
+  for (const beats of missed) assert(levelDuring(beats + 0.5, beats + 1) < 0.002, `beat ${beats}`)
+
+  // No bell is damped early, and one that's followed by a rest rings on through it.
+  for (const [beats] of struck) assert(levelDuring(beats + 0.9, beats + 1) > 0.02, `beat ${beats}`)
+  assert(levelDuring(7.5, 8) > 0.01)
+})
+
+test("the whole tune has every note", async () => {
+  const sound = await recorder.record("twinkle", 11, [[0.5, "Hear the whole tune"]])
+  expectStrokes(sound, twinkle.map(([beats, note]) => [timeOf(beats, 0.5), note]))
+})
+
+test("Stop fades the bells and drops the rest, but not the next performance", async () => {
+  const presses = [[0.5, "Perform"], [1.1, "Stop"], [4, "Perform", 1.5]]
+  const sound = await recorder.record("twinkle", 5.5, presses)
+  expectStrokes(sound, [[timeOf(0, 0.5), "C4"], [timeOf(0, 4), "C4"], [timeOf(1, 4), "C4"]])
+  assert(level(sound.both, 1.4, 1.7) < 0.002 && level(sound.both, 2.5, 4.4) < 0.0001)
+})
+
+test("the busiest tunes are loud enough, and don't clip", async () => {
+  for (const tune of ["minuet", "jesu-joy"]) {
+    const { left, right } = await recorder.record(tune, 18, [[0.5, "Hear the whole tune"]])
+    for (const channel of [left, right]) {
+      const peak = channel.reduce((most, sample) => Math.max(most, Math.abs(sample)), 0)
+      assert(0.2 < peak && peak < 1, `${tune} peaks at ${peak}`)
+    }
+  }
+})

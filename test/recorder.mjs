@@ -1,0 +1,114 @@
+// Records what the built page plays. It opens the page in Chromium, where AudioContext is replaced
+// by one that renders into memory, so the samples don't depend on how fast the machine is.
+import { spawn } from "node:child_process"
+import { once } from "node:events"
+import { mkdtemp, readFile, rm } from "node:fs/promises"
+import { createServer } from "node:http"
+import { tmpdir } from "node:os"
+import { extname, join } from "node:path"
+
+export const sampleRate = 44100
+
+// This runs in the page. Each press has a time on the recording, a button's label, and any real
+// seconds to wait afterward, for the page's own timers.
+async function recordInPage(presses, seconds, sampleRate) {
+  const context = new OfflineAudioContext(2, seconds * sampleRate, sampleRate)
+  const resume = context.resume.bind(context)
+  context.resume = async () => {}
+  window.AudioContext = function () { return context }
+
+  const sleep = ms => new Promise(done => setTimeout(done, ms))
+  const buttonCalled = label => [...document.querySelectorAll("button")]
+    .find(button => (button.ariaLabel ?? button.textContent).trim() === label)
+  while (!buttonCalled("Perform")) await sleep(20)
+
+  const pauses = presses.map(([time]) => context.suspend(time))
+  const rendering = context.startRendering()
+  for (const [index, [, label, linger = 0]] of presses.entries()) {
+    await pauses[index]
+    buttonCalled(label).click()
+    await sleep(linger * 1000)
+    await resume()
+  }
+
+  const buffer = await rendering
+  localStorage.clear()
+  return Promise.all([0, 1].map(channel => new Promise(done => {
+    const reader = new FileReader()
+    reader.onload = () => done(reader.result.split(",")[1])
+    reader.readAsDataURL(new Blob([buffer.getChannelData(channel)]))
+  })))
+}
+
+async function serve(folder) {
+  const types = { ".html": "text/html", ".js": "text/javascript", ".css": "text/css" }
+  const server = createServer(async (request, response) => {
+    const path = new URL(request.url, "http://localhost").pathname.replace(/\/$/, "/index.html")
+    const body = await readFile(join(folder, path)).catch(() => null)
+    response.writeHead(body ? 200 : 404, { "content-type": types[extname(path)] ?? "text/plain" })
+    response.end(body)
+  })
+  await once(server.listen(0, "127.0.0.1"), "listening")
+  return server.unref()
+}
+
+// Speaks the DevTools protocol, whose messages each end with a zero byte.
+function connect(chromium) {
+  const waiting = new Map()
+  let lastId = 0, unread = ""
+  chromium.stdio[4].setEncoding("utf8").on("data", chunk => {
+    unread += chunk
+    if (!chunk.includes("\0")) return
+    const messages = unread.split("\0")
+    unread = messages.pop()
+    for (const message of messages.map(text => JSON.parse(text))) {
+      waiting.get(message.id ?? message.method)?.(message)
+    }
+  })
+
+  const next = key => new Promise(done => waiting.set(key, done))
+  async function call(method, params, sessionId) {
+    chromium.stdio[3].write(JSON.stringify({ id: ++lastId, method, params, sessionId }) + "\0")
+    const { result, error } = await next(lastId)
+    if (error || result.exceptionDetails) throw new Error(JSON.stringify(error ?? result))
+    return result
+  }
+
+  return { call, next }
+}
+
+export async function openRecorder(site) {
+  const server = await serve(site)
+  const profile = await mkdtemp(join(tmpdir(), "bells-"))
+  const chromium = spawn(
+    process.env.CHROME_PATH ?? process.env.CHROME ?? "chromium",
+    ["--headless", "--remote-debugging-pipe", "--disable-background-networking",
+      `--user-data-dir=${profile}`, ...process.env.STET_NO_BROWSER_SANDBOX ? ["--no-sandbox"] : []],
+    { stdio: ["ignore", "ignore", "ignore", "pipe", "pipe"], timeout: 300_000 },
+  )
+  const { call, next } = connect(chromium)
+
+  return {
+    async record(tune, seconds, presses) {
+      const { targetId } = await call("Target.createTarget", { url: "about:blank" })
+      const { sessionId } = await call("Target.attachToTarget", { targetId, flatten: true })
+      await call("Page.enable", {}, sessionId)
+      const url = `http://127.0.0.1:${server.address().port}/?tune=${tune}`
+      await Promise.all([next("Page.loadEventFired"), call("Page.navigate", { url }, sessionId)])
+      const expression = `(${recordInPage})(...${JSON.stringify([presses, seconds, sampleRate])})`
+      const { result } = await call(
+        "Runtime.evaluate", { expression, awaitPromise: true, returnByValue: true }, sessionId)
+      await call("Target.closeTarget", { targetId })
+      const [left, right] = result.value
+        .map(text => new Float32Array(new Uint8Array(Buffer.from(text, "base64")).buffer))
+      return { left, right, both: left.map((sample, at) => (sample + right[at]) / 2) }
+    },
+
+    async close() {
+      server.close()
+      call("Browser.close")
+      await once(chromium, "exit")
+      await rm(profile, { recursive: true, force: true, maxRetries: 5 })
+    },
+  }
+}
