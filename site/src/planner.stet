@@ -2,13 +2,15 @@
 //
 // It works back from the end of the tune. For each tick and each stance, it records the best that
 // can be done from there on. Then it picks the best stance to begin in, and follows the records.
-import ./piece { Paces, Piece, Stance }
+import ./piece { Piece, Stance }
 
 part proofs/planner
 
 // The best future of a stance: the notes it misses, the steps it takes, and where it goes first.
 // `lateness` adds up the ticks of the missed notes.
 data Outlook { misses: Int, lateness: Int, steps: Int, next: Stance }
+
+fn Outlook.cost(self) -> (Int, Int, Int) { (@misses, -@lateness, @steps) }
 
 // One tick's outlooks, by Amber's step and then by Jade's.
 data Chart { rows: List<List<Outlook>> }
@@ -125,7 +127,7 @@ fn steps_between(from: Stance, to: Stance) -> Int {
   (to.amber - from.amber).abs() + (to.jade - from.jade).abs()
 }
 
-// Before the tune begins there's time to go anywhere, as if a tick were enough to cross the floor.
+// Before the tune begins there's time to go anywhere, so getting there doesn't count as walking.
 fn best_start(piece: Piece, first: Chart) -> Stance {
   proved require covers_floor(piece, first)
   claim piece.is_on_floor(result)
@@ -133,9 +135,21 @@ fn best_start(piece: Piece, first: Chart) -> Stance {
     if piece.is_on_floor(other) { first.at(result).misses <= first.at(other).misses }
   }
 
-  size = piece.floor_size()
-  unhurried = Piece { ..piece, paces: Paces { amber: size, jade: size } }
-  best_move(unhurried, Stance { amber: 0, jade: 0 }, first)
+  var best = Stance { amber: 0, jade: 0 }
+  for amber in 0..piece.floor_size() {
+    for jade in 0..piece.floor_size() {
+      invariant piece.is_on_floor(best) and every other: Stance {
+        if piece.is_on_floor(other) and (other.amber, other.jade) < (amber, jade) {
+          first.at(best).misses <= first.at(other).misses
+        }
+      }
+
+      stance = Stance { amber, jade }
+      if first.at(stance).cost() < first.at(best).cost() { best = stance }
+    }
+  }
+
+  best
 }
 
 fn follow(piece: Piece, charts: [Chart], start: Stance) -> List<Stance> {

@@ -54,6 +54,11 @@ test "the ringers set off early, and don't wander" {
   expect route.all(stance => stance.jade == 2)
 }
 
+test "a ringer begins at the far end, if then nobody has to walk" {
+  route = best_route(piece_of("C4/E4 D4/F4 G4/B4 A3/C4", "C4:4 D4"))
+  expect route.size == 6 and route.all(stance => stance == Stance { amber: 2, jade: 6 })
+}
+
 data LastStrike { beat: F64, place: Int }
 
 // This model knows nothing of steps or routes. It tries every way to hand out the notes.
@@ -84,4 +89,44 @@ test "it misses as few as trying every division does" (seed: Int) {
   piece = random_piece(seed)
   missed = division(piece).bytes.count(mark => mark == '.')
   expect missed == fewest_misses(piece, piece.tune.notes(), none, none)
+}
+
+// Less is better, in this order: the notes missed, how early they come, and the places walked.
+fn best_cost(
+  piece: Piece,
+  notes: [Note],
+  amber: LastStrike?,
+  jade: LastStrike?,
+) -> (Int, Int, Int) {
+  note = notes.first() else return (0, 0, 0)
+  (misses, earliness, walked) = best_cost(piece, notes[1..], amber, jade)
+  var best = (misses + 1, earliness - note.tick, walked)
+  for place, hung in piece.rack.places {
+    here = LastStrike { beat: F64(note.tick) / 2.0, place }
+    if hung.facing(:amber) == note.pitch and has_time(amber, here, piece.paces.amber) {
+      rest = best_cost(piece, notes[1..], here, jade)
+      best = min(best, (rest.0, rest.1, rest.2 + (place - (amber?.place else place)).abs()))
+    }
+
+    if hung.facing(:jade) == note.pitch and has_time(jade, here, piece.paces.jade) {
+      rest = best_cost(piece, notes[1..], amber, here)
+      best = min(best, (rest.0, rest.1, rest.2 + (place - (jade?.place else place)).abs()))
+    }
+  }
+
+  best
+}
+
+test "among equal divisions it misses the latest notes, and then walks the least" (seed: Int) {
+  piece = random_piece(seed)
+  route = best_route(piece)
+  missed = piece.tune.notes().filter(note => piece.strike(note.tick, route[note.tick]) is none)
+  var steps = 0
+  for tick in 1..route.size {
+    steps += (route[tick].amber - route[tick - 1].amber).abs()
+    steps += (route[tick].jade - route[tick - 1].jade).abs()
+  }
+
+  (misses, earliness, walked) = best_cost(piece, piece.tune.notes(), none, none)
+  expect (missed.size, -missed.sum(note => note.tick), steps) == (misses, earliness, 2 * walked)
 }
