@@ -42,10 +42,13 @@ function frequencyAt(samples, time) {
   return best.frequency
 }
 
+// Taking the slope twice leaves little but the high frequencies.
+const slope = values => values.map((value, at) => value - (values[at - 1] ?? 0))
+const highsOf = samples => slope(slope(samples))
+
 // The mallet's knock is brief and high, so a stroke is where the high frequencies leap.
 function strokeTimes(samples) {
-  const slope = values => values.map((value, at) => value - (values[at - 1] ?? 0))
-  const highs = slope(slope(samples)), frame = 0.01, times = []
+  const highs = highsOf(samples), frame = 0.01, times = []
   for (let time = 0; time + frame < samples.length / sampleRate; time += frame) {
     const before = time < 5 * frame ? 0 : level(highs, time - 5 * frame, time - frame)
     const isLeap = level(highs, time, time + frame) > Math.max(1.5 * before, 1e-4)
@@ -71,6 +74,15 @@ test("a label sounds its note at once, from its bell's side of the rack", async 
   expectStrokes(sound, [[0.5, "C4"], [4, "B4"]])
   assert(level(sound.left, 0.5, 0.55) > 1.3 * level(sound.right, 0.5, 0.55))
   assert(level(sound.right, 4, 4.05) > 1.3 * level(sound.left, 4, 4.05))
+})
+
+test("a bell's edge is brighter than another's center, at the same pitch", async () => {
+  const presses = [[0.5, "Hear Amber's E4"], [4, "Hear Jade's E4"]]
+  const sound = await recorder.record("auld-lang-syne", 5, presses)
+  expectStrokes(sound, [[0.5, "E4"], [4, "E4"]])
+  const brightness = time =>
+    level(highsOf(sound.both), time, time + 0.1) / level(sound.both, time, time + 0.1)
+  assert(brightness(4) > 1.1 * brightness(0.5))
 })
 
 test("a turned bell sounds Amber's new note, and then Jade's", async () => {

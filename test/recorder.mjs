@@ -14,7 +14,8 @@ export const sampleRate = 44100
 async function recordInPage(presses, seconds, sampleRate) {
   const context = new OfflineAudioContext(2, seconds * sampleRate, sampleRate)
   const resume = context.resume.bind(context)
-  context.resume = async () => {}
+  let isAwake = false
+  context.resume = async () => { isAwake = true }
   window.AudioContext = function () { return context }
 
   const sleep = ms => new Promise(done => setTimeout(done, ms))
@@ -26,8 +27,12 @@ async function recordInPage(presses, seconds, sampleRate) {
   const rendering = context.startRendering()
   for (const [index, [, label, linger = 0]] of presses.entries()) {
     await pauses[index]
+
+    // A phone may suspend the sound at any time, so each press that plays has to wake it.
+    isAwake = false
     buttonCalled(label).click()
     await sleep(linger * 1000)
+    if (!isAwake && label !== "Stop") throw new Error(`${label} didn't resume the AudioContext`)
     await resume()
   }
 
