@@ -104,6 +104,7 @@ test "a hint names a bell and lights it, and goes when the rack changes" {
   expect tab.has_text(css(".caption"), "Try turning the C4–E4 bell.")
   tab.click(css(".hinted"))
   expect tally(tab) == "Every note is in reach" and tab.is_disabled("Hint")
+  expect tab.is_visible("Tunes 1/12")
 }
 
 test "a new air's address gives a friend the same puzzle" {

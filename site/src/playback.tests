@@ -1,5 +1,5 @@
 import test_tabs { BrowserTab, css, open_tab, wait }
-import ./page_helpers { QuietSpeaker, names_of }
+import ./page_helpers { QuietSpeaker, names_of, tally }
 
 with test_tabs, Speaker = QuietSpeaker {}
 
@@ -63,6 +63,27 @@ test "Stop, or a change to the rack, ends the sound and the picture" {
   tab.click(each("Stop", "Turn the C4–E4 bell"))
   expect Speaker.hush.calls.size == hushes + 1
   expect tab.is_visible("Perform") and tab.count(css(".playhead")) == 0
+}
+
+test "so do undoing, redoing and starting over" {
+  tab = open_tab("/")
+  tab.click("Turn the C4–E4 bell")
+  tab.click("Turn the F4–A4 bell")
+  tab.click("Undo")
+  tab.click("Perform")
+  expect tab.is_visible("Stop")
+  hushes = Speaker.hush.calls.size
+  tab.click(each("Undo", "Redo", "Start over"))
+  expect Speaker.hush.calls.size == hushes + 1 and tab.is_visible("Perform")
+}
+
+test "the tally, the score and the sound agree, whichever ringer is the quicker" {
+  tab = open_tab("/?tune={each("frere-jacques", "korobeiniki", "air-1")}")
+  tab.click("Perform")
+  (notes, silent) = (tab.count(css(".note")), tab.count(css(".note.silent")))
+  expect tally(tab) == "{silent} silent of {notes} notes"
+  expect names_of(Speaker.ring.calls[0].args.chimes)
+    == tab.texts(css(".note:not(.silent)")).join(" ")
 }
 
 test "the picture catches up with the sound after the tab was hidden" {

@@ -1,6 +1,7 @@
 import test_tabs { BrowserTab, css, open_blank_tab, open_tab, role }
 import ./helpers { rack_of }
 import ./page_helpers { QuietSpeaker, ambers_notes, tally }
+import ./songbook
 import ./speaker { Speaker }
 
 with test_tabs, Speaker = QuietSpeaker {}
@@ -34,6 +35,50 @@ test "each tune's rack is kept, even when two tabs are in use" {
   second.reload()
   expect ambers_notes(first) == "E4 F4 D4 G4" and ambers_notes(second) == "D4 G3 E4 A3"
   expect first.is_visible("Tunes 0/12")
+}
+
+test "the rack is kept after undoing, redoing and starting over" {
+  tab = open_tab("/")
+  tab.click("Turn the C4–E4 bell")
+  tab.click("Turn the F4–A4 bell")
+  tab.click("Undo")
+  (tool, notes) =
+    each(("Undo", "C4 F4 D4 G4"), ("Redo", "E4 A4 D4 G4"), ("Start over", "C4 F4 D4 G4"))
+  tab.click(tool)
+  tab.reload()
+  expect ambers_notes(tab) == notes
+}
+
+test "with one tune in two tabs, the last change is kept, and so is the other tab's solving it" {
+  (first, second) = (open_tab("/?tune=twinkle"), open_tab("/?tune=twinkle"))
+  solve_twinkle(first)
+  second.click("Turn the G4–B4 bell")
+  first.reload()
+  expect ambers_notes(first) == "C4 F4 D4 B4" and first.is_visible("Tunes 1/12")
+}
+
+test "the puzzle can still be played when nothing can be saved" {
+  tab = open_tab("/")
+  tab.set_storage_full(true)
+  solve_twinkle(tab)
+  expect tally(tab) == "Every note is in reach"
+}
+
+test "with every tune solved, the page opens at the first, and the last leads on to the airs" {
+  attempts = Map.of(songbook.puzzles, puzzle => {
+    (puzzle.id, Attempt { places: puzzle.solution.places, was_solved: true })
+  })
+
+  tab = open_blank_tab()
+  tab.store(:local, "bells-with-two-voices", json.encode(Progress { attempts }))
+  tab.visit("/")
+  expect tab.texts(css("h2")) == ["Twinkle, Twinkle"] and tab.is_visible("Tunes 12/12")
+  tab.visit("/?tune=minuet")
+  tab.click("A new air")
+  first_air = tab.address()
+  tab.back()
+  tab.click("A new air")
+  expect tab.has_text(css("h2"), "Air No.") and tab.address() != first_air
 }
 
 test "choosing another tune silences the one that's playing" {
