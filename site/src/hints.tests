@@ -1,11 +1,10 @@
-import random
+import random { Rng }
+import ./composer
 import ./helpers { rack_of }
 import ./performance { Performance }
 import ./songbook
 
-test "following the hints solves any tune, from any rack" (seed: Int) {
-  var rng = random.new(seed)
-  puzzle = songbook.puzzles[rng.below(songbook.puzzles.size)]
+fn expect_hints_solve(puzzle: Puzzle, edit rng: Rng) {
   var rack = puzzle.first_rack.shuffled(edit rng)
   for _ in 0..2 * puzzle.solution.places.size {
     hint = next(puzzle, rack) else break
@@ -17,6 +16,18 @@ test "following the hints solves any tune, from any rack" (seed: Int) {
   }
 
   expect Performance(puzzle.played_on(rack)).misses() == 0
+}
+
+test "following the hints solves any tune, from any rack" (seed: Int) {
+  var rng = random.new(seed)
+  puzzle = songbook.puzzles[rng.below(songbook.puzzles.size)]
+  expect_hints_solve(puzzle, edit rng)
+}
+
+test "they solve an air too" (seed: Int) {
+  var rng = random.new(seed)
+  air = composer.find(composer.id_of(seed)) else panic("every number has an air")
+  expect_hints_solve(air, edit rng)
 }
 
 fn hint_for(bells: Str) -> Text? {
