@@ -78,7 +78,6 @@ pub fn of_performance(performance: Performance, seconds_per_tick: F64, start: F6
       chime = of_strike(performance.piece.rack, strike, start: time)
       chimes.push(Chime { ..chime, damped_at: next_silence })
       prove identical(cues.filter(other => other.tick > cue.tick), cues[index + 1..])
-      prove is_heard_as(cue, chimes[chimes.size - 1], cues, seconds_per_tick, start)
     } else {
       next_silence = time
     }

@@ -59,7 +59,5 @@ pub proof fn division_has_a_route(piece: Piece, division: [Strike?]) {
     piece.is_walkable(route) and piece.misses_from(0, route) <= notes_left_out(piece, division)
   }
 
-  spec route = route_through(piece, division)
   route_through_is_good(piece, division)
-  prove piece.is_walkable(route) and piece.misses_from(0, route) <= notes_left_out(piece, division)
 }

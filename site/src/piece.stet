@@ -112,8 +112,6 @@ pub fn Piece.ways_to_sound(self, note: Pitch) -> List<Strike> {
     }
 
     for ringer in Ringer.all {
-      invariant every strike in strikes { strike.place <= place and @sounds(strike, note) }
-
       if hung.facing(ringer) == note { strikes.push(Strike { ringer, place }) }
     }
   }
@@ -148,8 +146,5 @@ pub proof fn misses_are_unstruck_notes(piece: Piece, route: [Stance], from: Int)
 
   decreases route.size - from
 
-  if from < route.size {
-    misses_are_unstruck_notes(piece, route, from + 1)
-    range_list_join(from, from + 1, route.size)
-  }
+  if from < route.size { misses_are_unstruck_notes(piece, route, from + 1) }
 }

@@ -138,12 +138,6 @@ fn best_start(piece: Piece, first: Chart) -> Stance {
   var best = Stance { amber: 0, jade: 0 }
   for amber in 0..piece.floor_size() {
     for jade in 0..piece.floor_size() {
-      invariant piece.is_on_floor(best) and every other: Stance {
-        if piece.is_on_floor(other) and (other.amber, other.jade) < (amber, jade) {
-          first.at(best).misses <= first.at(other).misses
-        }
-      }
-
       stance = Stance { amber, jade }
       if first.at(stance).cost() < first.at(best).cost() { best = stance }
     }

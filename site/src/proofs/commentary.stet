@@ -25,6 +25,8 @@ proof fn something_clashes(performance: Performance, cues: [Cue], tick: Int, wan
   division.route_gives_a_division(piece, route)
   prove division.notes_left_out(piece, better) < division.notes_left_out(piece, played)
   if division.is_playable(piece, better) { division.division_has_a_route(piece, better) }
+
+  // No route misses fewer than the performance does, so the added strike has to be at fault.
   prove not division.is_playable(piece, better)
   prove any other, given in played { division.clash(piece, given, other, wanted, tick) }
   prove every other, given in played {

@@ -55,10 +55,7 @@ proof fn is_at_the_bell(piece: Piece, division: [Strike?], strike: Strike, tick:
 
   decreases end
 
-  if end > 0 {
-    is_at_the_bell(piece, division, strike, tick, end - 1)
-    prove not clash(piece, division[tick], tick, division[end - 1], end - 1)
-  }
+  if end > 0 { is_at_the_bell(piece, division, strike, tick, end - 1) }
 }
 
 proof fn route_through_is_good(piece: Piece, division: [Strike?]) {
@@ -70,6 +67,8 @@ proof fn route_through_is_good(piece: Piece, division: [Strike?]) {
 
   prove every tick in 1..route.size { piece.is_within_a_tick(route[tick - 1], route[tick]) } by {
     keeps_to_the_pace(piece, division, :amber, tick, division.size)
+
+    // The same goes for Jade.
     keeps_to_the_pace(piece, division, :jade, tick, division.size)
   }
 
