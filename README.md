@@ -11,26 +11,34 @@ It's written in Stet, whose pages are experimental. It has only been tried in Ch
 
     stet run --watch    # serves it at http://127.0.0.1:8080
     stet test           # needs Node 22.15 or later, and Chromium
+    stet test --scripts # also records the sound, and measures it
     stet prove
     stet release        # writes the site to site/dist
 
 ## Its rules, and what's proved
 
-These are proved for every rack, tune and pace. The proofs don't say that the code can't panic.
+These are proved for every rack, tune and pace. Apart from rule 6, the proofs don't say that the code can't panic.
 
-1. **A bell keeps its two pitches.** No change to a rack loses, adds or retunes a bell, and that includes restoring a save. Turning a bell swaps which ringer gets which note, and leaves the other bells alone. Moving one turns none. (rack.stet)
-2. **Nobody walks too fast.** Between any two half beats of a performance, a ringer moves no more than their pace allows. (piece.stet)
-3. **The performance misses the fewest notes.** No other route that keeps to the paces would miss fewer, and the count of silent notes is that route's. (planner.stet, performance.stet)
-4. **No strike is wrong.** A note is given to a ringer only if they're at a bell where it faces them, and is marked silent only if neither is. (piece.stet, performance.stet)
+1. **A bell keeps its two pitches.** The rack in play always has just its puzzle's bells, whatever a handler does to it. A rack that comes from a save, an undo or a redo is checked on every call, and ignored if it has others. Turning a bell swaps which ringer gets which note, and leaves the other bells alone. Moving one turns none. (rack.stet, board.stet)
+2. **Nobody walks too fast.** Between any two half beats of a performance, a ringer moves no more than their pace allows, and so they have time to get from any of their notes to any other. The airs and the explanations reckon the pace just as the planner does. (piece.stet, division.stet, performance.stet)
+3. **The performance misses the fewest notes.** No other division of the notes that keeps to the paces would miss fewer. The planner searches routes of half places and half beats, and that's proved to lose nothing. (planner.stet, division.stet, performance.stet)
+4. **Each note is played or silent, and no strike is wrong.** Each note of the tune has exactly one cue, in order, and the tally is the number of silent ones. A note is given to a ringer only if they're at a bell where it faces them, and is marked silent only if neither is. (tune.stet, piece.stet, performance.stet)
+5. **Just the struck notes are chimed.** A performance has one chime for each, at its own pitch and time, which is damped at the next missed note. The whole tune has one for every note, and none is damped. (chime.stet)
+6. **Every silent note has a true reason.** For each bell that could have given it, the reason names a note that the same ringer does play, the places and the time between the two, and that walk is too long. Explaining a note can't panic, unless a pace is so large that multiplying it overflows. That the note belongs to the performance is checked on every call. (commentary.stet)
+
+The proofs stop at values, before anything is drawn, sounded or saved.
 
 ## What's only tested
 
-- Rule 3 compares routes that are made of half places and half beats. That this loses nothing is tested on small random pieces, against a model that tries every division of the notes.
-- That the score lists every note, that the speaker is sent just the struck ones at the right times, and that the ringers are drawn keeping to their pace between half beats.
-- That each of the twelve tunes, and a sample of the airs, begins unsolved and has a solution. That the hints solve the twelve from random racks.
-- The tie-breaks below, the explanations, the drawings, saving, and the controls by mouse, finger and keys.
-
-No test listens to the synthesizer. One performance was rendered by hand and measured, for its pitches, its silences and its peak.
+- **The page's wiring.** That the puzzle in play is the one on the screen, which is checked after every event of every page test. That a press or a drag reaches the right bell, that the tally and the score show the performance, and that the speaker is sent its chimes.
+- **The sound.** test/listen.mjs records the built page in Chromium, and measures a few tunes and single notes for pitch, timing, damping, left and right, Stop and clipping. No test can say whether it sounds like a bell.
+- **Undo and redo** bring back the right rack, on random changes, against a plain list.
+- **The tie-breaks** below, on small random pieces, against a model that tries every division.
+- **The explanations' words,** and that they name the ringer's nearest note, against a model.
+- **The ringers are drawn** at the bells that they strike, and keeping to their pace between half beats.
+- **The puzzles.** Each of the twelve tunes, and a sample of the airs, begins unsolved and has a solution that the hints reach from random racks. All 99,999 airs that the page hands out were checked once, outside the tests, to begin unsolved and have a solution.
+- **Shared airs stay the same.** One is written out in the tests, and a hundred more are pinned by a hash.
+- Reading the songbook's notation, the other drawings, saving, and the controls by mouse, finger and keys.
 
 ## Where the brief was silent
 
@@ -40,18 +48,19 @@ No test listens to the synthesizer. One performance was rendered by hand and mea
 - The bells are damped at a missed note, so that it's really silent.
 - Changing the rack stops a performance.
 - A tune stays marked as solved, with or without hints. If two tabs have the same tune open, the rack that was changed last is the one that's kept.
+- An air's address always gives the same puzzle. A new way of composing would need a new kind of address.
 - The tunes are excerpts, and some are shortened or simplified.
 
 ## The code
 
-It's all in site/src, where each view has its style sheet beside it.
+It's all in site/src, where each view has its style sheet beside it. The longer proofs are in site/src/proofs.
 
 | Part | Files |
 |-|-|
-| The rules | pitch, rack, tune, piece, planner (with proofs/planner), performance |
+| The rules | pitch, rack, tune, piece, division, planner, performance |
 | The puzzles | puzzle, songbook, composer, hints |
 | From a performance to sound, movement and words | chime, speaker, motion, commentary |
-| The state | game, playback, progress |
+| The state | board, game, playback, progress |
 | The views | app, puzzle_screen, stage, rack_view, bell_picture, ringer_picture, controls, score, walks, tune_list, help |
 
 It uses Stet's look, icons, dialog, shortcuts, extra/sortable and extra/undo. It leaves out tooltips and toasts, since an explanation or a hint has to stay up while you study the rack, on a phone too. It leaves out tabs, since each tune is a link with an address of its own.
