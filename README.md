@@ -34,7 +34,7 @@ The proofs stop at values, before anything is drawn, sounded or saved.
 - **The sound.** test/listen.mjs records the built page in Chromium, and measures a few tunes and single notes for pitch, timing, damping, left and right, Stop and clipping. No test can say whether it sounds like a bell.
 - **Undo and redo** bring back the right rack, on random changes, against a plain list.
 - **The tie-breaks** below, on small random pieces, against a model that tries every division.
-- **The explanations' words,** and that they name the ringer's nearest note, against a model.
+- **The explanations' words,** that they give each bell's reason in turn, and that they name the ringer's nearest note, against a model.
 - **The ringers are drawn** at the bells that they strike, and keeping to their pace between half beats.
 - **The puzzles.** Each of the twelve tunes, and a sample of the airs, begins unsolved and has a solution that the hints reach from random racks. All 99,999 airs that the page hands out were checked once, outside the tests, to begin unsolved and have a solution.
 - **Shared airs stay the same.** One is written out in the tests, and a hundred more are pinned by a hash.
