@@ -117,6 +117,14 @@ test("Stop fades the bells and drops the rest, but not the next performance", as
   assert(level(sound.both, 1.4, 1.7) < 0.002 && level(sound.both, 2.5, 4.4) < 0.0001)
 })
 
+// The sound stands still while a press lingers, as it does while the person is on another site.
+test("a performance that's held up for longer than it lasts can still be stopped", async () => {
+  const presses = [[0.5, "Perform"], [2.4, "Hear Jade's B4", 11], [3.5, "Stop"]]
+  const sound = await recorder.record("twinkle", 6, presses)
+  expectStrokes(sound,
+    [[timeOf(0, 0.5), "C4"], [timeOf(1, 0.5), "C4"], [2.4, "B4"], [timeOf(4, 0.5), "A4"]])
+})
+
 test("the busiest tunes are loud enough, and don't clip", async () => {
   for (const tune of ["minuet", "jesu-joy"]) {
     const { left, right } = await recorder.record(tune, 18, [[0.5, "Hear the whole tune"]])

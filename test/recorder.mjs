@@ -30,6 +30,7 @@ async function recordInPage(presses, seconds, sampleRate) {
 
     // A phone may suspend the sound at any time, so each press that plays has to wake it.
     isAwake = false
+    if (!buttonCalled(label)) throw new Error(`there's no ${label} button`)
     buttonCalled(label).click()
     await sleep(linger * 1000)
     if (!isAwake && label !== "Stop") throw new Error(`${label} didn't resume the AudioContext`)
