@@ -3,13 +3,16 @@ import ./chime { Chime }
 import ./pitch
 import ./speaker { Speaker }
 
-// A test reads what was played from `Speaker.ring.calls`.
+// A test reads what was played from `Speaker.ring.calls`. Its clock stands still, as in a browser
+// that has no sound.
 pub data QuietSpeaker {}
 
 pub QuietSpeaker is Speaker {
   fn ring(self, _chimes: [Chime]) {}
 
   fn hush(self) {}
+
+  fn time(self) -> F64 { 0.0 }
 }
 
 pub fn names_of(chimes: [Chime]) -> Text { chimes.map(chime => pitch.name(chime.pitch)).join(" ") }

@@ -1,4 +1,5 @@
 import test_tabs { BrowserTab, css, open_tab, wait }
+import ./chime { Chime }
 import ./page_helpers { QuietSpeaker, names_of, tally }
 
 with test_tabs, Speaker = QuietSpeaker {}
@@ -133,4 +134,56 @@ test "at one of Jade's notes, Jade is at its bell, and only Jade's mallet has sw
   // From there Jade goes straight to the E, which is the leftmost bell.
   walk = tab.attribute(css(".walk.by-jade"), "points") else ""
   expect walk.contains("9,2 10,2 11,1 12,0 13,0")
+}
+
+// This one's sound goes on only when a test moves its clock, however much time passes.
+shared type HaltingSpeaker { tenths: Int }
+
+HaltingSpeaker is Speaker {
+  fn ring(self, _chimes: [Chime]) {}
+
+  fn hush(self) {}
+
+  fn time(self) -> F64 { F64(@tenths) / 10.0 }
+}
+
+// In tenths of a second, how long the sound goes on, and how long it's then held up.
+type Tenths = Int where 1 <= it <= 60
+data Stretch { heard: Tenths, held_up: Tenths }
+
+fn playhead_of(tab: BrowserTab) -> F64 {
+  style = tab.attribute(css(".playhead"), "style") else ""
+  style.replace("--time: ", "").replace(";", "").to_float() else panic("no playhead")
+}
+
+test "however the sound is held up, the picture keeps with it to the end" (stretches: [Stretch; 4])
+    with Speaker = HaltingSpeaker { tenths: 70 } {
+  tab = open_tab("/")
+  tab.set_frame_rate(2)
+  tab.click(each("Perform", "Hear the whole tune"))
+  var heard = 0
+  for stretch in stretches {
+    Speaker.tenths += stretch.heard
+    heard += stretch.heard
+    wait(100ms * (stretch.heard + stretch.held_up) + 500ms)
+
+    // The tune's 16 beats begin after 0.4 s, and it has rung out after 10.43 s.
+    if heard <= 104 {
+      beats = (F64(heard - 4) / 600.0 * 104.0).clamp(0.0, 16.0)
+      expect (playhead_of(tab) - 2.0 * beats).abs() < 0.01
+    } else {
+      expect tab.count(css(".playhead")) == 0
+    }
+  }
+}
+
+test "if the sound never starts, the picture plays without it, and it can't start afterward" {
+  tab = open_tab("/")
+  tab.set_frame_rate(2)
+  tab.click("Perform")
+  hushes = Speaker.hush.calls.size
+  wait(10s)
+  expect tab.is_visible("Stop") and Speaker.hush.calls.size == hushes
+  wait(1s)
+  expect tab.is_visible("Perform") and Speaker.hush.calls.size == hushes + 1
 }

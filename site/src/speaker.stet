@@ -9,6 +9,10 @@ pub port Speaker {
 
   // Fades out whatever is sounding, and drops whatever is still to come.
   hush()
+
+  // The speaker's own clock, in seconds. It stands still while the browser holds the sound up, and
+  // for good if there's no sound.
+  time() -> F64
 }
 
 // `ratio` is a multiple of the note's frequency, and `fade` is the time constant of its decay.
@@ -58,6 +62,13 @@ pub WebAudio is Speaker {
   fn ring(self, chimes: [Chime]) { play(chimes) }
 
   fn hush(self) { fade_out() }
+
+  fn time(self) -> F64 { current_time() }
+}
+
+fn current_time() -> F64 {
+  room = @hall else return 0.0
+  room.context.current_time
 }
 
 fn play(chimes: [Chime]) {
