@@ -1,5 +1,5 @@
 // Plays a performance. The sound is handed to the speaker all at once, so that it keeps exact time,
-// and the picture follows the clock.
+// and the picture follows the speaker's clock, so that it waits whenever the sound is held up.
 import ./chime
 import ./performance { Cue, Performance }
 import ./speaker { Speaker }
@@ -7,7 +7,8 @@ import ./speaker { Speaker }
 // In a preview the whole tune is heard, and the ringers stand still.
 pub type Program = performance | preview
 
-data Playing { program: Program, since: MonotonicTime }
+// When it began, by the page's clock and by the speaker's.
+data Playing { program: Program, since: MonotonicTime, speaker_since: F64 }
 
 const lead_in_seconds = 0.4
 const ring_out_seconds = 0.8
@@ -36,7 +37,7 @@ pub helper playback(performance: Performance, seconds_per_tick: F64) {
       :preview => chime.of_tune(performance.piece.tune, seconds_per_tick, lead_in_seconds)
     })
 
-    @playing = Playing { program: chosen, since: Clock.monotonic() }
+    @playing = Playing { program: chosen, since: Clock.monotonic(), speaker_since: Speaker.time() }
   }
 
   pub fn stop() {
@@ -63,10 +64,16 @@ pub helper playback(performance: Performance, seconds_per_tick: F64) {
 
     loop {
       _ = await Window.next_frame()
-      since = @playing?.since else return
-      seconds = F64((Clock.monotonic() - since).ms()) / 1000.0 - lead_in_seconds
+      current = @playing else return
+      heard = Speaker.time() - current.speaker_since
+      passed = F64((Clock.monotonic() - current.since).ms()) / 1000.0
+
+      // Until there's any sound, the picture goes on by itself, since there may never be.
+      is_sounding = heard > 0.0
+      seconds = (if is_sounding { heard } else { passed }) - lead_in_seconds
       @playhead = seconds / seconds_per_tick
       if seconds > F64(performance.route.size) * seconds_per_tick + ring_out_seconds {
+        if not is_sounding { Speaker.hush() }
         (@playing, @playhead) = (none, none)
       }
     }

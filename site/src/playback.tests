@@ -1,3 +1,4 @@
+import random
 import test_tabs { BrowserTab, css, open_tab, wait }
 import ./chime { Chime }
 import ./page_helpers { QuietSpeaker, names_of, tally }
@@ -147,25 +148,24 @@ HaltingSpeaker is Speaker {
   fn time(self) -> F64 { F64(@tenths) / 10.0 }
 }
 
-// In tenths of a second, how long the sound goes on, and how long it's then held up.
-type Tenths = Int where 1 <= it <= 60
-data Stretch { heard: Tenths, held_up: Tenths }
-
 fn playhead_of(tab: BrowserTab) -> F64 {
   style = tab.attribute(css(".playhead"), "style") else ""
   style.replace("--time: ", "").replace(";", "").to_float() else panic("no playhead")
 }
 
-test "however the sound is held up, the picture keeps with it to the end" (stretches: [Stretch; 4])
+// Each run takes Chromium a second or two, so there are only a few seeds.
+test "however the sound is held up, the picture keeps with it to the end"
     with Speaker = HaltingSpeaker { tenths: 70 } {
+  set_time_limit(120s)
+  var rng = random.new(each(0..4)), heard = 0
   tab = open_tab("/")
   tab.set_frame_rate(2)
   tab.click(each("Perform", "Hear the whole tune"))
-  var heard = 0
-  for stretch in stretches {
-    Speaker.tenths += stretch.heard
-    heard += stretch.heard
-    wait(100ms * (stretch.heard + stretch.held_up) + 500ms)
+  while heard <= 104 {
+    (goes_on, held_up) = (rng.between(1, 30), rng.between(0, 60))
+    Speaker.tenths += goes_on
+    heard += goes_on
+    wait(100ms * (goes_on + held_up) + 500ms)
 
     // The tune's 16 beats begin after 0.4 s, and it has rung out after 10.43 s.
     if heard <= 104 {
