@@ -57,6 +57,15 @@ test "with one tune in two tabs, the last change is kept, and so is the other ta
   expect ambers_notes(first) == "C4 F4 D4 B4" and first.is_visible("Tunes 1/12")
 }
 
+test "a tab that was left open doesn't throw away the answer that was found in another" {
+  (first, second) = (open_tab("/?tune=twinkle"), open_tab("/?tune=twinkle"))
+  solve_twinkle(first)
+  second.click("Turn the G4–B4 bell")
+  second.click("Undo")
+  first.reload()
+  expect tally(first) == "Every note is in reach"
+}
+
 test "the puzzle can still be played when nothing can be saved" {
   tab = open_tab("/")
   tab.set_storage_full(true)
