@@ -1,6 +1,8 @@
+import random
 import test_tabs { BrowserTab, css, open_blank_tab, open_tab, role }
 import ./helpers { rack_of }
 import ./page_helpers { QuietSpeaker, ambers_notes, tally }
+import ./pitch
 import ./songbook
 import ./speaker { Speaker }
 
@@ -64,6 +66,43 @@ test "a tab that was left open doesn't throw away the answer that was found in a
   second.click("Undo")
   first.reload()
   expect tally(first) == "Every note is in reach"
+}
+
+// The model is one rack, whose bells are turned by whichever tab is in use.
+test "however tabs take turns at a tune, each shows every change, and it's saved" {
+  set_time_limit(120s)
+  var rng = random.new(each(0..4)), rack = songbook.puzzles[0].first_rack
+  tabs = List.filled_by(3, _ => open_tab("/?tune=twinkle"))
+  for _ in 0..6 {
+    (tab, place) = (tabs[rng.below(tabs.size)], rng.below(rack.places.size))
+    tab.click("Turn the {rack.places[place].bell.name()} bell")
+    match rng.below(4) {
+      0 => tab.click("Undo")
+      1 => {
+        tab.click("Undo")
+        tab.click("Redo")
+        rack.turn(place)
+      }
+      2 => {
+        tab.reload()
+        rack.turn(place)
+      }
+      else => rack.turn(place)
+    }
+
+    notes = rack.places.map(hung => pitch.name(hung.facing(:amber))).join(" ")
+    expect tabs.all(it => ambers_notes(it) == notes)
+  }
+}
+
+test "a tab that slept through a change catches up when it's shown" {
+  var attempts = Map<Text, Attempt>()
+  attempts["twinkle"] = Attempt { places: songbook.puzzles[0].solution.places, was_solved: true }
+  tab = open_tab("/")
+  tab.hide()
+  tab.store(:local, "bells-with-two-voices", json.encode(Progress { attempts }), is_heard: false)
+  tab.show()
+  expect ambers_notes(tab) == "B4 A4 C4 B3" and tab.is_visible("Tunes 1/12")
 }
 
 test "the puzzle can still be played when nothing can be saved" {
