@@ -47,7 +47,9 @@ The proofs stop at values, before anything is drawn, sounded or saved.
 - If several divisions miss equally few notes, the page prefers to miss later ones, and then to walk less.
 - The bells are damped at a missed note, so that it's really silent.
 - Changing the rack stops a performance.
-- A tune stays marked as solved, with or without hints. If two tabs have the same tune open, the rack that was changed last is the one that's kept.
+- If the browser holds the sound up, the ringers wait for it. If it has no sound, they play without.
+- A tune stays marked as solved, with or without hints.
+- Tabs that have the same tune open share one rack, and Undo takes back the last change whichever of them made it.
 - An air's address always gives the same puzzle. A new way of composing would need a new kind of address.
 - The tunes are excerpts, and some are shortened or simplified.
 

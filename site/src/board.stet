@@ -32,10 +32,17 @@ pub fn Board.move(edit self, from: Int, to: Int) {
   @history.change(edit @rack, it => it.move(from, to))
 }
 
+// Hangs the bells that way, as a change that can be undone. It does nothing if they're other bells.
+pub fn Board.rehang(edit self, places: [HungBell]) {
+  claim @rack.places == if (old @rack).has_same_bells(places) { places } else { old @rack.places }
+
+  @history.change(edit @rack, it => it.rehang(places))
+}
+
 pub fn Board.start_over(edit self) {
   claim @rack == @puzzle.first_rack
 
-  @history.change(edit @rack, it => it.rehang(@puzzle.first_rack.places))
+  @rehang(copy @puzzle.first_rack.places)
 }
 
 pub fn Board.can_undo(self) -> Bool { @history.can_undo() }

@@ -22,6 +22,15 @@ pub helper game(puzzle: Puzzle, on.change) {
   // A board is proved to keep its puzzle's bells. This says that it's the puzzle on the screen.
   tested claim @board.puzzle == puzzle
 
+  // Otherwise this tab's next change would save a stale rack over the other's work.
+  task follow_other_tabs {
+    restart on progress.saved_places(puzzle)
+
+    before = copy @rack
+    @board.rehang(progress.saved_places(puzzle))
+    if @rack != before { announce_change() }
+  }
+
   // The bell answers with Amber's new note, and then Jade's.
   pub fn turn(bell: Bell) {
     @board.turn(place_of(bell))
@@ -55,8 +64,12 @@ pub helper game(puzzle: Puzzle, on.change) {
   }
 
   fn changed() {
-    @hint = none
     progress.save(puzzle, @rack, @misses == 0)
+    announce_change()
+  }
+
+  fn announce_change() {
+    @hint = none
     on.change()
   }
 

@@ -10,6 +10,14 @@ data Progress is Json { attempts: Map<Text, Attempt> = Map() }
 
 live saved = storage.slot("bells-with-two-voices", Progress {})
 
+// A tab that's frozen in the background doesn't hear what the others save.
+task catch_up_when_shown {
+  loop {
+    await Window.wait_for(["visibilitychange"])
+    @saved.read_again()
+  }
+}
+
 pub fn was_solved(puzzle: Puzzle) -> Bool {
   @saved.value.attempts.get(puzzle.id)?.was_solved else false
 }

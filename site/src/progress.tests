@@ -51,12 +51,12 @@ test "the rack is kept after undoing, redoing and starting over" {
   expect ambers_notes(tab) == notes
 }
 
-test "with one tune in two tabs, the last change is kept, and so is the other tab's solving it" {
+test "with one tune in two tabs, both tabs' changes are kept, and so is the solving of it" {
   (first, second) = (open_tab("/?tune=twinkle"), open_tab("/?tune=twinkle"))
   solve_twinkle(first)
   second.click("Turn the G4–B4 bell")
   first.reload()
-  expect ambers_notes(first) == "C4 F4 D4 B4" and first.is_visible("Tunes 1/12")
+  expect ambers_notes(first) == "D4 E4 F4 B4" and first.is_visible("Tunes 1/12")
 }
 
 test "a tab that was left open doesn't throw away the answer that was found in another" {
@@ -103,6 +103,28 @@ test "a tab that slept through a change catches up when it's shown" {
   tab.store(:local, "bells-with-two-voices", json.encode(Progress { attempts }), is_heard: false)
   tab.show()
   expect ambers_notes(tab) == "B4 A4 C4 B3" and tab.is_visible("Tunes 1/12")
+}
+
+test "another tab's change stops the performance and the hint, unless it's to another tune" {
+  (tab, same, other) = (open_tab("/"), open_tab("/"), open_tab("/?tune=sakura"))
+  tab.click("Hint")
+  tab.click("Perform")
+  other.click("Turn the C4–E4 bell")
+  expect tab.is_visible("Stop") and tab.count(css(".hinted")) == 1
+  same.click("Turn the C4–E4 bell")
+  expect tab.is_visible("Perform") and tab.count(css(".hinted")) == 0
+  tab.click("Undo")
+  expect ambers_notes(same) == "C4 F4 D4 G4"
+}
+
+test "a change that couldn't be saved isn't taken back by looking at what was" {
+  tab = open_tab("/")
+  tab.click("Turn the C4–E4 bell")
+  tab.set_storage_full(true)
+  tab.drag("Turn the B3–D4 bell", "Turn the C4–E4 bell")
+  tab.hide()
+  tab.show()
+  expect tally(tab) == "Every note is in reach" and tab.is_visible("Tunes 1/12")
 }
 
 test "the puzzle can still be played when nothing can be saved" {
