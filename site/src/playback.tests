@@ -187,3 +187,12 @@ test "if the sound never starts, the picture plays without it, and it can't star
   wait(1s)
   expect tab.is_visible("Perform") and Speaker.hush.calls.size == hushes + 1
 }
+
+test "a ringer isn't shown striking a bell that has slid into another's place" {
+  tab = open_tab("/")
+  tab.click("Perform")
+  tab.press_in("Move the C4–E4 bell", "space")
+  tab.press("right")
+  wait(lead_in + 50ms)
+  expect tab.is_visible("Perform") and tab.count(css(".glow")) == 0
+}
