@@ -196,3 +196,36 @@ test "a ringer isn't shown striking a bell that has slid into another's place" {
   wait(lead_in + 50ms)
   expect tab.is_visible("Perform") and tab.count(css(".glow")) == 0
 }
+
+fn middle_of(tab: BrowserTab, selector: Str) -> F64 {
+  box = tab.bounding_box(css(selector))
+  box.x + box.width / 2.0
+}
+
+test "however a bell is being moved, a bell that lights up has its ringer at it" {
+  set_time_limit(120s)
+  tab = open_tab("/")
+  tab.set_reduced_motion(true)
+  tab.set_frame_rate(10)
+
+  // Each of these shows Amber at the first C. With none, P is pressed during the move.
+  button: Text? = each("Perform", "C4 on beat 1, Amber", none)
+  if button is some(label) { tab.click(label) }
+
+  // The C changes places with the F, by the keys or by the mouse.
+  (bell, key, x) = each(("C4–E4", "right", 150.0), ("F4–A4", "left", 50.0))
+  if each(true, false) {
+    tab.press_in("Move the {bell} bell", "space")
+    tab.press(key)
+  } else {
+    tab.hover("Turn the {bell} bell")
+    tab.pointer_down()
+    tab.point_at(css(".rack"), x, 100.0)
+  }
+
+  if button is none { tab.press("p") }
+  wait(lead_in + 200ms)
+  if tab.count(css(".glow")) > 0 {
+    expect (middle_of(tab, ".place:has(.glow)") - middle_of(tab, ".by-amber .ringer")).abs() < 20.0
+  }
+}
