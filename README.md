@@ -46,7 +46,7 @@ The proofs stop at values, before anything is drawn, sounded or saved.
 - Each tune sets each ringer's pace, at one or two places a beat. The quickest note is half a beat, which at a pace of one is too short to reach the next bell.
 - If several divisions miss equally few notes, the page prefers to miss later ones, and then to walk less.
 - The bells are damped at a missed note, so that it's really silent.
-- Changing the rack stops a performance.
+- Changing the rack stops a performance, and so does holding a bell out of its place.
 - If the browser holds the sound up, the ringers wait for it. If it has no sound, they play without.
 - A tune stays marked as solved, with or without hints.
 - Tabs that have the same tune open share one rack, and Undo takes back the last change whichever of them made it.

@@ -197,9 +197,10 @@ test "a ringer isn't shown striking a bell that has slid into another's place" {
   expect tab.is_visible("Perform") and tab.count(css(".glow")) == 0
 }
 
-fn middle_of(tab: BrowserTab, selector: Str) -> F64 {
-  box = tab.bounding_box(css(selector))
-  box.x + box.width / 2.0
+fn is_amber_at_the_lit_bell(tab: BrowserTab) -> Bool {
+  bell = tab.bounding_box(css(".place:has(.glow)"))
+  amber = tab.bounding_box(css(".by-amber .ringer"))
+  (bell.x - amber.x).abs() < bell.width / 5.0
 }
 
 test "however a bell is being moved, a bell that lights up has its ringer at it" {
@@ -225,7 +226,19 @@ test "however a bell is being moved, a bell that lights up has its ringer at it"
 
   if button is none { tab.press("p") }
   wait(lead_in + 200ms)
-  if tab.count(css(".glow")) > 0 {
-    expect (middle_of(tab, ".place:has(.glow)") - middle_of(tab, ".by-amber .ringer")).abs() < 20.0
-  }
+  expect tab.count(css(".glow")) == 0 or is_amber_at_the_lit_bell(tab)
+}
+
+test "lifting a bell doesn't stop a performance, and carrying one doesn't stop the whole tune" {
+  tab = open_tab("/")
+  tab.click("Perform")
+  tab.press_in("Move the C4–E4 bell", "space")
+  wait(lead_in + 200ms)
+  expect is_amber_at_the_lit_bell(tab)
+  tab.press("escape")
+  tab.click("Hear the whole tune")
+  tab.press_in("Move the C4–E4 bell", "space")
+  tab.press("right")
+  wait(500ms)
+  expect tab.count(css(".playhead")) == 1
 }

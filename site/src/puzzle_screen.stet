@@ -52,7 +52,7 @@ pub view PuzzleScreen(puzzle: Puzzle, children: view()) {
     <section class="hall" class.solved={@state.misses == 0}>
       <hgroup><h2>{puzzle.title}</h2><p>{puzzle.source}</p></hgroup>
       <Outcome puzzle={puzzle} misses={@state.misses}/>
-      <Stage game={@state} time={@show.stage_time}/>
+      <Stage game={@state} time={@show.stage_time} on.disturb={@show.stop()}/>
       <p class="caption" role="status">{caption()}</p>
     </section>
     <Controls game={@state} playback={@show}/>

@@ -1,27 +1,35 @@
 // The rack and its bells, which are pressed to turn them and dragged to move them.
-import extra/sortable { Sortable }
+import extra/sortable
 import ./bell_picture { BellPicture }
 import ./game { game }
 import ./motion
 import ./pitch { Pitch }
 import ./rack { Bell, HungBell, Rack, Ringer }
 
-pub view RackView(game: game, time: F64?) {
+// `on.disturb` comes if the ringers are at work while a bell is being moved. The bells then aren't
+// drawn where the ringers expect them.
+pub view RackView(game: game, time: F64?, on.disturb) {
   live cues = game.performance.cues()
   live missed = motion.missed_note(@cues, time)
+  live bells = sortable.board(
+    [game.rack.places],
+    hung => hung.bell.name(),
+    hung => "the {hung.bell.name()} bell",
+    flow: :across,
+    on.move: game.move(value.from.index, value.to.index),
+  )
+
+  task report_disturbance {
+    run while time is not none and @bells.planned is some(move) and move.from != move.to
+
+    on.disturb()
+  }
 
   <div class="rack">
     <div class="post left"></div>
     <div class="post right"></div>
     <div class="beam"></div>
-    <Sortable
-      items={game.rack.places}
-      id={hung => hung.bell.name()}
-      name={hung => "the {hung.bell.name()} bell"}
-      label="Bells"
-      flow={:across}
-      on.move={game.move(value.from.index, value.to.index)}
-    >
+    <sortable.Column board={@bells} index={0} label="Bells">
       view row(hung) {
         place = game.rack.place_of(hung.bell) else return
         <Place
@@ -31,7 +39,7 @@ pub view RackView(game: game, time: F64?) {
           missed={@missed}
         />
       }
-    </Sortable>
+    </sortable.Column>
   </div>
 }
 

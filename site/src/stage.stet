@@ -8,11 +8,11 @@ import ./rack_view { RackView }
 import ./ringer_picture { RingerPicture }
 
 // `time` is the moment of the performance to show. Without one, the ringers wait to begin.
-pub view Stage(game: game, time: F64?) {
+pub view Stage(game: game, time: F64?, on.disturb) {
   <div class="stage" style.--places={game.rack.places.size}>
     <Bronze/>
     <Carpet ringer={:jade} performance={game.performance} time={time}/>
-    <RackView game={game} time={time}/>
+    <RackView game={game} time={time} on.disturb={on.disturb()}/>
     <Carpet ringer={:amber} performance={game.performance} time={time}/>
   </div>
 }
