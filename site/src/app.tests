@@ -169,6 +169,17 @@ test "a finger turns a bell with a tap, and drags one by its grip unless it's in
   expect ambers_notes(tab) == "D4 E4 F4 G4"
 }
 
+test "a finger that does as the page says moves a bell" {
+  tab = open_tab("/")
+  tab.resize(390, 844)
+  says_to_hold = tab.has_text(css(".controls"), "hold it")
+  tab.finger_down("Turn the B3–D4 bell", 35.0, 60.0)
+  if says_to_hold { wait(600ms) }
+  tab.finger_move(css(".rack"), 10.0, 80.0)
+  tab.finger_up()
+  expect ambers_notes(tab) == "D4 C4 F4 G4"
+}
+
 test "undoing while a bell is lifted still moves that bell" {
   tab = open_tab("/")
   tab.drag("Turn the G4–B4 bell", "Turn the C4–E4 bell")
