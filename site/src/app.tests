@@ -169,14 +169,27 @@ test "a finger turns a bell with a tap, and drags one by its grip unless it's in
   expect ambers_notes(tab) == "D4 E4 F4 G4"
 }
 
-test "a finger that does as the page says moves a bell" {
+test "a finger or a mouse that does as the page says moves a bell, and doesn't turn it" {
+  set_time_limit(120s)
   tab = open_tab("/")
   tab.resize(390, 844)
-  says_to_hold = tab.has_text(css(".controls"), "hold it")
-  tab.finger_down("Turn the B3–D4 bell", 35.0, 60.0)
-  if says_to_hold { wait(600ms) }
-  tab.finger_move(css(".rack"), 10.0, 80.0)
-  tab.finger_up()
+  tab.click("How to play")
+  says_to_hold = tab.has_text(css(each(".controls", "dialog")), "hold it")
+  tab.press("escape")
+  pause = if says_to_hold { 600ms } else { 0ms }
+  if each(true, false) {
+    tab.finger_down("Turn the B3–D4 bell", 35.0, 60.0)
+    wait(pause)
+    tab.finger_move(css(".rack"), 10.0, 80.0)
+    tab.finger_up()
+  } else {
+    tab.hover("Turn the B3–D4 bell")
+    tab.pointer_down()
+    wait(pause)
+    tab.point_at(css(".rack"), 10.0, 80.0)
+    tab.pointer_up()
+  }
+
   expect ambers_notes(tab) == "D4 C4 F4 G4"
 }
 
