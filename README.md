@@ -2,7 +2,7 @@
 
 A musical puzzle in a web page. Each bronze bell gives one note at its center and another near its edge. Amber stands in front of the rack and Jade behind it, and each can strike only the notes that face them. They walk slowly, so your job is to hang the bells so that no note of the tune is out of reach.
 
-- **Press a bell** to turn it, and **drag it** to move it. With the keys, Tab to its grip, and use Space and the arrows.
+- **Press a bell** to turn it, and **hold it and drag** to move it. A finger has to rest on it for a moment, so that a swipe can still scroll. With the keys, Tab to its grip, and use Space and the arrows.
 - **Perform** plays what the ringers can manage, with silence for the rest. The page synthesizes all of its sound.
 - The score shows who plays each note, and where they walk. **Press a silent note** to see which walk was too long.
 - There are twelve tunes, with hints and undo, and the browser remembers your racks. **A new air** makes up another puzzle, which you can share by its address.

@@ -21,7 +21,7 @@ pub view Controls(game: game, playback: playback) {
       <Icon name={icons.ear}/>
       "Hear the whole tune"
     </button>
-    <p>"Press a bell to turn it. Drag it to move it."</p>
+    <p>"Press a bell to turn it. To move it, hold it and drag."</p>
     <div class="tools">
       <Tool
         label="Hint"

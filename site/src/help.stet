@@ -24,7 +24,7 @@ pub view Help(on.close) {
       </li>
       <li>
         <b>"Press a bell"</b>" to turn it, which swaps who gets which note. "
-        <b>"Drag it"</b>" to hang it somewhere else."
+        "To hang it somewhere else, "<b>"hold it and drag"</b>"."
       </li>
       <li>
         "The page shares out the tune so that as few notes as possible are missed. Those are "
