@@ -26,9 +26,20 @@ pub fn Board.piece(self) -> Piece {
   @puzzle.played_on(@rack)
 }
 
-pub fn Board.turn(edit self, place: Int) { @history.change(edit @rack, it => it.turn(place)) }
+pub fn Board.turn(edit self, place: Int) {
+  spec before = old @rack.places
+  claim @rack.places[place].facing(:amber) == before[place].facing(:jade)
+  claim @rack.places[place].facing(:jade) == before[place].facing(:amber)
+  claim every other, hung in before { other == place or @rack.places[other] == hung }
+
+  @history.change(edit @rack, it => it.turn(place))
+}
 
 pub fn Board.move(edit self, from: Int, to: Int) {
+  spec before = old @rack.places
+  claim @rack.places[to] == before[from]
+  claim @rack.places[..to] + @rack.places[to + 1..] == before[..from] + before[from + 1..]
+
   @history.change(edit @rack, it => it.move(from, to))
 }
 
