@@ -20,31 +20,31 @@ It's written in Stet, whose pages are experimental. It has only been tried in Ch
 These are proved for every rack, tune and pace. Apart from rule 6, the proofs don't say that the code can't panic.
 
 1. **A bell keeps its two pitches.** The rack in play always has just its puzzle's bells, whatever a handler does to it. A rack that comes from a save, an undo or a redo is checked on every call, and ignored if it has others. Turning a bell swaps which ringer gets which note, and leaves the other bells alone. Moving one turns none. (rack.stet, board.stet)
-2. **Nobody walks too fast.** Between any two half beats of a performance, a ringer moves no more than their pace allows, and so they have time to get from any of their notes to any other. The airs and the explanations reckon the pace just as the planner does. (piece.stet, division.stet, performance.stet)
+2. **Nobody walks too fast.** Between any two half beats of a performance, a ringer moves no more than their pace allows, and so they have time to get from any of their notes to any other. The explanations reckon the pace just as the planner does. That the airs keep to it is only tested. (piece.stet, division.stet, performance.stet)
 3. **The performance misses the fewest notes.** No other division of the notes that keeps to the paces would miss fewer. The planner searches routes of half places and half beats, and that's proved to lose nothing. (planner.stet, division.stet, performance.stet)
 4. **Each note is played or silent, and no strike is wrong.** Each note of the tune has exactly one cue, in order, and the tally is the number of silent ones. A note is given to a ringer only if they're at a bell where it faces them, and is marked silent only if neither is. (tune.stet, piece.stet, performance.stet)
 5. **Just the struck notes are chimed.** A performance has one chime for each, at its own pitch and time, which is damped at the next missed note. The whole tune has one for every note, and none is damped. (chime.stet)
-6. **Every silent note has a true reason.** For each bell that could have given it, the reason names a note that the same ringer does play, the places and the time between the two, and that walk is too long. Explaining a note can't panic, unless a pace is so large that multiplying it overflows. That the note belongs to the performance is checked on every call. (commentary.stet)
+6. **Every silent note has a true reason.** For any bell that could have given it, the page finds a note that the same ringer does play, with the places and the time between the two, and that walk is too long. Putting those into words is only tested. Explaining a note can't panic, unless a pace is so large that multiplying it overflows. That the note belongs to the performance is checked on every call. (commentary.stet)
 
 The proofs stop at values, before anything is drawn, sounded or saved.
 
 ## What's only tested
 
 - **The page's wiring.** That the puzzle in play is the one on the screen, which is checked after every event of every page test. That a press or a drag reaches the right bell, that the tally and the score show the performance, and that the speaker is sent its chimes.
-- **The sound.** test/listen.mjs records the built page in Chromium, and measures a few tunes and single notes for pitch, timing, damping, left and right, Stop and clipping. No test can say whether it sounds like a bell.
+- **The sound.** test/listen.mjs records the built page in Chromium, and measures a few tunes and single notes for pitch, timing, damping, left and right, Stop, being held up and clipping. No test can say whether it sounds like a bell.
 - **Undo and redo** bring back the right rack, on random changes, against a plain list.
 - **The tie-breaks** below, on small random pieces, against a model that tries every division.
 - **The explanations' words,** that they give each bell's reason in turn, and that they name the ringer's nearest note, against a model.
-- **The ringers are drawn** at the bells that they strike, and keeping to their pace between half beats.
+- **The ringers are drawn** at the bells that they strike, keeping to their pace between half beats, and in time with the speaker's clock.
 - **The puzzles.** Each of the twelve tunes, and a sample of the airs, begins unsolved and has a solution that the hints reach from random racks. All 99,999 airs that the page hands out were checked once, outside the tests, to begin unsolved and have a solution.
 - **Shared airs stay the same.** One is written out in the tests, and a hundred more are pinned by a hash.
-- Reading the songbook's notation, the other drawings, saving, and the controls by mouse, finger and keys.
+- Reading the songbook's notation, the other drawings, saving, sharing a rack between tabs, and the controls by mouse, finger and keys.
 
 ## Where the brief was silent
 
 - The ringers start wherever suits the tune. They're on opposite sides, so they never block each other.
 - Each tune sets each ringer's pace, at one or two places a beat. The quickest note is half a beat, which at a pace of one is too short to reach the next bell.
-- If several divisions miss equally few notes, the page prefers to miss later ones, and then to walk less.
+- If several divisions miss equally few notes, the page takes the one whose silences come latest on average, and then the one that walks least.
 - The bells are damped at a missed note, so that it's really silent.
 - Changing the rack stops a performance, and so does holding a bell out of its place.
 - If the browser holds the sound up, the ringers wait for it. If it has no sound, they play without.

@@ -113,8 +113,8 @@ fn reach(step: Int, pace: Int, floor_size: Int) -> (Int, Int) {
   (max(step - pace, 0), min(step + pace + 1, floor_size))
 }
 
-// Misses matter most. Among equals the ringers keep up for as long as they can, so that a tune
-// seldom opens with a silence. After that, they walk as little as they can, and set off early.
+// Misses matter most. Among equals they come as late as they can on average, so that a tune seldom
+// opens with a silence. After that, the ringers walk as little as they can, and set off early.
 fn is_better(from: Stance, to: Stance, rival: Stance, later: Chart) -> Bool {
   (ours, theirs) = (later.at(to), later.at(rival))
   if ours.misses != theirs.misses { return ours.misses < theirs.misses }
