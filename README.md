@@ -15,6 +15,12 @@ It's written in Stet, whose pages are experimental. It has only been tried in Ch
     stet prove
     stet release        # writes the site to site/dist
 
+## Questions for the owner
+
+- **Should Undo outlast leaving a tune?** It doesn't, so after Start over and a reload an answer is gone, though the tune stays marked as solved. The page could keep each tune's last answer.
+- **Should airs be listed?** An air's rack is saved, but only its address leads back to it. The list of tunes could show the airs that have been begun.
+- **Should a mistyped address say so?** One such as `?tune=air-12.` opens the first unsolved tune, with no notice.
+
 ## Its rules, and what's proved
 
 These are proved for every rack, tune and pace. Apart from rule 6, the proofs don't say that the code can't panic.
