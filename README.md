@@ -15,12 +15,6 @@ It's written in Stet, whose pages are experimental. It has only been tried in Ch
     stet prove
     stet release        # writes the site to site/dist
 
-## Questions for the owner
-
-- **Should Undo outlast leaving a tune?** It doesn't, so after Start over and a reload an answer is gone, though the tune stays marked as solved. The page could keep each tune's last answer.
-- **Should airs be listed?** An air's rack is saved, but only its address leads back to it. The list of tunes could show the airs that have been begun.
-- **Should a mistyped address say so?** One such as `?tune=air-12.` opens the first unsolved tune, with no notice.
-
 ## Its rules, and what's proved
 
 These are proved for every rack, tune and pace. Apart from rule 6, the proofs don't say that the code can't panic.
@@ -55,6 +49,8 @@ The proofs stop at values, before anything is drawn, sounded or saved.
 - Changing the rack stops a performance, and so does holding a bell out of its place.
 - If the browser holds the sound up, the ringers wait for it. If it has no sound, they play without.
 - A tune stays marked as solved, with or without hints.
+- Each tune, airs included, remembers the last rack that missed no note, whichever tab made it. While the rack in play misses notes, **My answer** hangs that one again, as a change like any other. Start over never erases it. One that has other bells, or misses a note, is ignored. In a save from before answers were kept, the rack is the answer if it misses no note.
+- Tunes lists each air whose rack has ever been changed, with the latest change first, and airs from older saves last. Opening an air neither lists it nor moves it. The count on the button is of the twelve tunes alone.
 - Tabs that have the same tune open share one rack, and Undo takes back the last change whichever of them made it.
 - An air's address always gives the same puzzle. A new way of composing would need a new kind of address.
 - The tunes are excerpts, and some are shortened or simplified.
