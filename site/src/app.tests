@@ -224,3 +224,31 @@ test "a tune's outline rises where the tune does" {
   expect tab.attribute(css("a[aria-current] rect:nth-child(2)"), "y") == "3"
   expect tab.attribute(css("a[aria-current] rect:nth-child(3)"), "y") == "-4"
 }
+
+const no_such_tune = "There's no tune at that address, so here's another."
+
+test "an address that names no tune opens another, and says so until a tune is chosen" {
+  tab = open_tab("/?tune={each("air-12.", "Minuet", "air--5")}")
+  expect tab.texts(css("h2")) == ["Twinkle, Twinkle"] and tally(tab) == "3 silent of 14 notes"
+  expect tab.is_visible(no_such_tune)
+  tab.click("Turn the C4–E4 bell")
+  wait(1m)
+  expect tab.is_visible(no_such_tune)
+  title = each("London Bridge", "Twinkle, Twinkle")
+  tab.click("Tunes 0/12")
+  tab.click(css("a", showing: title))
+  expect tab.texts(css("h2")) == [title] and not tab.is_visible(no_such_tune)
+}
+
+test "an address that names a tune, or asks for none, has no notice" {
+  (address, title, silent) = each(
+    ("/", "Twinkle, Twinkle", "3 silent of 14 notes"),
+    ("/?tune=", "Twinkle, Twinkle", "3 silent of 14 notes"),
+    ("/?tune=air-0", "Air No. 0", "9 silent of 24 notes"),
+    ("/?tune=air-012", "Air No. 12", "4 silent of 25 notes"),
+  )
+
+  tab = open_tab(address)
+  expect tab.texts(css("h2")) == [title] and tally(tab) == silent
+  expect not tab.is_visible(no_such_tune)
+}
