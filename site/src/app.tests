@@ -1,5 +1,7 @@
-import test_tabs { css, open_tab, wait }
+import random
+import test_tabs { css, open_blank_tab, open_tab, wait }
 import ./page_helpers { QuietSpeaker, ambers_notes, jades_notes, names_of, tally }
+import ./songbook
 
 with test_tabs
 
@@ -251,4 +253,42 @@ test "an address that names a tune, or asks for none, has no notice" {
   tab = open_tab(address)
   expect tab.texts(css("h2")) == [title] and tally(tab) == silent
   expect not tab.is_visible(no_such_tune)
+}
+
+// An id with up to two slips, each of which adds a character, drops one or makes one a capital.
+fn mistyped_id(edit rng: random.Rng) -> Text {
+  ids: List<Text> = ["minuet", "ode-to-joy", "air-0", "air-7", "air-12"]
+  var id = ids[rng.below(ids.size)]
+  for _ in 0..rng.below(3) {
+    (at, added) = (rng.between(3, id.size), rng.below(7))
+    id = match if at == id.size { 0 } else { rng.below(4) } {
+      0 | 1 => "{id[..at]}{"--+0.) "[added..added + 1]}{id[at..]}"
+      2 => "{id[..at]}{id[at + 1..]}"
+      else => "{id[..at]}{id[at..at + 1].upper_ascii()}{id[at + 1..]}"
+    }
+  }
+
+  id
+}
+
+// An air's number may have a sign and leading zeros, so long as it isn't below zero.
+fn title_named_by(id: Str) -> Text? {
+  if songbook.puzzles.first_where(it => it.id == id) is some(puzzle) { return puzzle.title }
+  signed = try id.strip_prefix("air-")
+  digits = signed.strip_prefix("+") else signed.strip_prefix("-") else signed
+  number = try digits.bytes.parse_digits(10)
+  if number == 0 or not signed.starts_with("-") { "Air No. {number}" } else { none }
+}
+
+test "whatever the address, the page shows the tune that it names, or says that there's none" {
+  set_time_limit(120s)
+  var rng = random.new(each(0..4))
+  tab = open_blank_tab()
+  for _ in 0..25 {
+    id = mistyped_id(edit rng)
+    tab.visit("/?tune={id.replace("+", "%2B").replace(" ", "%20")}")
+    title = title_named_by(id)
+    expect (tab.texts(css("h2"))[0], tab.is_visible(no_such_tune))
+      == (title else "Twinkle, Twinkle", title is none)
+  }
 }

@@ -15,6 +15,10 @@ test "an air is found by its id" {
   expect find(each("air-", "air-x", "7", "air-99999999999999999999")) is none
 }
 
+test "an air's id leads back to it, unless its number is negative" (number: i32) {
+  expect find(id_of(number))?.title == if number >= 0 { "Air No. {number}" } else { none }
+}
+
 // People share airs by their addresses, so these have to stay as they are for good. The draft
 // that's chosen depends on the planner's count and on `random` too. A new way of composing needs a
 // new prefix for its ids, and not new answers here.
