@@ -52,6 +52,7 @@ The proofs stop at values, before anything is drawn, sounded or saved.
 - Each tune, airs included, remembers the last rack that missed no note, whichever tab made it. While the rack in play misses notes, **My answer** hangs that one again, as a change like any other. Start over never erases it. One that has other bells, or misses a note, is ignored. In a save from before answers were kept, the rack is the answer if it misses no note.
 - Tunes lists each air whose rack has ever been changed, with the latest change first, and airs from older saves last. Opening an air neither lists it nor moves it. The count on the button is of the twelve tunes alone.
 - Tabs that have the same tune open share one rack, and Undo takes back the last change whichever of them made it.
+- An address that names no tune opens the first unsolved one, with a notice that stays until it's dismissed or the player leaves that address. The page doesn't guess what was meant, and no air has a negative number. An address with no tune, or an empty one, gets no notice.
 - An air's address always gives the same puzzle. A new way of composing would need a new kind of address.
 - The tunes are excerpts, and some are shortened or simplified.
 
@@ -67,4 +68,4 @@ It's all in site/src, where each view has its style sheet beside it. The longer 
 | The state | board, game, playback, progress |
 | The views | app, puzzle_screen, stage, rack_view, bell_picture, ringer_picture, controls, score, walks, tune_list, help |
 
-It uses Stet's look, icons, dialog, shortcuts, extra/sortable and extra/undo. It leaves out tooltips and toasts, since an explanation or a hint has to stay up while you study the rack, on a phone too. It leaves out tabs, since each tune is a link with an address of its own.
+It uses Stet's look, icons, dialog, shortcuts, extra/sortable and extra/undo. It leaves out tooltips and toasts, since an explanation, a hint or the notice of a wrong address has to stay up while you play, and mustn't cover the rack or the buttons on a phone. The notice is the look's alert. It leaves out tabs, since each tune is a link with an address of its own.

@@ -12,5 +12,8 @@ h1 {
   letter-spacing: 0.02em;
 }
 
-button { padding-inline: 0.5rem }
+header button { padding-inline: 0.5rem }
 small { color: var(--faded); font: inherit }
+
+.alert { display: flex; align-items: center; gap: 0.5rem; padding-block: 0.3rem; padding-right: 0.3rem }
+.alert p { flex: 1; margin: 0 }

@@ -19,11 +19,28 @@ var first_unsolved: Puzzle =
   songbook.puzzles.first_where(it => not progress.was_solved(it)) else songbook.puzzles[0]
 
 live asked_for = router.query("tune") else ""
-live puzzle = songbook.find(@asked_for) else composer.find(@asked_for) else @first_unsolved
+live found = songbook.find(@asked_for) else composer.find(@asked_for)
+live puzzle = @found else @first_unsolved
 
 view Page() {
   <title>"{@puzzle.title} · Bells With Two Voices"</title>
-  <PuzzleScreen key={@puzzle.id} puzzle={@puzzle}><Header/></PuzzleScreen>
+  <PuzzleScreen key={@puzzle.id} puzzle={@puzzle}>
+    <Header/>
+    if @found is none and not @asked_for.is_empty() { <NoSuchTune key={@asked_for}/> }
+  </PuzzleScreen>
+}
+
+view NoSuchTune() {
+  var is_dismissed = false
+
+  if not @is_dismissed {
+    <div class="alert warning" role="alert">
+      <p>"There's no tune at that address, so here's another."</p>
+      <button class="ghost icon" aria-label="Dismiss" on.click={@is_dismissed = true}>
+        <Icon name={icons.x}/>
+      </button>
+    </div>
+  }
 }
 
 view Header() {

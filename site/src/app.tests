@@ -255,6 +255,19 @@ test "an address that names a tune, or asks for none, has no notice" {
   expect not tab.is_visible(no_such_tune)
 }
 
+test "the notice fits a phone, and once it's dismissed it stays away until the next wrong address" {
+  tab = open_tab("/?tune=Minuet")
+  tab.resize(360, 740)
+  expect tab.is_visible(no_such_tune) and not tab.overflows_horizontally(css("html, .alert"))
+  tab.click("Dismiss")
+  tab.click("Turn the C4–E4 bell")
+  expect not tab.is_visible(no_such_tune) and ambers_notes(tab) == "E4 F4 D4 G4"
+  tab.click("Tunes 0/12")
+  tab.click(css("a", showing: "Twinkle, Twinkle"))
+  tab.back()
+  expect tab.is_visible(no_such_tune)
+}
+
 // An id with up to two slips, each of which adds a character, drops one or makes one a capital.
 fn mistyped_id(edit rng: random.Rng) -> Text {
   ids: List<Text> = ["minuet", "ode-to-joy", "air-0", "air-7", "air-12"]

@@ -27,7 +27,8 @@ pub fn id_of(number: Int) -> Text { "{id_prefix}{number}" }
 
 pub fn find(id: Str) -> Puzzle? {
   digits = try id.strip_prefix(id_prefix)
-  compose(try digits.to_int())
+  number = try digits.to_int()
+  if number >= 0 { compose(number) } else { none }
 }
 
 // A piece that's played in full, and the worst of a few shuffles of its rack. `difficulty` is how

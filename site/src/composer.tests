@@ -11,6 +11,7 @@ test "every air begins with silent notes, and can be played with none" (number: 
 
 test "an air is found by its id" {
   expect find(id_of(7))?.title == "Air No. 7"
+  expect find(each("air-0", "air-00", "air-+0", "air--0"))?.id == "air-0"
   expect find("air-7")?.tune != find("air-8")?.tune
   expect find(each("air-", "air-x", "7", "air-99999999999999999999")) is none
 }
