@@ -22,3 +22,8 @@ pub fn ambers_notes(tab: BrowserTab) -> Text { tab.texts(css(".voice.by-amber"))
 pub fn jades_notes(tab: BrowserTab) -> Text { tab.texts(css(".voice.by-jade")).join(" ") }
 
 pub fn tally(tab: BrowserTab) -> Text { tab.texts(css(".tally")).join("") }
+
+pub fn playhead_of(tab: BrowserTab) -> F64 {
+  style = tab.attribute(css(".playhead"), "style") else ""
+  style.replace("--time: ", "").replace(";", "").to_float() else panic("no playhead")
+}

@@ -1,7 +1,7 @@
 import random
 import test_tabs { BrowserTab, css, open_tab, wait }
 import ./chime { Chime }
-import ./page_helpers { QuietSpeaker, names_of, tally }
+import ./page_helpers { QuietSpeaker, names_of, playhead_of, tally }
 
 with test_tabs, Speaker = QuietSpeaker {}
 
@@ -146,11 +146,6 @@ HaltingSpeaker is Speaker {
   fn hush(self) {}
 
   fn time(self) -> F64 { F64(@tenths) / 10.0 }
-}
-
-fn playhead_of(tab: BrowserTab) -> F64 {
-  style = tab.attribute(css(".playhead"), "style") else ""
-  style.replace("--time: ", "").replace(";", "").to_float() else panic("no playhead")
 }
 
 // Each run takes Chromium a second or two, so there are only a few seeds.
