@@ -1,4 +1,5 @@
 // Performances whose sound is slow to start.
+import random
 import test_tabs { BrowserTab, css, open_tab, wait }
 import ./chime { Chime }
 import ./page_helpers { names_of, playhead_of }
@@ -26,6 +27,7 @@ SlowSpeaker is Speaker {
 }
 
 const notes_in_reach = "1:C4 2:C4 5:A4 6:A4 7:G4 9:F4 10:F4 11:E4 12:E4 13:D4 14:D4"
+const whole_tune = "1:C4 2:C4 3:G4 4:G4 5:A4 6:A4 7:G4 9:F4 10:F4 11:E4 12:E4 13:D4 14:D4 15:C4"
 
 // Lets time pass, with the sound running or not. The playhead must never go back meanwhile.
 fn listen(tab: BrowserTab, time: Duration, is_sounding: Bool) {
@@ -83,4 +85,54 @@ test "after Stop, nothing is heard when the sound starts" {
   listen(tab, 3s, true)
   expect Speaker.heard.is_empty() and Speaker.due.is_empty()
   expect tab.is_visible("Perform") and tab.count(css(".playhead")) == 0
+}
+
+// Ringers who give up after two seconds get to the first note 0.4 s later.
+fn beats_played_alone(time: Duration) -> F64 { (time - 2400ms).float_seconds() / 60.0 * 104.0 }
+
+// The notes whose beats are still to come, for ringers who have had no sound for that long.
+fn notes_left(notes: Str, time: Duration) -> Text {
+  notes.words()
+    .list()
+    .filter(
+      note => (note.cut(':').0.to_float() else panic("no beat")) - 1.0 >= beats_played_alone(time)
+    )
+    .join(" ")
+}
+
+// Each run takes Chromium several seconds, so there's one for each stretch of delays.
+test "whenever the sound starts, the playhead never goes back, and each later note is heard as it's struck" {
+  set_time_limit(120s)
+  (seed, button, notes) =
+    each((1, "Perform", notes_in_reach), (2, "Hear the whole tune", whole_tune))
+  (least, most) = each((5, 19), (20, 25), (26, 100))
+  var rng = random.new(seed + least)
+  delay = 100ms * rng.between(least, most)
+  tab = start_slowly(button)
+  listen(tab, delay, false)
+
+  // The playhead may be a frame behind, which is 0.17 beats.
+  expect 0.0 <= max(beats_played_alone(delay), 0.0) - Speaker.playhead / 2.0 + 0.005 < 0.18
+  while tab.count(css(".playhead")) > 0 {
+    listen(tab, 100ms * rng.between(1, 40), true)
+    held_at = Speaker.playhead
+    listen(tab, 100ms * rng.between(1, 5), false)
+    expect Speaker.playhead == held_at
+  }
+
+  // It can take the page a frame to notice the sound.
+  expect [notes_left(notes, delay), notes_left(notes, delay + 100ms)].has(Speaker.heard.join(" "))
+  expect Speaker.due.is_empty()
+}
+
+test "the same goes for a tab that's hidden while it waits" {
+  tab = start_slowly("Perform")
+  tab.hide()
+  wait(6s)
+  expect Speaker.due.is_empty()
+  Speaker.seconds += 0.1
+  wait(100ms)
+  tab.show()
+  listen(tab, 2s, true)
+  expect Speaker.heard.join(" ") == "9:F4 10:F4"
 }
