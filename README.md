@@ -25,6 +25,7 @@ These are proved for every rack, tune and pace. Apart from rule 6, the proofs do
 4. **Each note is played or silent, and no strike is wrong.** Each note of the tune has exactly one cue, in order, and the tally is the number of silent ones. A note is given to a ringer only if they're at a bell where it faces them, and is marked silent only if neither is. (tune.stet, piece.stet, performance.stet)
 5. **Just the struck notes are chimed.** A performance has one chime for each, at its own pitch and time, which is damped at the next missed note. The whole tune has one for every note, and none is damped. (chime.stet)
 6. **Every silent note has a true reason.** For any bell that could have given it, the page finds a note that the same ringer does play, with the places and the time between the two, and that walk is too long. Putting those into words is only tested. Explaining a note can't panic, unless a pace is so large that multiplying it overflows. That the note belongs to the performance is checked on every call. (commentary.stet)
+7. **A performance's time never goes backward,** whatever the page's clock and the speaker's say. It stays at the start until there's sound or two seconds pass, and once there's sound it moves just as far as the speaker's clock. That the playhead shows that time, and that late sound is given the right notes, are only tested. (timekeeper.stet)
 
 The proofs stop at values, before anything is drawn, sounded or saved.
 
@@ -35,7 +36,7 @@ The proofs stop at values, before anything is drawn, sounded or saved.
 - **Undo and redo** bring back the right rack, on random changes, against a plain list.
 - **The tie-breaks** below, on small random pieces, against a model that tries every division.
 - **The explanations' words,** that they give each bell's reason in turn, and that they name the ringer's nearest note, against a model.
-- **The ringers are drawn** at the bells that they strike, keeping to their pace between half beats, and in time with the speaker's clock.
+- **The ringers are drawn** at the bells that they strike, keeping to their pace between half beats, and in time with the speaker's clock. Each note is heard as it's struck, for drawn delays and hold-ups of the sound.
 - **The puzzles.** Each of the twelve tunes, and a sample of the airs, begins unsolved and has a solution that the hints reach from random racks. All 99,999 airs that the page hands out were checked once, outside the tests, to begin unsolved and have a solution.
 - **Shared airs stay the same.** One is written out in the tests, and a hundred more are pinned by a hash.
 - Reading the songbook's notation, the other drawings, saving, sharing a rack between tabs, and the controls by mouse, finger and keys.
@@ -47,7 +48,8 @@ The proofs stop at values, before anything is drawn, sounded or saved.
 - If several divisions miss equally few notes, the page takes the one whose silences come latest on average, and then the one that walks least.
 - The bells are damped at a missed note, so that it's really silent.
 - Changing the rack stops a performance, and so does holding a bell out of its place.
-- If the browser holds the sound up, the ringers wait for it. If it has no sound, they play without.
+- The page can't know whether sound will ever come, so the ringers wait at the start for up to two seconds. If it starts by then, they begin with it, and no note is lost. If not, they go on without it, and sound that comes later joins in where they've got to: notes that they've passed aren't heard. Either way, the first note is 0.4 s after the wait. Stop works during the wait, and the same goes for Hear the whole tune.
+- If the browser holds the sound up after it has started, the ringers wait for it.
 - A tune stays marked as solved, with or without hints.
 - Each tune, airs included, remembers the last rack that missed no note, whichever tab made it. While the rack in play misses notes, **My answer** hangs that one again, as a change like any other. Start over never erases it. One that has other bells, or misses a note, is ignored. In a save from before answers were kept, the rack is the answer if it misses no note.
 - Tunes lists each air whose rack has ever been changed, with the latest change first, and airs from older saves last. Opening an air neither lists it nor moves it. The count on the button is of the twelve tunes alone.
@@ -65,7 +67,7 @@ It's all in site/src, where each view has its style sheet beside it. The longer 
 | The rules | pitch, rack, tune, piece, division, planner, performance |
 | The puzzles | puzzle, songbook, composer, hints |
 | From a performance to sound, movement and words | chime, speaker, motion, commentary |
-| The state | board, game, playback, progress |
+| The state | board, game, timekeeper, playback, progress |
 | The views | app, puzzle_screen, stage, rack_view, bell_picture, ringer_picture, controls, score, walks, tune_list, help |
 
 It uses Stet's look, icons, dialog, shortcuts, extra/sortable and extra/undo. It leaves out tooltips and toasts, since an explanation, a hint or the notice of a wrong address has to stay up while you play, and mustn't cover the rack or the buttons on a phone. The notice is the look's alert. It leaves out tabs, since each tune is a link with an address of its own.

@@ -125,6 +125,16 @@ test("a performance that's held up for longer than it lasts can still be stopped
     [[timeOf(0, 0.5), "C4"], [timeOf(1, 0.5), "C4"], [2.4, "B4"], [timeOf(4, 0.5), "A4"]])
 })
 
+test("sound that starts late has just the rest of the tune", async () => {
+  const sound = await recorder.record("twinkle", 11, [[0.5, "Perform", 4], [0.52, null, 0.5]])
+
+  // The ringers have passed the opening Cs. How much further they are depends on the machine.
+  const times = strokeTimes(sound.both)
+  assert(4 <= times.length && times.length <= 9, `there were strokes at ${times}`)
+  const rest = twinkle.filter(([beats]) => ![2, 3, 14].includes(beats)).slice(-times.length)
+  expectStrokes(sound, rest.map(([beats, note]) => [times[0] + (beats - rest[0][0]) * beat, note]))
+})
+
 test("the busiest tunes are loud enough, and don't clip", async () => {
   for (const tune of ["minuet", "jesu-joy"]) {
     const { left, right } = await recorder.record(tune, 18, [[0.5, "Hear the whole tune"]])

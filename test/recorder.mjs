@@ -10,7 +10,8 @@ import { extname, join } from "node:path"
 export const sampleRate = 44100
 
 // This runs in the page. Each press has a time on the recording, a button's label, and any real
-// seconds to wait afterward, for the page's own timers.
+// seconds to wait afterward, for the page's own timers. With no label, it only waits. The sound
+// stands still during a wait, and between presses that have the same time.
 async function recordInPage(presses, seconds, sampleRate) {
   const context = new OfflineAudioContext(2, seconds * sampleRate, sampleRate)
   const resume = context.resume.bind(context)
@@ -23,18 +24,19 @@ async function recordInPage(presses, seconds, sampleRate) {
     .find(button => (button.ariaLabel ?? button.textContent).trim() === label)
   while (!buttonCalled("Perform")) await sleep(20)
 
-  const pauses = presses.map(([time]) => context.suspend(time))
+  const times = new Set(presses.map(([time]) => time))
+  const pauses = new Map([...times].map(time => [time, context.suspend(time)]))
   const rendering = context.startRendering()
-  for (const [index, [, label, linger = 0]] of presses.entries()) {
-    await pauses[index]
+  for (const [index, [time, label, linger = 0]] of presses.entries()) {
+    await pauses.get(time)
 
     // A phone may suspend the sound at any time, so each press that plays has to wake it.
     isAwake = false
-    if (!buttonCalled(label)) throw new Error(`there's no ${label} button`)
-    buttonCalled(label).click()
+    if (label && !buttonCalled(label)) throw new Error(`there's no ${label} button`)
+    if (label) buttonCalled(label).click()
     await sleep(linger * 1000)
-    if (!isAwake && label !== "Stop") throw new Error(`${label} didn't resume the AudioContext`)
-    await resume()
+    if (!isAwake && label && label !== "Stop") throw new Error(`${label} didn't resume the sound`)
+    if (presses[index + 1]?.[0] !== time) await resume()
   }
 
   const buffer = await rendering

@@ -146,7 +146,7 @@ test "the longest rack fits a phone, and the score follows the tune"
   expect tab.bounding_boxes(css(".place")).all(box => box.x > 0.0 and box.x + box.width < 360.0)
   tab.set_frame_rate(4)
   tab.click("Perform")
-  wait(11s)
+  wait(13s)
   expect tab.texts(css(".note.current:last-child")) == ["G4"]
   expect tab.bounding_box(css(".note.current")).x < 340.0
 }

@@ -1,14 +1,15 @@
 // Plays a performance. The sound is handed to the speaker all at once, so that it keeps exact time,
-// and the picture follows the speaker's clock, so that it waits whenever the sound is held up.
+// and the picture follows a timekeeper, which says when sound that's late has to be handed afresh.
 import ./chime
 import ./performance { Cue, Performance }
 import ./speaker { Speaker }
+import ./timekeeper { Timekeeper }
 
 // In a preview the whole tune is heard, and the ringers stand still.
 pub type Program = performance | preview
 
-// When it began, by the page's clock and by the speaker's.
-data Playing { program: Program, since: MonotonicTime, speaker_since: F64 }
+// It has when its button was pressed, by the page's clock and by the speaker's.
+data Playing { program: Program, since: MonotonicTime, speaker_since: F64, keeper: Timekeeper }
 
 const lead_in_seconds = 0.4
 const ring_out_seconds = 0.8
@@ -32,12 +33,13 @@ pub helper playback(performance: Performance, seconds_per_tick: F64) {
     stop()
     if was_playing { return }
 
-    Speaker.ring(match chosen {
-      :performance => chime.of_performance(performance, seconds_per_tick, lead_in_seconds)
-      :preview => chime.of_tune(performance.piece.tune, seconds_per_tick, lead_in_seconds)
-    })
-
-    @playing = Playing { program: chosen, since: Clock.monotonic(), speaker_since: Speaker.time() }
+    ring_from(chosen, 0s)
+    @playing = Playing {
+      program: chosen,
+      since: Clock.monotonic(),
+      speaker_since: Speaker.time(),
+      keeper: Timekeeper(),
+    }
   }
 
   pub fn stop() {
@@ -64,18 +66,46 @@ pub helper playback(performance: Performance, seconds_per_tick: F64) {
 
     loop {
       _ = await Window.next_frame()
-      current = @playing else return
-      heard = Speaker.time() - current.speaker_since
-      passed = F64((Clock.monotonic() - current.since).ms()) / 1000.0
-
-      // Until there's any sound, the picture goes on by itself, since there may never be.
-      is_sounding = heard > 0.0
-      seconds = (if is_sounding { heard } else { passed }) - lead_in_seconds
-      @playhead = seconds / seconds_per_tick
-      if seconds > F64(performance.route.size) * seconds_per_tick + ring_out_seconds {
-        if not is_sounding { Speaker.hush() }
-        (@playing, @playhead) = (none, none)
-      }
+      keep_time()
     }
+  }
+
+  // A hidden tab has no frames, but its sound can still be late.
+  task listen_for_the_sound {
+    run while @playing?.keeper.phase is some(:waiting | :alone)
+
+    loop {
+      await sleep(50ms)
+      keep_time()
+    }
+  }
+
+  fn keep_time() {
+    var current = @playing else return
+    heard = Duration.from_float_seconds(Speaker.time() - current.speaker_since)
+      else panic("the speaker's time isn't a number")
+    match current.keeper.advance(Clock.monotonic() - current.since, heard) {
+      some(:give_up) => Speaker.hush()
+      some(:join_in) => ring_from(current.program, current.keeper.elapsed)
+      none => {}
+    }
+
+    seconds = current.keeper.elapsed.float_seconds() - lead_in_seconds
+    if seconds > F64(performance.route.size) * seconds_per_tick + ring_out_seconds {
+      (@playing, @playhead) = (none, none)
+    } else {
+      (@playing, @playhead) = (current, seconds / seconds_per_tick)
+    }
+  }
+
+  // Hands the speaker the notes that the ringers haven't yet passed.
+  fn ring_from(chosen: Program, elapsed: Duration) {
+    start = lead_in_seconds - elapsed.float_seconds()
+    chimes = match chosen {
+      :performance => chime.of_performance(performance, seconds_per_tick, start)
+      :preview => chime.of_tune(performance.piece.tune, seconds_per_tick, start)
+    }
+
+    Speaker.ring(chimes.filter(it => it.start >= 0.0))
   }
 }

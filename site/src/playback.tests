@@ -7,7 +7,9 @@ with test_tabs, Speaker = QuietSpeaker {}
 
 // The first tune has 104 beats a minute.
 const beat = 577ms
-const lead_in = 400ms
+
+// QuietSpeaker never starts, so the ringers wait two seconds for it, and then 0.4 s as always.
+const lead_in = 2400ms
 
 fn position_of(tab: BrowserTab, ringer: Str) -> F64 {
   style = tab.attribute(css(".by-{ringer} .ringer"), "style") else ""
@@ -177,10 +179,14 @@ test "if the sound never starts, the picture plays without it, and it can't star
   tab.set_frame_rate(2)
   tab.click("Perform")
   hushes = Speaker.hush.calls.size
-  wait(10s)
-  expect tab.is_visible("Stop") and Speaker.hush.calls.size == hushes
+  wait(1900ms)
+  expect playhead_of(tab) == 0.0 and Speaker.hush.calls.size == hushes
+  wait(1100ms)
+  expect playhead_of(tab) > 0.0 and Speaker.hush.calls.size == hushes + 1
+  wait(9s)
+  expect tab.is_visible("Stop") and playhead_of(tab) == 32.0
   wait(1s)
-  expect tab.is_visible("Perform") and Speaker.hush.calls.size == hushes + 1
+  expect tab.is_visible("Perform") and Speaker.ring.calls.size == 1
 }
 
 test "a ringer isn't shown striking a bell that has slid into another's place" {

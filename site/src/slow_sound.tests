@@ -26,14 +26,15 @@ SlowSpeaker is Speaker {
   fn time(self) -> F64 { @seconds }
 }
 
+const frame = 250ms
 const notes_in_reach = "1:C4 2:C4 5:A4 6:A4 7:G4 9:F4 10:F4 11:E4 12:E4 13:D4 14:D4"
 const whole_tune = "1:C4 2:C4 3:G4 4:G4 5:A4 6:A4 7:G4 9:F4 10:F4 11:E4 12:E4 13:D4 14:D4 15:C4"
 
 // Lets time pass, with the sound running or not. The playhead must never go back meanwhile.
 fn listen(tab: BrowserTab, time: Duration, is_sounding: Bool) {
-  for _ in 0..time / 100ms {
-    if is_sounding { Speaker.seconds += 0.1 }
-    wait(100ms)
+  for _ in 0..time / frame {
+    if is_sounding { Speaker.seconds += frame.float_seconds() }
+    wait(frame)
     if tab.count(css(".playhead")) > 0 {
       playhead = playhead_of(tab)
       expect playhead >= Speaker.playhead
@@ -53,7 +54,7 @@ fn listen(tab: BrowserTab, time: Duration, is_sounding: Bool) {
 
 fn start_slowly(button: Str) -> BrowserTab {
   tab = open_tab("/")
-  tab.set_frame_rate(10)
+  tab.set_frame_rate(1s / frame)
   tab.click(button)
   tab
 }
@@ -105,22 +106,22 @@ test "whenever the sound starts, the playhead never goes back, and each later no
   set_time_limit(120s)
   (seed, button, notes) =
     each((1, "Perform", notes_in_reach), (2, "Hear the whole tune", whole_tune))
-  (least, most) = each((5, 19), (20, 25), (26, 100))
+  (least, most) = each((2, 7), (8, 10), (11, 40))
   var rng = random.new(seed + least)
-  delay = 100ms * rng.between(least, most)
+  delay = frame * rng.between(least, most)
   tab = start_slowly(button)
   listen(tab, delay, false)
 
-  // The playhead may be a frame behind, which is 0.17 beats.
+  // The playhead may be 0.1 s behind, which is 0.17 beats.
   expect 0.0 <= max(beats_played_alone(delay), 0.0) - Speaker.playhead / 2.0 + 0.005 < 0.18
   while tab.count(css(".playhead")) > 0 {
-    listen(tab, 100ms * rng.between(1, 40), true)
+    listen(tab, frame * rng.between(1, 16), true)
     held_at = Speaker.playhead
-    listen(tab, 100ms * rng.between(1, 5), false)
+    listen(tab, frame * rng.between(1, 3), false)
     expect Speaker.playhead == held_at
   }
 
-  // It can take the page a frame to notice the sound.
+  // It can take the page that long to notice the sound.
   expect [notes_left(notes, delay), notes_left(notes, delay + 100ms)].has(Speaker.heard.join(" "))
   expect Speaker.due.is_empty()
 }
