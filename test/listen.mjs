@@ -135,6 +135,11 @@ test("sound that starts late has just the rest of the tune", async () => {
   expectStrokes(sound, rest.map(([beats, note]) => [times[0] + (beats - rest[0][0]) * beat, note]))
 })
 
+test("a bell that was turned before the sound started isn't heard after Stop", async () => {
+  const presses = [[0.5, "Turn the C4–E4 bell"], [0.5, "Perform", 0.2], [0.5, "Stop"]]
+  expectStrokes(await recorder.record("twinkle", 2, presses), [])
+})
+
 test("the busiest tunes are loud enough, and don't clip", async () => {
   for (const tune of ["minuet", "jesu-joy"]) {
     const { left, right } = await recorder.record(tune, 18, [[0.5, "Hear the whole tune"]])
