@@ -140,6 +140,14 @@ test("a bell that was turned before the sound started isn't heard after Stop", a
   expectStrokes(await recorder.record("twinkle", 2, presses), [])
 })
 
+test("whatever was pressed while the sound stood still, a performance has only its own notes", async () => {
+  const labels = ["Hear Jade's A4", "Turn the G4–B4 bell", "A4 on beat 5, Jade", "Hear the whole tune"]
+  for (const label of labels) {
+    const sound = await recorder.record("twinkle", 1.8, [[0.5, label], [0.5, "Perform"]])
+    expectStrokes(sound, [[timeOf(0, 0.5), "C4"], [timeOf(1, 0.5), "C4"]])
+  }
+})
+
 test("the busiest tunes are loud enough, and don't clip", async () => {
   for (const tune of ["minuet", "jesu-joy"]) {
     const { left, right } = await recorder.record(tune, 18, [[0.5, "Hear the whole tune"]])
