@@ -32,7 +32,7 @@ The proofs stop at values, before anything is drawn, sounded or saved.
 ## What's only tested
 
 - **The page's wiring.** That the puzzle in play is the one on the screen, which is checked after every event of every page test. That a press or a drag reaches the right bell, that the tally and the score show the performance, and that the speaker is sent its chimes.
-- **The sound.** test/listen.mjs records the built page in Chromium, and measures a few tunes and single notes for pitch, timing, damping, left and right, Stop, being held up and clipping. No test can say whether it sounds like a bell.
+- **The sound.** test/listen.mjs records the built page in Chromium, and measures a few tunes and single notes for pitch, timing, damping, left and right, Stop, starting late, being held up and clipping. No test can say whether it sounds like a bell.
 - **Undo and redo** bring back the right rack, on random changes, against a plain list.
 - **The tie-breaks** below, on small random pieces, against a model that tries every division.
 - **The explanations' words,** that they give each bell's reason in turn, and that they name the ringer's nearest note, against a model.

@@ -56,6 +56,9 @@ var hall: Hall? = none
 // Everything since the last hush goes through this, so that the next one can fade it all.
 var fader: GainNode? = none
 
+// The speaker's time when it was last given chimes.
+var rung_at = 0.0
+
 pub data WebAudio {}
 
 pub WebAudio is Speaker {
@@ -79,15 +82,22 @@ fn play(chimes: [Chime]) {
   (@hall, @fader) = (room, output)
   wake(room.context)
 
-  now = room.context.current_time
-  for chime in chimes { strike(room.context, output, chime, now) }
+  @rung_at = room.context.current_time
+  for chime in chimes { strike(room.context, output, chime, @rung_at) }
 }
 
 fn fade_out() {
   output = @fader else return
-  output.gain.set_target_at_time(0, output.context.current_time, damping_fade)
   @fader = none
-  unplug(output)
+
+  // If the sound is standing still, a fade would wait for it, and let the first strokes through.
+  now = output.context.current_time
+  if now == @rung_at {
+    output.disconnect()
+  } else {
+    output.gain.set_target_at_time(0, now, damping_fade)
+    unplug(output)
+  }
 }
 
 // Otherwise the browser would go on working out the rest of a tune that nobody can hear.

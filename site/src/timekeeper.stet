@@ -24,7 +24,8 @@ pub fn Timekeeper.new() -> Timekeeper {
 pub fn Timekeeper.advance(edit self, passed: Duration, heard: Duration) -> Signal? {
   // The ringers wait for two seconds, and no longer. Sound that has started by then loses nothing.
   claim if old @phase is :waiting {
-    @phase == if heard > 0s { Phase.with_sound(0s) } else if passed < 2s { :waiting } else { :alone }
+    @phase
+      == if heard > 0s { Phase.with_sound(0s) } else if passed < 2s { :waiting } else { :alone }
   }
 
   claim if old @phase is :alone { (@phase is :with_sound(_)) == (heard > 0s) }
