@@ -1,10 +1,9 @@
-// What the browser remembers: how each rack was left, and which tunes have ever been solved.
+// What the browser remembers: how each rack was left, its answer, and whether it was ever solved.
 import json { Json }
 import storage
+import ./attempt { Attempt }
 import ./puzzle { Puzzle }
 import ./rack { HungBell, Rack }
-
-data Attempt is Json { places: List<HungBell> = [], was_solved: Bool = false }
 
 data Progress is Json { attempts: Map<Text, Attempt> = Map() }
 
@@ -26,10 +25,11 @@ pub fn saved_places(puzzle: Puzzle) -> List<HungBell> {
   @saved.value.attempts.get(puzzle.id)?.places else []
 }
 
+pub fn answer(puzzle: Puzzle) -> Rack? {
+  attempt = try @saved.value.attempts.get(puzzle.id)
+  attempt.answer(puzzle)
+}
+
 pub fn save(puzzle: Puzzle, rack: Rack, is_solved: Bool) {
-  @saved.change(it => {
-    edit attempt = it.attempts.get_or_insert(puzzle.id, Attempt {})
-    attempt.places = rack.places
-    if is_solved { attempt.was_solved = true }
-  })
+  @saved.change(it => it.attempts.get_or_insert(puzzle.id, Attempt {}).record(puzzle, rack, is_solved))
 }
