@@ -7,6 +7,13 @@ p { flex: 1; margin: 0; color: var(--faded); font-size: 0.85rem; text-align: cen
   p { order: -1; flex-basis: 100% }
 }
 
+/* My answer comes and goes. It takes a row under the tools, so that they stay under the finger. */
+@media (width < 54rem) {
+  .controls { align-items: start }
+  .tools { flex-wrap: wrap }
+  .answer { order: 1; width: 0; min-width: 100%; padding-inline: 0 }
+}
+
 @media (width < 32rem) {
   .controls { justify-content: center }
   .play { flex: 1 }

@@ -32,6 +32,9 @@ pub view Controls(game: game, playback: playback) {
           game.ask_for_hint()
         }
       />
+      if game.answer is not none {
+        <Tool class="answer" label="My answer" icon={icons.bookmark_check} on.click={game.hang_answer()}/>
+      }
       <Tool
         label="Undo"
         icon={icons.undo_2}

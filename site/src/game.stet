@@ -19,6 +19,9 @@ pub helper game(puzzle: Puzzle, on.change) {
   pub live misses = @performance.misses()
   pub live is_at_start = @rack == puzzle.first_rack
 
+  // The player's own answer is on offer while the rack in play misses notes.
+  pub live answer = if @misses > 0 { progress.answer(puzzle) } else { none }
+
   // A board is proved to keep its puzzle's bells. This says that it's the puzzle on the screen.
   tested claim @board.puzzle == puzzle
 
@@ -46,6 +49,12 @@ pub helper game(puzzle: Puzzle, on.change) {
 
   pub fn start_over() {
     @board.start_over()
+    changed()
+  }
+
+  pub fn hang_answer() {
+    offered = @answer else return
+    @board.rehang(offered.places)
     changed()
   }
 

@@ -31,5 +31,7 @@ pub fn answer(puzzle: Puzzle) -> Rack? {
 }
 
 pub fn save(puzzle: Puzzle, rack: Rack, is_solved: Bool) {
-  @saved.change(it => it.attempts.get_or_insert(puzzle.id, Attempt {}).record(puzzle, rack, is_solved))
+  @saved.change(
+    it => it.attempts.get_or_insert(puzzle.id, Attempt {}).record(puzzle, rack, is_solved)
+  )
 }

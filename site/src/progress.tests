@@ -170,3 +170,89 @@ test "a save that's damaged or has other bells is ignored, and so is an unknown 
   tab.visit("/?tune=nonsense")
   expect ambers_notes(tab) == "C4 F4 D4 G4"
 }
+
+test "an answer outlasts starting over and a reload, until there's a later one" {
+  tab = open_tab("/")
+  expect ambers_notes(tab) == "C4 F4 D4 G4" and not tab.is_visible("My answer")
+  tab.click("Turn the C4–E4 bell")
+  expect tally(tab) == "1 silent of 14 notes" and not tab.is_visible("My answer")
+  tab.drag("Turn the B3–D4 bell", "Turn the C4–E4 bell")
+  expect ambers_notes(tab) == "D4 E4 F4 G4" and not tab.is_visible("My answer")
+  tab.click("Start over")
+  tab.visit("/?tune=twinkle")
+  expect ambers_notes(tab) == "C4 F4 D4 G4" and tally(tab) == "3 silent of 14 notes"
+  tab.click("My answer")
+  expect ambers_notes(tab) == "D4 E4 F4 G4" and not tab.is_visible("My answer")
+  tab.click("Undo")
+  expect ambers_notes(tab) == "C4 F4 D4 G4"
+
+  tab.drag("Turn the B3–D4 bell", "Turn the C4–E4 bell")
+  tab.click("Turn the G4–B4 bell")
+  expect ambers_notes(tab) == "D4 C4 F4 B4" and tally(tab) == "Every note is in reach"
+  tab.click("Start over")
+  tab.click("My answer")
+  expect ambers_notes(tab) == "D4 C4 F4 B4"
+
+  // The keys still work, though the button that had the focus has gone.
+  tab.press("ctrl+z")
+  expect ambers_notes(tab) == "C4 F4 D4 G4"
+}
+
+test "an air's answer can come from another tab, and hanging it is saved and stops a performance" {
+  (tab, other) = (open_tab("/?tune=air-12"), open_tab("/?tune=air-12"))
+  other.click("Turn the A3–C4 bell")
+  other.click("Start over")
+  tab.click("Perform")
+  hushes = Speaker.hush.calls.size
+  tab.click("My answer")
+  expect tab.is_visible("Perform") and Speaker.hush.calls.size > hushes
+  tab.reload()
+  expect tally(tab) == "Every note is in reach" and tally(other) == "Every note is in reach"
+}
+
+test "an answer is on offer even when nothing can be saved" {
+  tab = open_tab("/?tune=air-12")
+  tab.set_storage_full(true)
+  tab.click("Turn the A3–C4 bell")
+  tab.click("Start over")
+  tab.click("My answer")
+  expect tally(tab) == "Every note is in reach"
+}
+
+// As the page wrote it before it kept answers, with Twinkle solved and then left that way.
+fn open_older_save(bells: Str) -> BrowserTab {
+  places = json.encode(rack_of(bells).places)
+  tab = open_blank_tab()
+  tab.store(
+    :local,
+    "bells-with-two-voices",
+    `{"attempts":{"twinkle":{"places":` + places + `,"was_solved":true}}}`,
+  )
+  tab.visit("/?tune=twinkle")
+  tab
+}
+
+test "an older save's rack is its answer if it misses no note" {
+  tab = open_older_save("D4/B3 E4/C4 F4/A4 G4/B4")
+  tab.click("Start over")
+  tab.reload()
+  tab.click("My answer")
+  expect ambers_notes(tab) == "D4 E4 F4 G4"
+}
+
+test "otherwise it has no answer, and is still marked as solved" {
+  tab = open_older_save("C4/E4 F4/A4 D4/B3 G4/B4")
+  expect tab.is_visible("Tunes 1/12") and not tab.is_visible("My answer")
+  tab.click("Turn the C4–E4 bell")
+  expect tab.is_visible("Tunes 1/12") and not tab.is_visible("My answer")
+}
+
+test "My answer fits any screen, and doesn't push Undo or Start over aside" {
+  set_time_limit(120s)
+  tab = open_older_save("D4/B3 E4/C4 F4/A4 G4/B4")
+  tab.resize(each(360, 520, 700, 780, 870, 1280), 900)
+  (undo, start_over) = (tab.bounding_box("Undo"), tab.bounding_box("Start over"))
+  tab.click("Start over")
+  expect tab.is_visible("My answer") and not tab.overflows_horizontally(css("html, .tools"))
+  expect tab.bounding_box("Undo") == undo and tab.bounding_box("Start over") == start_over
+}
