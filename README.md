@@ -40,6 +40,8 @@ The proofs stop at values, before anything is drawn, sounded or saved.
 - **The ringers are drawn** at the bells that they strike, keeping to their pace between half beats, and in time with the speaker's clock. Each note is heard as it's struck, for drawn delays and hold-ups of the sound.
 - **The puzzles.** Each of the twelve tunes, and a sample of the airs, begins unsolved and has a solution that the hints reach from random racks. All 99,999 airs that the page hands out were checked once, outside the tests, to begin unsolved and have a solution.
 - **Shared airs stay the same.** One is written out in the tests, and a hundred more are pinned by a hash.
+- **Addresses.** Mistyped ones are drawn, against a model of which name a tune.
+- **The list of begun airs,** and its order when several tabs take turns.
 - Reading the songbook's notation, the other drawings, saving, sharing a rack between tabs, and the controls by mouse, finger and keys.
 
 ## Where the brief was silent

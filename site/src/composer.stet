@@ -25,11 +25,15 @@ const shuffles_per_draft = 4
 
 pub fn id_of(number: Int) -> Text { "{id_prefix}{number}" }
 
-pub fn find(id: Str) -> Puzzle? {
+pub fn title_of(number: Int) -> Text { "Air No. {number}" }
+
+pub fn number_of(id: Str) -> Int? {
   digits = try id.strip_prefix(id_prefix)
   number = try digits.to_int()
-  if number >= 0 { compose(number) } else { none }
+  if number >= 0 { number } else { none }
 }
+
+pub fn find(id: Str) -> Puzzle? { compose(try number_of(id)) }
 
 // A piece that's played in full, and the worst of a few shuffles of its rack. `difficulty` is how
 // many notes the best of those shuffles missed.
@@ -46,7 +50,7 @@ fn compose(number: Int) -> Puzzle {
 
   Puzzle {
     id: id_of(number),
-    title: "Air No. {number}",
+    title: title_of(number),
     source: "Made up by this page",
     advice: "This tune has an answer too. To give a friend the same one, send them its address.",
     beats_a_minute: 96,

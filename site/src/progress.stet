@@ -2,10 +2,21 @@
 import json { Json }
 import storage
 import ./attempt { Attempt }
+import ./composer
 import ./puzzle { Puzzle }
 import ./rack { HungBell, Rack }
 
+// The attempts are in the order that their racks were last changed.
 data Progress is Json { attempts: Map<Text, Attempt> = Map() }
+
+fn Progress.record(edit self, puzzle: Puzzle, rack: Rack, is_solved: Bool) {
+  var attempt = @attempts.get(puzzle.id) else Attempt {}
+  attempt.record(puzzle, rack, is_solved)
+  @attempts.retain((id, _) => id != puzzle.id)
+  @attempts[puzzle.id] = attempt
+}
+
+pub data BegunAir { key id: Text, title: Text, was_solved: Bool }
 
 live saved = storage.slot("bells-with-two-voices", Progress {})
 
@@ -30,8 +41,16 @@ pub fn answer(puzzle: Puzzle) -> Rack? {
   attempt.answer(puzzle)
 }
 
+// The one that was changed last comes first. None is composed, since that takes a while.
+pub fn begun_airs() -> List<BegunAir> {
+  airs = @saved.value.attempts.filter_map((id, attempt) => {
+    title = composer.title_of(try composer.number_of(id))
+    BegunAir { id, title, was_solved: attempt.was_solved }
+  })
+
+  airs.reversed()
+}
+
 pub fn save(puzzle: Puzzle, rack: Rack, is_solved: Bool) {
-  @saved.change(
-    it => it.attempts.get_or_insert(puzzle.id, Attempt {}).record(puzzle, rack, is_solved)
-  )
+  @saved.change(it => it.record(puzzle, rack, is_solved))
 }

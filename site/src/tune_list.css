@@ -1,4 +1,10 @@
-.tunes { width: 54rem; max-width: calc(100vw - 1rem) }
+.tunes {
+  --padding: 1.25rem;
+  width: 54rem;
+  max-width: calc(100vw - 1rem);
+  padding-block: var(--padding);
+  scroll-padding-bottom: 6.5rem;
+}
 
 ol {
   display: grid;
@@ -32,5 +38,19 @@ svg { width: 100%; height: 2.4rem; margin-bottom: 0.4rem; fill: currentColor; op
 b { color: var(--paper); font: 500 1.05rem/1.2 var(--font-heading) }
 small { color: inherit }
 
-footer { display: flex; align-items: center; justify-content: space-between; margin-top: 1rem }
+h3 { margin: 0.4rem 0 0; color: var(--gold); font: 500 1.2rem var(--font-heading) }
+.airs b { overflow-wrap: anywhere }
+
+/* It stays in sight where the tunes don't all fit, and the airs come after it. */
+footer {
+  position: sticky;
+  bottom: calc(-1 * var(--padding));
+  display: flex;
+  align-items: center;
+  justify-content: space-between;
+  margin-top: 0.4rem;
+  padding-block: 0.6rem;
+  background: var(--panel);
+}
+
 footer p { margin: 0; color: var(--faded) }

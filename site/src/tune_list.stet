@@ -40,7 +40,31 @@ pub view TuneList(current_id: Str, on.close) {
       <p>"Or have the page make up a tune, with a rack that can play it."</p>
       <NewAirButton/>
     </footer>
+    <BegunAirs current_id={current_id} on.choose={on.close()}/>
   </Dialog>
+}
+
+view BegunAirs(current_id: Str, on.choose) {
+  live airs = progress.begun_airs()
+
+  if not @airs.is_empty() {
+    <h3>"Airs that you've begun"</h3>
+    <ol class="airs">
+      for air in @airs {
+        <li>
+          <a
+            href="?tune={air.id}"
+            class.solved={air.was_solved}
+            aria-current={if air.id == current_id { "page" }}
+            on.click={on.choose()}
+          >
+            <b>{air.title}</b>
+            if air.was_solved { <small>"Solved"</small> }
+          </a>
+        </li>
+      }
+    </ol>
+  }
 }
 
 pub view NewAirButton() {

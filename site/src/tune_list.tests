@@ -1,0 +1,104 @@
+import json
+import random
+import test_tabs { BrowserTab, css, open_blank_tab, open_tab }
+import ./page_helpers { QuietSpeaker, tally }
+import ./speaker { Speaker }
+
+with test_tabs, Speaker = QuietSpeaker {}
+
+fn airs_listed(tab: BrowserTab) -> List<Text> {
+  tab.click("Tunes 0/12")
+  airs = tab.texts(css(".airs a"))
+  expect tab.is_visible("Airs that you've begun") == not airs.is_empty()
+  tab.click("Close")
+  airs
+}
+
+// As the page wrote it before it listed airs, with each of these begun.
+fn open_older_save(ids: [Text]) -> BrowserTab {
+  attempts = ids.map(id => json.encode(id) + `:{"places":[],"was_solved":false}`)
+  tab = open_blank_tab()
+  tab.store(:local, "bells-with-two-voices", `{"attempts":{` + attempts.join(",") + "}}")
+  tab.visit("/")
+  tab
+}
+
+test "the airs that have been changed are listed, the latest first" {
+  tab = open_tab("/?tune=air-7")
+  expect airs_listed(tab) == []
+  tab.click("Turn the D4–F4 bell")
+  tab.visit("/?tune=air-12")
+  tab.click("Turn the A3–C4 bell")
+  tab.visit("/?tune=air-0")
+  expect airs_listed(tab) == ["Air No. 12 Solved", "Air No. 7"]
+  tab.click("Tunes 0/12")
+  tab.click("Air No. 7")
+  expect tally(tab) == "2 silent of 24 notes"
+  expect airs_listed(tab) == ["Air No. 12 Solved", "Air No. 7"]
+  tab.click("Start over")
+  expect airs_listed(tab) == ["Air No. 7", "Air No. 12 Solved"]
+}
+
+test "neither a hint, a performance nor a bell that's put back where it was begins an air" {
+  tab = open_tab("/?tune=air-7")
+  tab.click("Hint")
+  tab.click("Perform")
+  tab.press("ctrl+z")
+  tab.press_in("Move the D4–F4 bell", "space")
+  tab.press("right")
+  tab.press("left")
+  tab.press("space")
+  expect airs_listed(tab) == []
+}
+
+test "airs from an older save come last until they're changed, and other tunes aren't listed" {
+  tab = open_older_save(["air-7", "air--5", "twinkle", "air-3"])
+  tab.visit("/?tune=air-012")
+  tab.click("Turn the A3–C4 bell")
+  expect airs_listed(tab) == ["Air No. 12 Solved", "Air No. 3", "Air No. 7"]
+  tab.visit("/?tune=air-7")
+  tab.click("Turn the D4–F4 bell")
+  expect airs_listed(tab) == ["Air No. 7", "Air No. 12 Solved", "Air No. 3"]
+}
+
+test "a tab that slept through a change and its undoing still learns the new order" {
+  tab = open_older_save(["air-7", "air-3"])
+  expect airs_listed(tab) == ["Air No. 3", "Air No. 7"]
+  tab.hide()
+  saved = tab.stored(:local, "bells-with-two-voices") else ""
+  swapped = saved.replace("air-7", "air-x").replace("air-3", "air-7").replace("air-x", "air-3")
+  tab.store(:local, "bells-with-two-voices", swapped, is_heard: false)
+  tab.show()
+  expect airs_listed(tab) == ["Air No. 7", "Air No. 3"]
+}
+
+test "however tabs take turns at airs, each lists them by their latest change" {
+  set_time_limit(120s)
+  var rng = random.new(each(0..2)), expected = List<Text>()
+  tabs = [7, 0, 1, 7].map(number => open_tab("/?tune=air-{number}"))
+  for _ in 0..8 {
+    tab = tabs[rng.below(tabs.size)]
+    title = tab.texts(css("h2"))[0]
+    if rng.chance(0.25) {
+      tab.reload()
+    } else {
+      tab.click(css("li:first-child .turn"))
+      expected = [title] + expected.filter(other => other != title)
+    }
+
+    expect airs_listed(tabs[rng.below(tabs.size)]) == expected
+  }
+}
+
+test "with 200 airs, the list fits the screen, and A new air is in sight" {
+  set_time_limit(120s)
+  tab = open_older_save(List.filled_by(199, at => "air-{99_999 - at}") + ["air-{Int.max_value()}"])
+  (width, height) = each((360, 640), (1280, 800))
+  tab.resize(width, height)
+  tab.click("Tunes 0/12")
+  expect tab.count(css(".airs a")) == 200
+  expect not tab.overflows_horizontally(css("html, dialog, .airs a"))
+  (button, dialog) = (tab.bounding_box("A new air"), tab.bounding_box(css("dialog")))
+  expect dialog.y <= button.y
+    and button.y + button.height <= dialog.y + dialog.height <= F64(height)
+}
