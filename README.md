@@ -5,7 +5,7 @@ A musical puzzle in a web page. Each bronze bell gives one note at its center an
 - **Press a bell** to turn it, and **hold it and drag** to move it. A finger has to rest on it for a moment, so that a swipe can still scroll. With the keys, Tab to its grip, and use Space and the arrows.
 - **Perform** plays what the ringers can manage, with silence for the rest. The page synthesizes all of its sound.
 - The score shows who plays each note, and where they walk. **Press a silent note** to see which walk was too long.
-- There are twelve tunes, with hints and undo, and the browser remembers your racks. **My answer** brings back the last one that solved a tune. **A new air** makes up another puzzle, which you can share by its address.
+- There are twelve tunes, with hints and undo, and the browser remembers your racks. **My answer** brings back the last one that solved a tune. **A new air** makes up another puzzle, which you can share by its address, and find again in **Tunes** once you've begun it.
 
 It's written in Stet, whose pages are experimental. It has only been tried in Chromium.
 
@@ -26,7 +26,7 @@ These are proved for every rack, tune and pace. Apart from rule 6, the proofs do
 5. **Just the struck notes are chimed.** A performance has one chime for each, at its own pitch and time, which is damped at the next missed note. The whole tune has one for every note, and none is damped. (chime.stet)
 6. **Every silent note has a true reason.** For any bell that could have given it, the page finds a note that the same ringer does play, with the places and the time between the two, and that walk is too long. Putting those into words is only tested. Explaining a note can't panic, unless a pace is so large that multiplying it overflows. That the note belongs to the performance is checked on every call. (commentary.stet)
 7. **A performance's time never goes backward,** whatever the page's clock and the speaker's say. It stays at the start until there's sound or two seconds pass, and once there's sound it moves just as far as the speaker's clock. That the playhead shows that time, and that late sound is given the right notes, are only tested. (timekeeper.stet)
-8. **A tune's answer has its own bells, and misses no note,** whatever was saved. A rack that misses no note becomes the answer, and no other rack changes or erases it. That every change is recorded, and that My answer hangs that rack, are only tested. (attempt.stet)
+8. **A tune's answer has its own bells, and misses no note,** whatever was saved. A rack that misses no note becomes the answer, and no other rack changes or erases it. Nor does a change to another tune. That every change is recorded, and that My answer hangs that rack, are only tested. (attempt.stet, progress.stet)
 
 The proofs stop at values, before anything is drawn, sounded or saved.
 

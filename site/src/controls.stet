@@ -33,7 +33,12 @@ pub view Controls(game: game, playback: playback) {
         }
       />
       if game.answer is not none {
-        <Tool class="answer" label="My answer" icon={icons.bookmark_check} on.click={game.hang_answer()}/>
+        <Tool
+          class="answer"
+          label="My answer"
+          icon={icons.bookmark_check}
+          on.click={game.hang_answer()}
+        />
       }
       <Tool
         label="Undo"

@@ -10,7 +10,10 @@ import ./rack { HungBell, Rack }
 data Progress is Json { attempts: Map<Text, Attempt> = Map() }
 
 fn Progress.record(edit self, puzzle: Puzzle, rack: Rack, is_solved: Bool) {
-  var attempt = @attempts.get(puzzle.id) else Attempt {}
+  // Every other tune's work is left as it was.
+  claim every id, other in old @attempts { id == puzzle.id or @attempts.get(id) == other }
+
+  var attempt = copy @attempts.get(puzzle.id) else Attempt {}
   attempt.record(puzzle, rack, is_solved)
   @attempts.retain((id, _) => id != puzzle.id)
   @attempts[puzzle.id] = attempt
