@@ -24,7 +24,9 @@ test "following the hints solves any tune, from any rack" (seed: Int) {
   expect_hints_solve(puzzle, edit rng)
 }
 
-test "they solve an air too" (seed: Int) {
+type AirNumber = Int where it >= 0
+
+test "they solve an air too" (seed: AirNumber) {
   var rng = random.new(seed)
   air = composer.find(composer.id_of(seed)) else panic("every number has an air")
   expect_hints_solve(air, edit rng)
