@@ -6,6 +6,7 @@ A musical puzzle in a web page. Each bronze bell gives one note at its center an
 - **Perform** plays what the ringers can manage, with silence for the rest. The page synthesizes all of its sound.
 - The score shows who plays each note, and where they walk. **Press a silent note** to see which walk was too long.
 - There are twelve tunes, with hints and undo, and the browser remembers your racks. **My answer** brings back the last one that solved a tune. **A new air** makes up another puzzle, which you can share by its address, and find again in **Tunes** once you've begun it.
+- **Write a tune**, in Tunes, makes a puzzle of any song that you type. The page casts the fewest bells that can play it, and the puzzle's address holds all of it.
 
 It's written in Stet, whose pages are experimental. It has only been tried in Chromium.
 
@@ -43,6 +44,18 @@ The proofs stop at values, before anything is drawn, sounded or saved.
 - **Addresses.** Mistyped ones are drawn, against a model of which name a tune.
 - **The list of begun airs,** and its order when several tabs take turns.
 - Reading the songbook's notation, the other drawings, saving, sharing a rack between tabs, and the controls by mouse, finger and keys.
+
+## Tunes of your own
+
+- The form has a title of up to 40 characters ("My tune" if it's blank), the notes, a tempo from 40 to 200, and each ringer's pace, 1 or 2. It keeps what's typed until a reload. **Edit a copy** fills in that same form, with sharps for flats and no bar lines.
+- A note is a letter in either case, perhaps `#`, `♯`, `b` or `♭`, and an octave, and its pitch is from C3 to C6. It lasts a beat, unless a colon gives its beats in whole halves, as in `Bb4:1.5`. `R` or `r` lengthens the note before it, and at the start is dropped and not counted. Spaces, new lines and `|` separate notes. A tune has at least one note, and at most 64 beats. A bad word is reported before a tune's length is.
+- A title's characters are Unicode's code points, not counting spaces at its ends.
+- **Make the puzzle** casts the fewest bells that can play every note: thirds, no two alike, and eight at most. A bell's other note needn't be in the tune, or between C3 and C6. The puzzle starts from a rack that misses a note.
+- A tune is too easy only if that's so of every set of the fewest bells that can play it. The page never adds a bell to make it harder.
+- Closing the form cancels the search. After ten seconds it settles for the fewest bells that it has found, or says that it ran out of time.
+- The address has the title, the tune, the tempo, the paces, the first rack and one answer, in under 2,000 characters, with a checksum. One that's damaged, or that holds anything but a puzzle, names no tune. Whatever follows an `&` or a `#` is no part of the puzzle.
+- Tunes lists one that was made here at once, and one from a link once its rack is changed, with the latest made or changed first. Making the same puzzle again moves it to the top, unless there's work on it. Then the new one is a separate puzzle, so that it starts unsolved and the work is left alone.
+- **Remove** asks first, and then forgets the puzzle and its work. A tab that has it open goes back to its first rack, with nothing to undo.
 
 ## Where the brief was silent
 
