@@ -1,6 +1,8 @@
 import random
+import ./notation
 import ./piece { Pace, Paces, Piece }
 import ./rack { Bell, HungBell, Rack }
+import ./song { Song }
 import ./tune { Tune }
 
 pub fn rack_of(text: Str) -> Rack { Rack.parse(text) else panic("that isn't a rack") }
@@ -24,4 +26,21 @@ pub fn random_piece(seed: Int) -> Piece {
     tune,
     paces: Paces { amber: rng.between(1, 3), jade: rng.between(1, 2) },
   }
+}
+
+pub const birthday = """
+  G4:0.5 G4:0.5 | A4 G4 C5 | B4:2 G4:0.5 G4:0.5 | A4 G4 D5 | C5:2 G4:0.5 G4:0.5
+  G5 E5 C5 | B4 A4 F5:0.5 F5:0.5 | E5 C5 D5 | C5:2
+  """
+
+pub const fur_elise = """
+  E5:0.5 D#5:0.5 E5:0.5 D#5:0.5 E5:0.5 B4:0.5 D5:0.5 C5:0.5 | A4:1.5 C4:0.5 E4:0.5 A4:0.5
+  B4:1.5 E4:0.5 G#4:0.5 B4:0.5 | C5:1.5
+  """
+
+pub const scales: Text = "C4:0.5 D4:0.5 E4:0.5 F4:0.5 G4:0.5 A4:0.5 B4:0.5 C5:0.5 ".repeat(16)
+
+pub fn song_of(notes: Str, amber: Pace = 1, jade: Pace = 1, title: Str = "My tune") -> Song {
+  tune = notation.read(notes) catch _ { panic("that isn't a tune") }
+  Song { title, tune, beats_a_minute: 100, paces: Paces { amber, jade } }
 }

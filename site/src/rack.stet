@@ -14,6 +14,8 @@ pub data Bell is Json { center: Pitch, edge: Pitch } where 3 <= edge - center <=
 
 pub fn Bell.name(self) -> Text { "{pitch.name(@center)}–{pitch.name(@edge)}" }
 
+pub fn Bell.gives(self, note: Pitch) -> Bool { note == @center or note == @edge }
+
 // A bell's center faces Amber until it's turned.
 pub data HungBell is Json { bell: Bell, is_turned: Bool = false }
 

@@ -1,6 +1,7 @@
 // A tune of the player's own, with all that they choose about it, before it has any bells.
-import ./piece { Paces }
+import ./piece { Paces, Piece }
 import ./pitch { Pitch }
+import ./rack { Rack }
 import ./tune { Tune, ticks_per_beat }
 
 pub const longest_title = 40
@@ -9,6 +10,7 @@ pub const most_ticks = most_beats * ticks_per_beat
 pub const slowest_tempo = 40
 pub const quickest_tempo = 200
 pub const quickest_pace = 2
+pub const most_bells = 8
 
 // They're C3 and C6.
 const lowest_note = 48
@@ -24,5 +26,7 @@ pub type Melody = Tune
     and it.ticks.all(due => due is not some(note) or is_in_range(note))
 
 pub data Song { title: Title, tune: Melody, beats_a_minute: Tempo, paces: SongPaces }
+
+pub fn Song.played_on(self, rack: Rack) -> Piece { Piece { rack, tune: @tune, paces: @paces } }
 
 pub fn is_in_range(note: Int) -> Bool { lowest_note <= note <= highest_note }
