@@ -44,3 +44,21 @@ pub fn song_of(notes: Str, amber: Pace = 1, jade: Pace = 1, title: Str = "My tun
   tune = notation.read(notes) catch _ { panic("that isn't a tune") }
   Song { title, tune, beats_a_minute: 100, paces: Paces { amber, jade } }
 }
+
+pub fn every_hanging(bells: [Bell]) -> List<Rack> {
+  var racks: List<List<HungBell>> = [[]]
+  for bell in bells {
+    var longer = List<List<HungBell>>()
+    for places in racks {
+      for at in 0..=places.size {
+        for is_turned in [false, true] {
+          longer.push(places[..at] + [HungBell { bell, is_turned }] + places[at..])
+        }
+      }
+    }
+
+    racks = longer
+  }
+
+  racks.map(places => Rack(places))
+}
