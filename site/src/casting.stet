@@ -1,11 +1,30 @@
-// Casts bells for a song. This can take a long time, so the page runs it in a worker.
+// Casts bells for a song. This can take any length of time, so the page runs it in a worker.
 import ./conditions { Conditions, Room }
-import ./rack { Rack }
+import ./opening
+import ./rack { Bell, HungBell, Rack }
 import ./solver
 import ./song { Song }
+import ./thirds
 
-// A rack of so many bells or fewer, on which no note is missed.
-pub fn rack_for(song: Song, room: Room) -> Rack? {
+// No note is missed on the solution. The first rack has the same bells, and misses some.
+pub data Casting { solution: Rack, first_rack: Rack? }
+
+// Finds so many bells or fewer that can play the song. It doesn't look long for a first rack.
+export fn cast(song: Song, room: Room) -> Casting? {
   conditions = Conditions(song, room)
-  conditions.rack_from(try solver.solve(conditions.clauses))
+  solution = conditions.rack_from(try solver.solve(conditions.clauses))
+  Casting { solution, first_rack: opening.by_shuffling(song.played_on(solution)) }
+}
+
+// Goes through every set of `fewest` bells, for one that has both a solution and a first rack.
+export fn recast(song: Song, fewest: Room) -> Casting? {
+  conditions = Conditions(song, fewest)
+  for bells in thirds.covering_sets(song.tune.pitches().keys(), fewest) {
+    rack = Rack(bells.map(bell => HungBell { bell }))
+    first_rack = opening.by_searching(song.played_on(rack)) else continue
+    values = solver.solve(copy conditions.clauses + conditions.keeping_to(bells)) else continue
+    return Casting { solution: conditions.rack_from(values), first_rack }
+  }
+
+  none
 }

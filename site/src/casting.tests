@@ -1,14 +1,13 @@
 import random { Rng }
-import ./helpers { birthday, fur_elise, scales, song_of }
+import ./helpers { birthday, every_hanging, fur_elise, scales, song_of }
 import ./performance { Performance }
 import ./piece { Paces }
-import ./rack { Bell, HungBell }
 import ./songbook
 import ./tune { Tune }
 
 // It checks each rack on the way down.
 fn fewest_bells(song: Song, most: Room = 8) -> Rack? {
-  rack = try rack_for(song, most)
+  rack = try cast(song, most)?.solution
   expect Performance(song.played_on(rack)).misses() == 0
   expect Set.of(rack.bells()).size == rack.places.size <= most
   if rack.places.size == 1 {
@@ -50,7 +49,28 @@ test "each tune in the songbook can be cast with as few bells as it has" {
   expect fewest_bells(song, most: puzzle.solution.places.size) is not none
 }
 
-// A few quick notes, with up to five pitches that are often a third apart.
+fn misses(song: Song, rack: Rack) -> Int { Performance(song.played_on(rack)).misses() }
+
+test "a tune is too easy if no set of its fewest bells can miss a note" {
+  (notes, fewest) = each(
+    ("C4 E4 C4 E4", 1),
+    ("C4:4 D4:4 E4:4 F4:4", 2),
+    ("C3:7 D3:7 E3:7 F#3:7 G3:7 A3:7 C5:7 D5:7 G5:7 C6", 8),
+  )
+
+  song = song_of(notes)
+  expect fewest_bells(song)?.places.size == fewest
+  expect cast(song, fewest)?.first_rack is none and recast(song, fewest) is none
+}
+
+test "but not if one set can, such as the one that parts two quick notes" {
+  song = song_of("C4:0.5 E4:4 G4")
+  casting = recast(song, 2) else panic("C4 and E4 can be on different bells")
+  expect names_of(casting.solution) == "C4–D♯4 E4–G4" and misses(song, casting.solution) == 0
+  expect casting.first_rack is some(rack) and misses(song, rack) == 1
+}
+
+// A few notes, with up to five pitches that are often a third apart.
 fn random_song(edit rng: Rng) -> Song {
   pitches = rng.sample(List.filled_by(9, at => 60 + at), rng.between(2, 5))
   var tune = Tune { ticks: [] }
@@ -62,32 +82,48 @@ fn random_song(edit rng: Rng) -> Song {
   Song { title: "Any", tune, beats_a_minute: 100, paces }
 }
 
-// This model tries every rack that begins with `hung`, and has `more` other bells for the song.
-fn some_rack_plays(song: Song, hung: [HungBell], more: Int) -> Bool {
-  pitches = song.tune.pitches().keys()
-  lacking = pitches.count(note => hung.all(it => it.bell.center != note and it.bell.edge != note))
-  if lacking > more * 2 { return false }
-  if more == 0 { return Performance(song.played_on(Rack(hung))).misses() == 0 }
-  for center in 56..=68 {
-    for edge in [center + 3, center + 4] {
-      bell = Bell { center, edge }
-      if not (pitches.has(center) or pitches.has(edge)) or hung.any(it => it.bell == bell) {
-        continue
-      }
-
-      for is_turned in [false, true] {
-        if some_rack_plays(song, hung + [HungBell { bell, is_turned }], more - 1) { return true }
-      }
-    }
+// Every set of thirds from G♯3 to C5.
+fn every_set(count: Int, from: Int = 0) -> List<List<Bell>> {
+  if count == 0 { return [[]] }
+  var sets = List<List<Bell>>()
+  for at in from..26 {
+    bell = Bell { center: 56 + at / 2, edge: 59 + at / 2 + at % 2 }
+    for rest in every_set(count - 1, from: at + 1) { sets.push(rest + [bell]) }
   }
 
-  false
+  sets
 }
 
-test "up to three bells, it finds as few as trying every rack does" (seed: Int) {
+// This model tries every rack. For each set of bells that can play the song, it says whether that
+// set can also miss a note.
+fn playable_sets(song: Song, count: Int) -> List<Bool> {
+  pitches = song.tune.pitches().keys()
+  every_set(count).filter_map(bells => {
+    voices = bells.flat_map(bell => [bell.center, bell.edge])
+    if not pitches.all(note => voices.has(note)) { return none }
+    tallies = every_hanging(bells).map(rack => misses(song, rack))
+    if tallies.has(0) { tallies.any(tally => tally > 0) } else { none }
+  })
+}
+
+test "up to three bells, it finds as few as trying every rack does, and a puzzle if there is one" (
+  seed: Int,
+) {
   set_time_limit(120s)
   var rng = random.new(seed)
   song = random_song(edit rng)
-  expect fewest_bells(song, most: 3)?.places.size
-    == [1, 2, 3].first_where(count => some_rack_plays(song, [], count))
+  fewest = fewest_bells(song, most: 3)?.places.size
+  for count in 1..=3 {
+    sets = playable_sets(song, count)
+    expect sets.is_empty() == (fewest != count)
+    if sets.is_empty() { continue }
+
+    expect (recast(song, count) is not none) == sets.has(true)
+    if recast(song, count) is some(Casting { solution, first_rack: some(first) }) {
+      expect solution.places.size == count and solution.has_same_bells(first.places)
+      expect misses(song, solution) == 0 and misses(song, first) > 0
+    }
+
+    break
+  }
 }

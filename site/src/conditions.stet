@@ -112,6 +112,12 @@ fn busiest(notes: [Note]) -> Note {
     else panic("a song has a note")
 }
 
+// More clauses, which rule out every other bell.
+pub fn Conditions.keeping_to(self, bells: [Bell]) -> List<Clause> {
+  others = thirds.bells_for(@song.tune.pitches().keys()).filter(bell => not bells.has(bell))
+  others.flat_map(bell => List.filled_by(@room, place => [no(:hangs(place, bell))]))
+}
+
 // The bells that are struck, given values that satisfy the clauses.
 pub fn Conditions.rack_from(self, values: [Bool]) -> Rack {
   Rack(List.filled_by(@room, place => @bell_at(place, values)).filter_map(hung => hung))

@@ -32,6 +32,29 @@ pub fn can_cover(pitches: [Pitch], count: Int) -> Bool {
       or can_cover(left_by(minor, pitches), count - 1))
 }
 
+// Every set of so many bells that has all of the pitches. Of sets that differ only in other notes,
+// it gives one.
+pub fn covering_sets(pitches: [Pitch], count: Int) -> List<List<Bell>> {
+  sets_from(bells_for(pitches), count, pitches, pitches)
+}
+
+fn sets_from(bells: [Bell], count: Int, lacking: [Pitch], pitches: [Pitch]) -> List<List<Bell>> {
+  is_hopeful =
+    lacking.all(note => bells.any(bell => bell.gives(note))) and can_cover(lacking, count)
+  if not is_hopeful { return [] }
+  if count == 0 { return [[]] }
+  bell = bells.first() else return []
+  unlike = bells.filter(other => left_by(other, pitches) != left_by(bell, pitches))
+  sets_from(bells[1..], count - 1, left_by(bell, lacking), pitches).map(rest => [bell] + rest)
+    + sets_from(unlike, count, lacking, pitches)
+}
+
+test "sets that differ only in notes that the tune lacks count as one" {
+  sets = covering_sets([60, 64, 67], 2).map(bells => bells.map(bell => bell.name()).join(" "))
+  expect sets == ["C4–E4 E4–G4", "C4–E4 G4–B4", "C4–D♯4 E4–G4"]
+  expect covering_sets([60], each(1..=4)).size == 1 and covering_sets([60], 5).is_empty()
+}
+
 test can_cover {
   [], 0               => true
   [60], 0             => false
