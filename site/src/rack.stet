@@ -19,6 +19,13 @@ pub fn Bell.gives(self, note: Pitch) -> Bool { note == @center or note == @edge 
 // A bell's center faces Amber until it's turned.
 pub data HungBell is Json { bell: Bell, is_turned: Bool = false }
 
+// There's none unless the notes are a third apart.
+pub fn HungBell.giving(amber: Pitch, jade: Pitch) -> HungBell? {
+  (center, edge) = (min(amber, jade), max(amber, jade))
+  if edge - center is not 3..=4 { return none }
+  HungBell { bell: Bell { center, edge }, is_turned: amber == edge }
+}
+
 pub fn HungBell.shows_center_to(self, ringer: Ringer) -> Bool { (ringer == :jade) == @is_turned }
 
 pub fn HungBell.facing(self, ringer: Ringer) -> Pitch {
@@ -48,10 +55,7 @@ pub fn Rack.parse(text: Str) -> Rack? {
   var places = List<HungBell>()
   for word in text.words() {
     (front, back) = word.cut('/')
-    (amber, jade) = (try pitch.parse(front), try pitch.parse(try back))
-    (center, edge) = (min(amber, jade), max(amber, jade))
-    if edge - center is not 3..=4 { return none }
-    places.push(HungBell { bell: Bell { center, edge }, is_turned: amber == edge })
+    places.push(try HungBell.giving(try pitch.parse(front), try pitch.parse(try back)))
   }
 
   if places.is_empty() { none } else { Rack { places } }
@@ -65,6 +69,18 @@ pub fn Rack.bells(self) -> List<Bell> {
 }
 
 pub fn Rack.place_of(self, bell: Bell) -> Int? { @places.find_where(hung => hung.bell == bell) }
+
+pub fn Rack.has_none_alike(self) -> Bool {
+  claim result == every later in 0..@places.size {
+    every earlier in 0..later { @places[earlier].bell != @places[later].bell }
+  }
+
+  for place, hung in @places {
+    if @places[..place].any(other => other.bell == hung.bell) { return false }
+  }
+
+  true
+}
 
 pub fn Rack.has_same_bells(self, places: [HungBell]) -> Bool {
   claim result == is_permutation(places.map(hung => hung.bell), @bells())
