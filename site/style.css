@@ -36,5 +36,6 @@ main {
 .gilded:hover { filter: brightness(1.2) }
 
 dialog { border-color: var(--rule); background: var(--panel); color: var(--paper) }
+dialog.confirm { overflow-wrap: anywhere }
 dialog header { display: flex; align-items: center; justify-content: space-between }
 dialog h2 { color: var(--gold); font: 500 1.5rem var(--font-heading) }

@@ -55,8 +55,13 @@ pub fn find(id: Str) -> Puzzle? {
   }
 }
 
-// This is much quicker than `find`, since it doesn't try the racks.
-pub fn song_of(id: Str) -> Song? { (try read(id)).0 }
+pub fn is_own(id: Str) -> Bool { id.starts_with(prefix) }
+
+// The title and the number of bells. It's much quicker than `find`, since it doesn't try the racks.
+pub fn summary(id: Str) -> (Title, Int)? {
+  (song, first_rack, _) = try read(id)
+  (song.title, first_rack.places.size)
+}
 
 fn read(id: Str) -> (Song, Rack, Rack)? {
   [title, [tempo, amber, jade], ticks, first_rack, solution, _] = try unseal(id) else return none

@@ -1,8 +1,8 @@
 import random
-import ./helpers { birthday, birthday_id, rack_of, scales }
+import ./helpers { birthday, birthday_id, rack_of, scales, song_of }
 
 fn birthday_tune(title: Str = "Happy Birthday") -> OwnTune {
-  song = helpers.song_of(birthday, amber: 2, title: title)
+  song = song_of(birthday, amber: 2, title: title)
   OwnTune.of(song, rack_of("D5/F5 G4/B4 E5/G5 C5/A4"), rack_of("G4/B4 A4/C5 D5/F5 E5/G5"))
     else panic("that's a puzzle")
 }
@@ -14,7 +14,7 @@ test "an id gives back the whole puzzle" {
   expect (puzzle.id, puzzle.title, puzzle.tune) == (id, own.song.title, own.song.tune)
   expect (puzzle.beats_a_minute, puzzle.paces) == (100, Paces { amber: 2, jade: 1 })
   expect (puzzle.first_rack, puzzle.solution) == (own.first_rack, own.solution)
-  expect song_of(id) == own.song
+  expect summary(id) == (own.song.title, 4)
 }
 
 test "an id that was shared still opens the same puzzle" {
@@ -22,7 +22,7 @@ test "an id that was shared still opens the same puzzle" {
 }
 
 test "the longest id leaves plenty of room for the rest of an address" {
-  song = helpers.song_of(scales, amber: 2, jade: 2, title: "🔔".repeat(40))
+  song = song_of(scales, amber: 2, jade: 2, title: "🔔".repeat(40))
   spare = "C3/E3 D3/F3 E3/G3 F3/A3"
   (first_rack, solution) =
     (rack_of("C4/E4 G4/B4 {spare} D4/F4 A4/C5"), rack_of("C4/E4 D4/F4 G4/B4 A4/C5 {spare}"))

@@ -1,6 +1,7 @@
 import icons { Icon }
 import router
 import site
+import ./address
 import ./composer
 import ./help { Help }
 import ./progress
@@ -19,7 +20,7 @@ var first_unsolved: Puzzle =
   songbook.puzzles.first_where(it => not progress.was_solved(it)) else songbook.puzzles[0]
 
 live asked_for = router.query("tune") else ""
-live found = songbook.find(@asked_for) else composer.find(@asked_for)
+live found = songbook.find(@asked_for) else composer.find(@asked_for) else address.find(@asked_for)
 live puzzle = @found else @first_unsolved
 
 view Page() {

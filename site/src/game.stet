@@ -1,4 +1,5 @@
 // The state of one puzzle while it's being played.
+import ./address
 import ./board { Board }
 import ./chime
 import ./hints { Hint }
@@ -30,7 +31,14 @@ pub helper game(puzzle: Puzzle, on.change) {
     restart on progress.saved_places(puzzle)
 
     before = copy @rack
-    @board.rehang(progress.saved_places(puzzle))
+    saved = progress.saved_places(puzzle)
+    if saved.is_empty() and address.is_own(puzzle.id) {
+      // If it has been removed, neither Undo nor the next change should bring its work back.
+      @board = Board(puzzle, [])
+    } else {
+      @board.rehang(saved)
+    }
+
     if @rack != before { announce_change() }
   }
 

@@ -3,7 +3,11 @@ import ./performance { Performance }
 import ./rack { Rack }
 import ./song { Song, most_bells }
 
-pub type OwnTune { pub readonly song: Song, pub readonly first_rack: Rack, pub readonly solution: Rack }
+pub type OwnTune {
+  pub readonly song: Song,
+  pub readonly first_rack: Rack,
+  pub readonly solution: Rack,
+}
   claim is_puzzle(@song, @first_rack, @solution)
 
 pub spec fn is_puzzle(song: Song, first_rack: Rack, solution: Rack) -> Bool {

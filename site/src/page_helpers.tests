@@ -23,6 +23,41 @@ pub fn jades_notes(tab: BrowserTab) -> Text { tab.texts(css(".voice.by-jade")).j
 
 pub fn tally(tab: BrowserTab) -> Text { tab.texts(css(".tally")).join("") }
 
+pub fn own_tunes_listed(tab: BrowserTab) -> List<Text> {
+  tab.click("Tunes 0/12")
+  tunes = tab.texts(css(".own a"))
+  expect tab.is_visible("Tunes of your own") == not tunes.is_empty()
+  tab.click("Close")
+  tunes
+}
+
+fn place_of(tab: BrowserTab, bell: Str) -> Int {
+  (front, back) = (tab.texts(css(".voice.by-amber")), tab.texts(css(".voice.by-jade")))
+  names = List.filled_by(front.size, at => "{front[at]}–{back[at]} {back[at]}–{front[at]}")
+  names.find_where(name => name.contains(bell)) else panic("no such bell")
+}
+
+// Does as the hints say, by the keys, until no note is missed.
+pub fn follow_hints(tab: BrowserTab) {
+  for _ in 0..16 {
+    if tab.is_disabled("Hint") { break }
+    tab.click("Hint")
+    (hint, turn) = (tab.texts(css(".caption"))[0], tab.name_of(css(".hinted")))
+    if hint.contains("turning") {
+      tab.press_in(turn, "enter")
+      continue
+    }
+
+    to = hint.cut_text("just right of ").1.map(rest => place_of(tab, rest.cut('.').0) + 1) else 0
+    from = place_of(tab, turn.words().list()[2])
+    tab.press_in(turn.replace("Turn", "Move"), "space")
+    for _ in to..from { tab.press("left") }
+    tab.press("space")
+  }
+
+  expect tally(tab) == "Every note is in reach"
+}
+
 pub fn playhead_of(tab: BrowserTab) -> F64 {
   style = tab.attribute(css(".playhead"), "style") else ""
   style.replace("--time: ", "").replace(";", "").to_float() else panic("no playhead")

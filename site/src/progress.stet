@@ -1,6 +1,7 @@
 // What the browser remembers: how each rack was left, its answer, and whether it was ever solved.
 import json { Json }
 import storage
+import ./address
 import ./attempt { Attempt }
 import ./composer
 import ./puzzle { Puzzle }
@@ -19,6 +20,14 @@ fn Progress.record(edit self, puzzle: Puzzle, rack: Rack, is_solved: Bool) {
   @attempts[puzzle.id] = attempt
 }
 
+fn Progress.forget(edit self, id: Str) {
+  claim not @attempts.has(id)
+  claim every other, attempt in old @attempts { other == id or @attempts.get(other) == attempt }
+
+  @attempts.retain((other, _) => other != id)
+}
+
+pub data ListedTune { key id: Text, title: Text, bells: Int, was_solved: Bool }
 pub data BegunAir { key id: Text, title: Text, was_solved: Bool }
 
 live saved = storage.slot("bells-with-two-voices", Progress {})
@@ -53,6 +62,18 @@ pub fn begun_airs() -> List<BegunAir> {
 
   airs.reversed()
 }
+
+// The one that was made or changed last comes first.
+pub fn own_tunes() -> List<ListedTune> {
+  tunes = @saved.value.attempts.filter_map((id, attempt) => {
+    (title, bells) = try address.summary(id)
+    ListedTune { id, title, bells, was_solved: attempt.was_solved }
+  })
+
+  tunes.reversed()
+}
+
+pub fn forget(id: Str) { @saved.change(it => it.forget(id)) }
 
 pub fn save(puzzle: Puzzle, rack: Rack, is_solved: Bool) {
   @saved.change(it => it.record(puzzle, rack, is_solved))

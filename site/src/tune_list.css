@@ -39,7 +39,10 @@ b { color: var(--paper); font: 500 1.05rem/1.2 var(--font-heading) }
 small { color: inherit }
 
 h3 { margin: 0.4rem 0 0; color: var(--gold); font: 500 1.2rem var(--font-heading) }
-.airs b { overflow-wrap: anywhere }
+.airs b, .own b { overflow-wrap: anywhere }
+
+.own { grid-template-columns: repeat(auto-fill, minmax(min(20rem, 100%), 1fr)); margin-bottom: 1rem }
+.own li { display: grid; grid-template-columns: minmax(0, 1fr) auto; align-items: center; gap: 0.25rem }
 
 /* It stays in sight where the tunes don't all fit, and the airs come after it. */
 footer {

@@ -2,7 +2,7 @@ import icons { Icon }
 import router
 import widgets/dialog { Dialog }
 import ./composer
-import ./progress
+import ./progress { ListedTune }
 import ./puzzle { Puzzle }
 import ./songbook
 import ./tune { Tune }
@@ -40,8 +40,51 @@ pub view TuneList(current_id: Str, on.close) {
       <p>"Or have the page make up a tune, with a rack that can play it."</p>
       <NewAirButton/>
     </footer>
+    <OwnTunes current_id={current_id} on.choose={on.close()}/>
     <BegunAirs current_id={current_id} on.choose={on.close()}/>
   </Dialog>
+  <dialog.ConfirmDialog/>
+}
+
+view OwnTunes(current_id: Str, on.choose) {
+  live tunes = progress.own_tunes()
+
+  action remove(tune: ListedTune) {
+    skip if running
+
+    is_sure = await dialog.confirm(
+      "Remove “{tune.title}”?",
+      detail: "Your work on it will be forgotten. Its link will still open it.",
+      accept: "Remove",
+      is_destructive: true,
+    )
+    if is_sure { progress.forget(tune.id) }
+  }
+
+  if not @tunes.is_empty() {
+    <h3>"Tunes of your own"</h3>
+    <ol class="own">
+      for tune in @tunes {
+        <li>
+          <a
+            href="?tune={tune.id}"
+            class.solved={tune.was_solved}
+            aria-current={if tune.id == current_id { "page" }}
+            on.click={on.choose()}
+          >
+            <b>{tune.title}</b>
+            <small>
+              "{tune.bells} bells"
+              if tune.was_solved { " · Solved" }
+            </small>
+          </a>
+          <button class="ghost" aria-label="Remove {tune.title}" on.click={remove(tune)}>
+            "Remove"
+          </button>
+        </li>
+      }
+    </ol>
+  }
 }
 
 view BegunAirs(current_id: Str, on.choose) {
