@@ -9,6 +9,7 @@ import ./puzzle { Puzzle }
 import ./puzzle_screen { PuzzleScreen }
 import ./songbook
 import ./speaker { Speaker, WebAudio }
+import ./tune_form { TuneForm }
 import ./tune_list { TuneList }
 
 const config = site.Config { base: "./" }
@@ -24,9 +25,19 @@ live found = songbook.find(@asked_for) else composer.find(@asked_for) else addre
 live puzzle = @found else @first_unsolved
 
 view Page() {
+  var is_writing = false
+
+  // Like the other dialogs, the form goes when the browser moves to another tune.
+  task close_the_form {
+    restart on @puzzle.id
+
+    @is_writing = false
+  }
+
   <title>"{@puzzle.title} · Bells With Two Voices"</title>
-  <PuzzleScreen key={@puzzle.id} puzzle={@puzzle}>
-    <Header/>
+  <PuzzleScreen key={@puzzle.id} puzzle={@puzzle} is_set_aside={@is_writing}>
+    <Header on.write={@is_writing = true}/>
+    if @is_writing { <TuneForm on.close={@is_writing = false}/> }
     if @found is none and not @asked_for.is_empty() { <NoSuchTune key={@asked_for}/> }
   </PuzzleScreen>
 }
@@ -44,7 +55,7 @@ view NoSuchTune() {
   }
 }
 
-view Header() {
+view Header(on.write) {
   var is_choosing = false
   var shows_help = false
   live solved = songbook.puzzles.count(it => progress.was_solved(it))
@@ -63,6 +74,13 @@ view Header() {
   </header>
   if @shows_help { <Help on.close={@shows_help = false}/> }
   if @is_choosing {
-    <TuneList current_id={@puzzle.id} on.close={@is_choosing = false}/>
+    <TuneList
+      current_id={@puzzle.id}
+      on.close={@is_choosing = false}
+      on.write={
+        @is_choosing = false
+        on.write()
+      }
+    />
   }
 }

@@ -23,6 +23,11 @@ pub fn jades_notes(tab: BrowserTab) -> Text { tab.texts(css(".voice.by-jade")).j
 
 pub fn tally(tab: BrowserTab) -> Text { tab.texts(css(".tally")).join("") }
 
+pub fn open_form(tab: BrowserTab) {
+  tab.click("Tunes 0/12")
+  tab.click("Write a tune")
+}
+
 pub fn own_tunes_listed(tab: BrowserTab) -> List<Text> {
   tab.click("Tunes 0/12")
   tunes = tab.texts(css(".own a"))

@@ -1,6 +1,6 @@
 import ./piece { Paces, Piece }
 import ./rack { Rack }
-import ./tune { Tune, ticks_per_beat }
+import ./tune { Tune }
 
 // The solution is one rack on which no note is missed. Any other such rack is just as good.
 pub data Puzzle {
@@ -17,4 +17,4 @@ pub data Puzzle {
 
 pub fn Puzzle.played_on(self, rack: Rack) -> Piece { Piece { rack, tune: @tune, paces: @paces } }
 
-pub fn Puzzle.seconds_per_tick(self) -> F64 { 60.0 / F64(@beats_a_minute * ticks_per_beat) }
+pub fn Puzzle.seconds_per_tick(self) -> F64 { tune.seconds_per_tick(@beats_a_minute) }

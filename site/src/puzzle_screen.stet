@@ -19,11 +19,18 @@ pub const commands: List<Command<Shortcut>> = [
 ]
 
 // The page's header comes as `children`, since only the outermost element hears every key.
-pub view PuzzleScreen(puzzle: Puzzle, children: view()) {
+pub view PuzzleScreen(puzzle: Puzzle, is_set_aside: Bool, children: view()) {
   // A change of rack ends the performance, or the ringers would leap to their new routes.
   live state = game(puzzle, on.change: @show.stop())
   live show = playback(@state.performance, puzzle.seconds_per_tick())
   var keys = shortcuts.Listener()
+
+  // The form has the speaker to itself.
+  task make_way {
+    run while is_set_aside
+
+    @show.stop()
+  }
 
   fn caption() -> Text {
     if @show.inspected is some(cue) { return commentary.about(@state.performance, cue) }

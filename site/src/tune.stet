@@ -65,6 +65,8 @@ pub fn Tune.notes(self) -> List<Note> {
 // Each different pitch that the tune has.
 pub fn Tune.pitches(self) -> Set<Pitch> { Set.of(@notes().map(note => note.pitch)) }
 
+pub fn seconds_per_tick(beats_a_minute: Int) -> F64 { 60.0 / F64(beats_a_minute * ticks_per_beat) }
+
 // Musicians count from 1, so the first ticks are beats "1", "1½" and "2".
 pub fn beat_name(tick: Int) -> Text {
   beat = tick / ticks_per_beat + 1

@@ -49,11 +49,17 @@ footer {
   position: sticky;
   bottom: calc(-1 * var(--padding));
   display: flex;
+  flex-wrap: wrap;
   align-items: center;
-  justify-content: space-between;
+  gap: 0.5rem;
   margin-top: 0.4rem;
   padding-block: 0.6rem;
   background: var(--panel);
 }
 
-footer p { margin: 0; color: var(--faded) }
+footer p { flex: 1; margin: 0; color: var(--faded) }
+
+@media (width < 40rem) {
+  footer p { flex-basis: 100%; font-size: 0.85rem }
+  footer :global(button) { flex: 1; padding-inline: 0.5rem }
+}

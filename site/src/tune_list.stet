@@ -9,7 +9,7 @@ import ./tune { Tune }
 
 const air_count = 99_999
 
-pub view TuneList(current_id: Str, on.close) {
+pub view TuneList(current_id: Str, on.close, on.write) {
   <Dialog class="tunes" aria-label="Tunes" on.close={on.close()}>
     <header>
       <h2>"Choose a tune"</h2>
@@ -37,7 +37,8 @@ pub view TuneList(current_id: Str, on.close) {
       }
     </ol>
     <footer>
-      <p>"Or have the page make up a tune, with a rack that can play it."</p>
+      <p>"Or write your own, or have the page make one up."</p>
+      <button class="gilded" on.click={on.write()}><Icon name={icons.pencil}/>"Write a tune"</button>
       <NewAirButton/>
     </footer>
     <OwnTunes current_id={current_id} on.choose={on.close()}/>

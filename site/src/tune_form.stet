@@ -1,0 +1,109 @@
+// The form in which a player writes a tune.
+import icons { Icon }
+import widgets/dialog { Dialog }
+import ./chime
+import ./draft { Draft }
+import ./piece { Pace }
+import ./rack { Ringer }
+import ./song { most_beats, quickest_pace, quickest_tempo, slowest_tempo }
+import ./speaker { Speaker }
+import ./tune
+
+const lead_in_seconds = 0.1
+
+// It outlasts the form.
+var typed = Draft {}
+
+pub view TuneForm(on.close) {
+  var problem: Text? = none
+
+  action hear() {
+    restart if running
+
+    Speaker.hush()
+    (melody, tempo) = (@typed.tune(), @typed.beats_a_minute()) catch refusal {
+      @problem = refusal.words
+      return
+    }
+
+    @problem = none
+    seconds_per_tick = tune.seconds_per_tick(tempo)
+    Speaker.ring(chime.of_tune(melody, seconds_per_tick, lead_in_seconds))
+    await sleep(2s + 1m * melody.ticks.size / (tempo * tune.ticks_per_beat))
+  }
+
+  task hush_on_leaving {
+    _leaving = on_exit(() => Speaker.hush())
+    await until false
+  }
+
+  <Dialog class="writing" aria-label="Write a tune" on.close={on.close()}>
+    <header>
+      <h2>"Write a tune"</h2>
+      <button class="ghost icon" aria-label="Close" on.click={on.close()}>
+        <Icon name={icons.x}/>
+      </button>
+    </header>
+    <form>
+      <Fields/>
+      <footer>
+        if @problem is some(words) { <p class="alert warning" role="alert">{words}</p> }
+        <button type="button" on.click={hear()}><Icon name={icons.ear}/>"Hear it"</button>
+        if hear.running {
+          <button
+            type="button"
+            class="ghost icon"
+            aria-label="Stop the tune"
+            on.click={
+              hear.stop()
+              Speaker.hush()
+            }
+          >
+            <Icon name={icons.square}/>
+          </button>
+        }
+      </footer>
+    </form>
+  </Dialog>
+}
+
+view Fields() {
+  <label>"Title" <input autofocus placeholder="My tune" value={edit @typed.title}/></label>
+  <label>
+    "Notes"
+    <textarea
+      rows="3"
+      spellcheck="false"
+      autocapitalize="off"
+      autocorrect="off"
+      aria-describedby="notation"
+      value={edit @typed.notes}
+    ></textarea>
+  </label>
+  <p id="notation">
+    "For example: "<code>"C4 D4:0.5 Eb4:0.5 | G4 R F#4:2"</code><br/>
+    "Notes go from C3 to C6. Each lasts a beat, unless a colon gives its beats in whole halves. "
+    "R is a rest, and a tune can have {most_beats} beats."
+  </p>
+  <div class="settings">
+    <label>
+      "Tempo"
+      <input inputmode="numeric" aria-describedby="speeds" value={edit @typed.tempo}/>
+    </label>
+    <PaceField ringer={:amber} pace={edit @typed.paces.amber}/>
+    <PaceField ringer={:jade} pace={edit @typed.paces.jade}/>
+  </div>
+  <p id="speeds">
+    "The tempo is from {slowest_tempo} to {quickest_tempo} beats a minute. "
+    "A pace is how many places a ringer walks in a beat."
+  </p>
+}
+
+view PaceField(ringer: Ringer, edit pace: Pace) {
+  <label>
+    "{ringer.title}'s pace"
+    <select value={edit @pace}>
+      for choice in 1..=quickest_pace { <option value="{choice}">"{choice}"</option> }
+    </select>
+  </label>
+}
