@@ -12,7 +12,7 @@ import ./speaker { Speaker, WebAudio }
 import ./tune_form { TuneForm }
 import ./tune_list { TuneList }
 
-const config = site.Config { base: "./" }
+const config = site.Config { base: "./", wasm: ["site/src/casting"] }
 
 with Speaker = WebAudio {}
 

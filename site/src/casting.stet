@@ -1,19 +1,23 @@
 // Casts bells for a song. This can take any length of time, so the page runs it in a worker.
 import ./conditions { Conditions, Room }
 import ./opening
-import ./rack { Bell, HungBell, Rack }
+import ./rack { HungBell, Rack }
 import ./solver
 import ./song { Song }
 import ./thirds
 
-// No note is missed on the solution. The first rack has the same bells, and misses some.
-pub data Casting { solution: Rack, first_rack: Rack? }
+// No note is missed on the solution. The first rack has the same bells, and misses some. They're
+// lists, since a Rack can't be passed out of Wasm.
+pub data Casting { solution: List<HungBell>, first_rack: List<HungBell>? }
 
 // Finds so many bells or fewer that can play the song. It doesn't look long for a first rack.
 export fn cast(song: Song, room: Room) -> Casting? {
   conditions = Conditions(song, room)
   solution = conditions.rack_from(try solver.solve(conditions.clauses))
-  Casting { solution, first_rack: opening.by_shuffling(song.played_on(solution)) }
+  Casting {
+    solution: solution.places,
+    first_rack: opening.by_shuffling(song.played_on(solution))?.places,
+  }
 }
 
 // Goes through every set of `fewest` bells, for one that has both a solution and a first rack.
@@ -23,7 +27,7 @@ export fn recast(song: Song, fewest: Room) -> Casting? {
     rack = Rack(bells.map(bell => HungBell { bell }))
     first_rack = opening.by_searching(song.played_on(rack)) else continue
     values = solver.solve(copy conditions.clauses + conditions.keeping_to(bells)) else continue
-    return Casting { solution: conditions.rack_from(values), first_rack }
+    return Casting { solution: conditions.rack_from(values).places, first_rack: first_rack.places }
   }
 
   none

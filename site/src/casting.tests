@@ -2,12 +2,13 @@ import random { Rng }
 import ./helpers { birthday, every_hanging, fur_elise, scales, song_of }
 import ./performance { Performance }
 import ./piece { Paces }
+import ./rack { Bell }
 import ./songbook
 import ./tune { Tune }
 
 // It checks each rack on the way down.
 fn fewest_bells(song: Song, most: Room = 8) -> Rack? {
-  rack = try cast(song, most)?.solution
+  rack = Rack(try cast(song, most)?.solution)
   expect Performance(song.played_on(rack)).misses() == 0
   expect Set.of(rack.bells()).size == rack.places.size <= most
   if rack.places.size == 1 {
@@ -49,7 +50,9 @@ test "each tune in the songbook can be cast with as few bells as it has" {
   expect fewest_bells(song, most: puzzle.solution.places.size) is not none
 }
 
-fn misses(song: Song, rack: Rack) -> Int { Performance(song.played_on(rack)).misses() }
+fn misses(song: Song, places: [HungBell]) -> Int {
+  Performance(song.played_on(Rack(places))).misses()
+}
 
 test "a tune is too easy if no set of its fewest bells can miss a note" {
   (notes, fewest) = each(
@@ -66,7 +69,7 @@ test "a tune is too easy if no set of its fewest bells can miss a note" {
 test "but not if one set can, such as the one that parts two quick notes" {
   song = song_of("C4:0.5 E4:4 G4")
   casting = recast(song, 2) else panic("C4 and E4 can be on different bells")
-  expect names_of(casting.solution) == "C4–D♯4 E4–G4" and misses(song, casting.solution) == 0
+  expect names_of(Rack(casting.solution)) == "C4–D♯4 E4–G4" and misses(song, casting.solution) == 0
   expect casting.first_rack is some(rack) and misses(song, rack) == 1
 }
 
@@ -101,7 +104,7 @@ fn playable_sets(song: Song, count: Int) -> List<Bool> {
   every_set(count).filter_map(bells => {
     voices = bells.flat_map(bell => [bell.center, bell.edge])
     if not pitches.all(note => voices.has(note)) { return none }
-    tallies = every_hanging(bells).map(rack => misses(song, rack))
+    tallies = every_hanging(bells).map(rack => misses(song, rack.places))
     if tallies.has(0) { tallies.any(tally => tally > 0) } else { none }
   })
 }
@@ -120,7 +123,7 @@ test "up to three bells, it finds as few as trying every rack does, and a puzzle
 
     expect (recast(song, count) is not none) == sets.has(true)
     if recast(song, count) is some(Casting { solution, first_rack: some(first) }) {
-      expect solution.places.size == count and solution.has_same_bells(first.places)
+      expect solution.size == count and Rack(solution).has_same_bells(first)
       expect misses(song, solution) == 0 and misses(song, first) > 0
     }
 

@@ -7,7 +7,8 @@ const dead_ends_between_restarts = 500
 // Each dead end counts for this much more than the one before it.
 const warming = 1.05
 
-// A long clause that was learned is forgotten after about this many dead ends that it had no part in.
+// A long clause that was learned is forgotten after about this many dead ends that it had no part
+// in.
 const memory = 1_000
 const longest_kept_for_good = 6
 
@@ -215,7 +216,8 @@ fn Guesser.blame(edit self, id: Int, edit blamed: List<Size>) {
   }
 }
 
-// Passes the blame back along the trail, until just one literal since the last guess is left with it.
+// Passes the blame back along the trail, until just one literal since the last guess is left with
+// it.
 fn Guesser.trace_last_guess(edit self, edit blamed: List<Size>) -> Size? {
   var suspects = 0, counted = 0
   for time in reverse (try @guesses.last())..@trail.size {
@@ -275,7 +277,9 @@ fn Guesser.tidy_up(edit self) {
     if last_used is some(used) and used <= @dead_ends - memory { @clauses[id] = [] }
   }
 
-  for edit watchers in @watches { watchers.retain(watch => not @clauses[watch.clause].is_empty()) }
+  for edit watchers in @watches {
+    watchers.retain(watch => not @clauses[watch.clause].is_empty())
+  }
 
   // Otherwise the heat would overflow, and the queue would fill up with repeats.
   for edit variable in @variables {

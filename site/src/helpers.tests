@@ -34,8 +34,7 @@ pub const birthday = """
   """
 
 // Happy Birthday at paces of 2 and 1, which starts from D5/F5 G4/B4 E5/G5 C5/A4.
-pub const birthday_id =
-  "own-bzegc4dqpeqee2lsorugiylzansaeajqinbukacdabeaaryaaaaegq2fabbqasqajaaaaacdinhqataajaaeoacfabgu2taajaaeuaciaaaaacckjvbuotcpjbcqqq2hiveeutkmj4atbivlzshq"
+pub const birthday_id = "own-bzegc4dqpeqee2lsorugiylzansaeajqinbukacdabeaaryaaaaegq2fabbqasqajaaaaacdinhqataajaaeoacfabgu2taajaaeuaciaaaaacckjvbuotcpjbcqqq2hiveeutkmj4atbivlzshq"
 
 pub const fur_elise = """
   E5:0.5 D#5:0.5 E5:0.5 D#5:0.5 E5:0.5 B4:0.5 D5:0.5 C5:0.5 | A4:1.5 C4:0.5 E4:0.5 A4:0.5

@@ -7,7 +7,9 @@ pub fn literal_of(variable: Int, is_true: Bool) -> Size {
 
 pub fn variable_of(literal: Size) -> Int { literal / 2 }
 
-pub fn opposite(literal: Size) -> Size { if literal % 2 == 0 { literal + 1 } else { literal - 1 } }
+pub fn opposite(literal: Size) -> Size {
+  if literal % 2 == 0 { literal + 1 } else { literal - 1 }
+}
 
 // It says that at least one of its literals holds.
 pub type Clause = List<Size>

@@ -1,6 +1,8 @@
-import test_tabs { BrowserTab, css }
+import test_tabs { BrowserTab, css, wait }
 import ./chime { Chime }
+import ./helpers { rack_of }
 import ./pitch
+import ./rack { Rack }
 import ./speaker { Speaker }
 
 // A test reads what was played from `Speaker.ring.calls`. Its clock stands still, as in a browser
@@ -28,6 +30,15 @@ pub fn open_form(tab: BrowserTab) {
   tab.click("Write a tune")
 }
 
+// The form has to be open. A page test gives each of the worker's jobs 10 ms.
+pub fn make(tab: BrowserTab, notes: Str, amber: Int = 1, jade: Int = 1) {
+  tab.type("Notes", notes)
+  tab.type("Amber's pace", "{amber}")
+  tab.type("Jade's pace", "{jade}")
+  tab.click("Make the puzzle")
+  wait(200ms)
+}
+
 pub fn own_tunes_listed(tab: BrowserTab) -> List<Text> {
   tab.click("Tunes 0/12")
   tunes = tab.texts(css(".own a"))
@@ -36,10 +47,32 @@ pub fn own_tunes_listed(tab: BrowserTab) -> List<Text> {
   tunes
 }
 
-fn place_of(tab: BrowserTab, bell: Str) -> Int {
+pub fn rack_shown(tab: BrowserTab) -> Rack {
   (front, back) = (tab.texts(css(".voice.by-amber")), tab.texts(css(".voice.by-jade")))
-  names = List.filled_by(front.size, at => "{front[at]}–{back[at]} {back[at]}–{front[at]}")
-  names.find_where(name => name.contains(bell)) else panic("no such bell")
+  rack_of(List.filled_by(front.size, at => "{front[at]}/{back[at]}").join(" "))
+}
+
+// From the lowest to the highest.
+pub fn bells_of(tab: BrowserTab) -> Text {
+  rack_shown(tab).bells().sorted_by(bell => bell.center).map(bell => bell.name()).join(" ")
+}
+
+fn place_of(tab: BrowserTab, name: Str) -> Int {
+  rack_shown(tab).bells().find_where(bell => bell.name() == name) else panic("no such bell")
+}
+
+fn move_left(tab: BrowserTab, name: Str, to: Int) {
+  from = place_of(tab, name)
+  tab.press_in("Move the {name} bell", "space")
+  for _ in to..from { tab.press("left") }
+  tab.press("space")
+}
+
+pub fn hang(tab: BrowserTab, bells: Str) {
+  for place, hung in rack_of(bells).places {
+    move_left(tab, hung.bell.name(), place)
+    if rack_shown(tab).places[place] != hung { tab.click("Turn the {hung.bell.name()} bell") }
+  }
 }
 
 // Does as the hints say, by the keys, until no note is missed.
@@ -54,10 +87,7 @@ pub fn follow_hints(tab: BrowserTab) {
     }
 
     to = hint.cut_text("just right of ").1.map(rest => place_of(tab, rest.cut('.').0) + 1) else 0
-    from = place_of(tab, turn.words().list()[2])
-    tab.press_in(turn.replace("Turn", "Move"), "space")
-    for _ in to..from { tab.press("left") }
-    tab.press("space")
+    move_left(tab, turn.words().list()[2], to)
   }
 
   expect tally(tab) == "Every note is in reach"

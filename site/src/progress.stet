@@ -4,6 +4,7 @@ import storage
 import ./address
 import ./attempt { Attempt }
 import ./composer
+import ./own_tune { OwnTune }
 import ./puzzle { Puzzle }
 import ./rack { HungBell, Rack }
 
@@ -71,6 +72,23 @@ pub fn own_tunes() -> List<ListedTune> {
   })
 
   tunes.reversed()
+}
+
+// Lists a tune that has just been made, and gives its id. If there's work on the same puzzle
+// already, this is another copy.
+pub fn add(own: OwnTune) -> Text {
+  var copy_number = 0
+  loop {
+    id = address.id_of(own, copy_number: copy_number)
+    attempt = @saved.value.attempts.get(id)
+    if attempt is none
+        or (attempt?.places == own.first_rack.places and attempt?.was_solved == false) {
+      save(address.find(id) else panic("an id gives back its puzzle"), own.first_rack, false)
+      return id
+    }
+
+    copy_number += 1
+  }
 }
 
 pub fn forget(id: Str) { @saved.change(it => it.forget(id)) }

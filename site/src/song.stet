@@ -1,6 +1,5 @@
 // A tune of the player's own, with all that they choose about it, before it has any bells.
 import ./piece { Paces, Piece }
-import ./pitch { Pitch }
 import ./rack { Rack }
 import ./tune { Tune, ticks_per_beat }
 

@@ -1,11 +1,14 @@
 // The form in which a player writes a tune.
 import icons { Icon }
+import router
 import widgets/dialog { Dialog }
 import ./chime
 import ./draft { Draft }
 import ./piece { Pace }
+import ./progress
 import ./rack { Ringer }
-import ./song { most_beats, quickest_pace, quickest_tempo, slowest_tempo }
+import ./search
+import ./song { Song, most_beats, quickest_pace, quickest_tempo, slowest_tempo }
 import ./speaker { Speaker }
 import ./tune
 
@@ -16,6 +19,9 @@ var typed = Draft {}
 
 pub view TuneForm(on.close) {
   var problem: Text? = none
+
+  // The song that's being searched for.
+  var wanted: Song? = none
 
   action hear() {
     restart if running
@@ -32,6 +38,28 @@ pub view TuneForm(on.close) {
     await sleep(2s + 1m * melody.ticks.size / (tempo * tune.ticks_per_beat))
   }
 
+  fn make() {
+    @problem = none
+    @wanted = some(@typed.song()) catch refusal {
+      @problem = refusal.words
+      none
+    }
+  }
+
+  // Unlike an action, a task stops when the form is closed.
+  task find_the_puzzle {
+    restart on @wanted
+
+    song = @wanted else return
+    own = await search.puzzle_for(song) catch why {
+      (@problem, @wanted) = (why.words, none)
+      return
+    }
+
+    router.push("?tune={progress.add(own)}")
+    on.close()
+  }
+
   task hush_on_leaving {
     _leaving = on_exit(() => Speaker.hush())
     await until false
@@ -44,10 +72,14 @@ pub view TuneForm(on.close) {
         <Icon name={icons.x}/>
       </button>
     </header>
-    <form>
+    <form on.submit={make()}>
       <Fields/>
       <footer>
         if @problem is some(words) { <p class="alert warning" role="alert">{words}</p> }
+        if @wanted is not none {
+          <p role="status"><span class="spinner"></span>" Casting the bells…"</p>
+        }
+        <button class="primary">"Make the puzzle"</button>
         <button type="button" on.click={hear()}><Icon name={icons.ear}/>"Hear it"</button>
         if hear.running {
           <button

@@ -38,7 +38,9 @@ pub view TuneList(current_id: Str, on.close, on.write) {
     </ol>
     <footer>
       <p>"Or write your own, or have the page make one up."</p>
-      <button class="gilded" on.click={on.write()}><Icon name={icons.pencil}/>"Write a tune"</button>
+      <button class="gilded" on.click={on.write()}>
+        <Icon name={icons.pencil}/>"Write a tune"
+      </button>
       <NewAirButton/>
     </footer>
     <OwnTunes current_id={current_id} on.choose={on.close()}/>
