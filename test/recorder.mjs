@@ -49,7 +49,9 @@ async function recordInPage(presses, seconds, sampleRate) {
 }
 
 async function serve(folder) {
-  const types = { ".html": "text/html", ".js": "text/javascript", ".css": "text/css" }
+  const types = {
+    ".html": "text/html", ".js": "text/javascript", ".css": "text/css", ".wasm": "application/wasm",
+  }
   const server = createServer(async (request, response) => {
     const path = new URL(request.url, "http://localhost").pathname.replace(/\/$/, "/index.html")
     const body = await readFile(join(folder, path)).catch(() => null)
@@ -96,18 +98,25 @@ export async function openRecorder(site) {
   )
   const { call, next } = connect(chromium)
 
+  // Opens a tune in a new tab, and calls a function there.
+  async function run(tune, inPage, ...values) {
+    const { targetId } = await call("Target.createTarget", { url: "about:blank" })
+    const { sessionId } = await call("Target.attachToTarget", { targetId, flatten: true })
+    await call("Page.enable", {}, sessionId)
+    const url = `http://127.0.0.1:${server.address().port}/?tune=${tune}`
+    await Promise.all([next("Page.loadEventFired"), call("Page.navigate", { url }, sessionId)])
+    const expression = `(${inPage})(...${JSON.stringify(values)})`
+    const { result } = await call(
+      "Runtime.evaluate", { expression, awaitPromise: true, returnByValue: true }, sessionId)
+    await call("Target.closeTarget", { targetId })
+    return result.value
+  }
+
   return {
+    run,
+
     async record(tune, seconds, presses) {
-      const { targetId } = await call("Target.createTarget", { url: "about:blank" })
-      const { sessionId } = await call("Target.attachToTarget", { targetId, flatten: true })
-      await call("Page.enable", {}, sessionId)
-      const url = `http://127.0.0.1:${server.address().port}/?tune=${tune}`
-      await Promise.all([next("Page.loadEventFired"), call("Page.navigate", { url }, sessionId)])
-      const expression = `(${recordInPage})(...${JSON.stringify([presses, seconds, sampleRate])})`
-      const { result } = await call(
-        "Runtime.evaluate", { expression, awaitPromise: true, returnByValue: true }, sessionId)
-      await call("Target.closeTarget", { targetId })
-      const [left, right] = result.value
+      const [left, right] = (await run(tune, recordInPage, presses, seconds, sampleRate))
         .map(text => new Float32Array(new Uint8Array(Buffer.from(text, "base64")).buffer))
       return { left, right, both: left.map((sample, at) => (sample + right[at]) / 2) }
     },

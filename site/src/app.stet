@@ -7,6 +7,7 @@ import ./help { Help }
 import ./progress
 import ./puzzle { Puzzle }
 import ./puzzle_screen { PuzzleScreen }
+import ./sharing { Sharing }
 import ./songbook
 import ./speaker { Speaker, WebAudio }
 import ./tune_form { TuneForm }
@@ -39,6 +40,15 @@ view Page() {
     <Header on.write={@is_writing = true}/>
     if @is_writing { <TuneForm on.close={@is_writing = false}/> }
     if @found is none and not @asked_for.is_empty() { <NoSuchTune key={@asked_for}/> }
+    if address.is_own(@puzzle.id) {
+      <Sharing
+        id={@puzzle.id}
+        on.edit={
+          tune_form.fill_in(@puzzle)
+          @is_writing = true
+        }
+      />
+    }
   </PuzzleScreen>
 }
 

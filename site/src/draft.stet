@@ -2,6 +2,7 @@
 import unicode
 import ./notation
 import ./piece { Paces }
+import ./puzzle { Puzzle }
 import ./song { Melody, Song, Tempo, Title, longest_title, quickest_tempo, slowest_tempo }
 
 pub data Draft {
@@ -12,6 +13,15 @@ pub data Draft {
 }
 
 pub data Refusal { words: Text }
+
+pub fn Draft.copy_of(puzzle: Puzzle) -> Draft {
+  Draft {
+    title: puzzle.title,
+    notes: notation.write(puzzle.tune),
+    tempo: "{puzzle.beats_a_minute}",
+    paces: puzzle.paces,
+  }
+}
 
 pub fn Draft.song(self) -> Song {
   typed = unicode.trim(@title)

@@ -78,17 +78,16 @@ pub fn own_tunes() -> List<ListedTune> {
 // already, this is another copy.
 pub fn add(own: OwnTune) -> Text {
   var copy_number = 0
-  loop {
-    id = address.id_of(own, copy_number: copy_number)
-    attempt = @saved.value.attempts.get(id)
-    if attempt is none
-        or (attempt?.places == own.first_rack.places and attempt?.was_solved == false) {
-      save(address.find(id) else panic("an id gives back its puzzle"), own.first_rack, false)
-      return id
-    }
+  while has_work(address.id_of(own, copy_number: copy_number), own.first_rack) { copy_number += 1 }
 
-    copy_number += 1
-  }
+  id = address.id_of(own, copy_number: copy_number)
+  save(address.find(id) else panic("an id gives back its puzzle"), own.first_rack, false)
+  id
+}
+
+fn has_work(id: Str, first_rack: Rack) -> Bool {
+  @saved.value.attempts.get(id) is some(attempt)
+    and (attempt.was_solved or attempt.places != first_rack.places)
 }
 
 pub fn forget(id: Str) { @saved.change(it => it.forget(id)) }

@@ -6,6 +6,7 @@ import ./chime
 import ./draft { Draft }
 import ./piece { Pace }
 import ./progress
+import ./puzzle { Puzzle }
 import ./rack { Ringer }
 import ./search
 import ./song { Song, most_beats, quickest_pace, quickest_tempo, slowest_tempo }
@@ -16,6 +17,8 @@ const lead_in_seconds = 0.1
 
 // It outlasts the form.
 var typed = Draft {}
+
+pub fn fill_in(puzzle: Puzzle) { @typed = Draft.copy_of(puzzle) }
 
 pub view TuneForm(on.close) {
   var problem: Text? = none
