@@ -131,7 +131,7 @@ test "at one of Jade's notes, Jade is at its bell, and only Jade's mallet has sw
   tab.click("A4 on beat 6, Jade")
   expect position_of(tab, "jade") == 1.0 and position_of(tab, "amber") == 3.0
   expect tab.count(css(".by-jade g[transform*='rotate(188']")) == 1
-  expect tab.count(css(".by-amber g[transform*='rotate(24']")) == 1
+  expect tab.count(css(".by-amber g[transform*='rotate(6']")) == 1
   expect tab.bounding_box(css(".playhead")).overlaps(tab.bounding_box(css(".note.current")))
 
   // From there Jade goes straight to the E, which is the leftmost bell.

@@ -71,8 +71,18 @@
 }
 
 .place { grid-area: 1 / 1; display: grid; justify-items: center; width: var(--place) }
-.turn { display: block; width: 100%; padding: 0; cursor: inherit }
-.turn:hover { background: none; filter: brightness(1.15) }
+
+/* A grip can't shrink as a bell does, so small bells hang from longer hooks, which make room for it. */
+.turn {
+  --drop: max(0px, (4.5rem - var(--place)) * 0.5);
+  display: block;
+  width: 100%;
+  padding: var(--drop) 0 0;
+  cursor: inherit;
+}
+
+.turn, .turn:hover { background: linear-gradient(#a98a4a 0 0) top / 3.5% var(--drop) no-repeat }
+.turn:hover { filter: brightness(1.15) }
 .turn.hinted { filter: brightness(1.25) drop-shadow(0 0 10px var(--paper)) }
 
 .voice {

@@ -2,16 +2,18 @@ import ./rack { Ringer }
 
 // A ringer in a long robe. We see Jade's face across the rack, and Amber's back.
 pub view RingerPicture(ringer: Ringer, swing: F64) {
-  // The mallet is drawn upright, and turned about the hand that holds it.
-  angle = if ringer == :amber { 24.0 - 36.0 * swing } else { 128.0 + 60.0 * swing }
+  // The mallet is drawn upright, and turned about the hand that holds it. At rest it points at the
+  // ringer's own bell, and is held close to its head, which keeps it off the labels at any size.
+  angle = if ringer == :amber { 6.0 - 18.0 * swing } else { 173.0 + 15.0 * swing }
+  (reach, butt) = (36.0 + 72.0 * swing, 38.0 - 36.0 * swing)
 
   <svg class="by-{ringer.name}" viewBox="0 0 100 80" aria-hidden="true">
     <ellipse class="shadow" cx="50" cy="77" rx="23" ry="4"/>
     <ellipse class="hair" cx="43" cy="76" rx="5" ry="2.6"/>
     <ellipse class="hair" cx="57" cy="76" rx="5" ry="2.6"/>
-    <g transform="translate(70 38) rotate({angle}) translate(0 {-24.0 * swing})">
-      <path class="pole" d="M0 26 V-78"/>
-      <rect class="head" x="-8" y="-84" width="16" height="8" rx="3"/>
+    <g transform="translate(70 38) rotate({angle})">
+      <path class="pole" d="M0 {butt} V{6.0 - reach}"/>
+      <rect class="head" x="-8" y={-reach} width="16" height="8" rx="3"/>
     </g>
     <path class="robe" d="M40 27 Q50 22 60 27 L62 48 Q63 64 69 74 Q50 78 31 74 Q37 64 38 48Z"/>
     <path class="trim" d="M32 72.5 Q50 76.5 68 72.5"/>
