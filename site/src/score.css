@@ -14,13 +14,23 @@ section {
   --tick-width: calc(100% / var(--ticks));
   /* The chart and the playhead are shifted by this, to line up with the notes' names. */
   --indent: 0.55rem;
+  /* The chart's labels go here, and in the section's padding. */
+  --gutter: 2.6rem;
+  --least-tick: 0.85rem;
   position: relative;
-  min-width: calc(var(--ticks) * 0.85rem);
+  min-width: calc(var(--ticks) * var(--least-tick) * var(--spread, 1));
+  margin-left: var(--gutter);
   /* A faint line marks each beat. */
   background: linear-gradient(90deg, #ffffff0d 1px, transparent 0) 0 0 / calc(2 * var(--tick-width));
 }
 
-.sheet.quick { min-width: calc(var(--ticks) * 1.1rem) }
+/* The quickest note has to be as wide as its name. */
+.sheet.quick { --least-tick: 1.06rem }
+.sheet.sharp { --least-tick: 1.42rem }
+.sheet.long { --spread: 1.25 }
+
+.beats { position: relative; height: 1.2rem; color: var(--faded); font-size: 0.7rem; line-height: 1 }
+.beats span { position: absolute; left: calc(var(--tick) * var(--tick-width) + 0.25rem) }
 
 .notes { --note-height: 1.2rem; position: relative; height: calc(3rem + var(--rows) * 0.65rem) }
 

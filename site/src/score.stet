@@ -5,6 +5,9 @@ import ./pitch
 import ./tune
 import ./walks { Walks }
 
+// A tune of more ticks than this scrolls on any screen, so it may as well be given room.
+const longest_to_fit = 64
+
 pub view Score(performance: Performance, playhead: F64?, on.choose: Cue) {
   live cues = performance.cues()
   live pitches = performance.piece.tune.pitches()
@@ -24,9 +27,16 @@ pub view Score(performance: Performance, playhead: F64?, on.choose: Cue) {
     <div
       class="sheet"
       class.quick={@cues.any(cue => cue.length == 1)}
+      class.sharp={@cues.any(cue => cue.length == 1 and pitch.name(cue.pitch).contains("♯"))}
+      class.long={performance.route.size > longest_to_fit}
       style.--ticks={performance.route.size}
       style.--rows={@pitches.size}
     >
+      <div class="beats" aria-hidden="true">
+        for tick in 0..performance.route.size by tune.ticks_per_beat {
+          <span style.--tick={tick}>{tune.beat_name(tick)}</span>
+        }
+      </div>
       <div class="notes">
         for cue in @cues {
           <NoteMark

@@ -3,12 +3,38 @@ p {
   left: 0;
   width: fit-content;
   max-width: calc(100vw - 3.5rem);
-  margin: 0.5rem 0 0.7rem;
+  margin: 0.5rem 0 0.7rem calc(-1 * var(--gutter));
   color: var(--faded);
   font-size: 0.75rem;
 }
 
-.chart { position: relative; left: var(--indent); height: calc(2rem + var(--steps) * 0.25rem) }
+.walks {
+  --labels: calc(var(--gutter) + 1rem);
+  display: grid;
+  grid-template: max(2rem + var(--steps) * 0.25rem, var(--steps) * 0.47rem) / var(--labels) minmax(0, 1fr);
+  margin-left: calc(-1 * var(--labels));
+}
+
+/* They stay in sight while the score scrolls, each level with its row. */
+.bells {
+  position: sticky;
+  left: -1rem;
+  z-index: 1;
+  display: grid;
+  align-content: space-between;
+  margin: -0.55rem 0;
+  padding: 0.15rem 0.25rem 0.15rem 0;
+  background: var(--panel);
+  color: var(--faded);
+  font-size: 0.68rem;
+  line-height: 0.8rem;
+  list-style: none;
+  text-align: right;
+  white-space: nowrap;
+}
+
+.bells li { margin: 0 }
+.chart { position: relative; left: var(--indent) }
 
 svg { display: block; width: 100%; height: 100%; overflow: visible }
 line, .walk { vector-effect: non-scaling-stroke }
