@@ -9,11 +9,11 @@ with test_tabs, Speaker = QuietSpeaker {}
 const birthday_link = "/?tune={birthday_id}"
 
 // Turning either bell solves it.
-fn short_link(title: Str) -> Text {
+fn short_link(title: Str, spare: Str = "") -> Text {
   own = OwnTune.of(
     song_of("C4:0.5 D4", title: title),
-    rack_of("C4/E4 D4/F4"),
-    rack_of("C4/E4 F4/D4"),
+    rack_of("C4/E4 D4/F4 {spare}"),
+    rack_of("C4/E4 F4/D4 {spare}"),
   )
   "/?tune={address.id_of(own else panic("that's a puzzle"))}"
 }
@@ -108,4 +108,21 @@ test "a tune can be removed by the keys, which go on working in the list" {
   tab.press("p")
   tab.press("escape")
   expect tab.count(css("dialog")) == 0 and tab.is_visible("Perform")
+}
+
+test "the widest title fits beside the widest rack, in the list and in the question" {
+  set_time_limit(120s)
+  (title, spare) = (each("钟", "W").repeat(40), "C3/E3 D3/F3 E3/G3 F3/A3 G5/B5 A5/C6")
+  tab = open_tab(short_link(title, spare: spare))
+  tab.resize(each(360, 1000, 1280), 900)
+  heading = tab.bounding_box(css("h2"))
+  for part in [".beam", ".tally", ".by-jade .carpet"] {
+    box = tab.bounding_box(css(part))
+    expect heading.x + heading.width <= box.x or heading.y + heading.height <= box.y
+  }
+
+  tab.click("Turn the C4–E4 bell")
+  tab.click("Tunes 0/12")
+  tab.click("Remove {title}")
+  expect not tab.overflows_horizontally(css("html, h2, dialog, .own a"))
 }

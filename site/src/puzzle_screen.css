@@ -14,6 +14,14 @@
 
 hgroup { position: absolute; top: 1rem; left: 1.4rem; max-width: 11rem }
 h2 { font: 500 1.55rem/1.1 var(--font-heading) }
+
+/* A player's title may be long, and have nowhere to break. It has to stay clear of the widest rack. */
+hgroup.own { overflow-wrap: anywhere }
+@media (width >= 62rem) {
+  hgroup.own { max-width: 8.8rem }
+  .own h2 { font-size: 1.25rem }
+}
+
 hgroup p, .tally { margin: 0; color: var(--faded); font-size: 0.85rem }
 
 .onward { position: absolute; top: 45%; right: 1.4rem }

@@ -1,12 +1,31 @@
-.writing { width: 36rem; max-width: calc(100vw - 1rem) }
+.writing {
+  --padding: 1.25rem;
+  width: 36rem;
+  max-width: calc(100vw - 1rem);
+  padding: var(--padding) var(--padding) 0;
+  scroll-padding-bottom: 9rem;
+}
 
 form { display: grid; grid-template-columns: minmax(0, 1fr); gap: 0.75rem }
-textarea { max-height: 30vh; font-family: var(--font-mono, monospace) }
+textarea { max-height: 25vh; font-family: var(--font-mono, monospace) }
 
 #notation, #speeds { margin: -0.3rem 0 0; color: var(--faded); font-size: 0.85rem }
-code { color: var(--paper) }
+code { display: inline-block; color: var(--paper) }
 
-.settings { display: grid; grid-template-columns: repeat(3, minmax(0, 1fr)); align-items: end; gap: 0.5rem }
+.settings { display: grid; grid-template-columns: minmax(0, 2fr) repeat(2, minmax(0, 3fr)); align-items: end; gap: 0.5rem }
 
-footer { display: flex; flex-wrap: wrap; justify-content: start; gap: 0.5rem; margin: 0 }
-footer p { flex-basis: 100%; margin: 0; overflow-wrap: anywhere }
+/* It stays in sight, along with whatever it has to say, where the fields don't all fit. */
+footer {
+  position: sticky;
+  bottom: 0;
+  display: flex;
+  flex-wrap: wrap;
+  justify-content: start;
+  gap: 0.5rem;
+  margin: 0;
+  padding-block: 0.75rem var(--padding);
+  background: var(--panel);
+}
+
+footer p { flex-basis: 100%; max-height: 30vh; margin: 0; overflow: auto; overflow-wrap: anywhere }
+footer [role=status] { display: flex; align-items: center; gap: 0.5rem; overflow: visible }

@@ -80,7 +80,7 @@ pub view TuneForm(on.close) {
       <footer>
         if @problem is some(words) { <p class="alert warning" role="alert">{words}</p> }
         if @wanted is not none {
-          <p role="status"><span class="spinner"></span>" Casting the bells…"</p>
+          <p role="status"><span class="spinner"></span>"Casting the bells…"</p>
         }
         <button class="primary">"Make the puzzle"</button>
         <button type="button" on.click={hear()}><Icon name={icons.ear}/>"Hear it"</button>

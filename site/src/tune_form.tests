@@ -200,3 +200,16 @@ test "the same puzzle is listed once, unless there's work on it to be left alone
   expect tally(tab) == "1 silent of 2 notes" and not tab.is_visible("My answer")
   expect own_tunes_listed(tab) == ["My tune 2 bells", "My tune 2 bells · Solved"]
 }
+
+test "on a small phone, the form fits, and its buttons and its complaint are in sight" {
+  tab = open_tab("/")
+  tab.resize(360, 560)
+  open_form(tab)
+  tab.type("Notes", "{scales} {"W".repeat(300)}")
+  tab.press_in("Title", "enter")
+  expect not tab.overflows_horizontally(css("html, dialog, .alert"))
+  dialog = tab.bounding_box(css("dialog"))
+  for box in tab.bounding_boxes(css("dialog footer > *")) {
+    expect dialog.y <= box.y and box.y + box.height <= dialog.y + dialog.height <= 560.0
+  }
+}

@@ -37,7 +37,7 @@ pub view TuneList(current_id: Str, on.close, on.write) {
       }
     </ol>
     <footer>
-      <p>"Or write your own, or have the page make one up."</p>
+      <p>"Or write one, or have the page make one up."</p>
       <button class="gilded" on.click={on.write()}>
         <Icon name={icons.pencil}/>"Write a tune"
       </button>
