@@ -87,14 +87,13 @@ pub view TuneForm(on.close) {
         if hear.running {
           <button
             type="button"
-            class="ghost icon"
-            aria-label="Stop the tune"
+            class="ghost"
             on.click={
               hear.stop()
               Speaker.hush()
             }
           >
-            <Icon name={icons.square}/>
+            "Stop"
           </button>
         }
       </footer>

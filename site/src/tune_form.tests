@@ -61,16 +61,16 @@ test "the tune can be stopped while it lasts, and never sounds over itself or a 
   open_form(tab)
   expect tab.count(css(".playhead")) == 0 and tab.texts(css(".play")) == ["Perform"]
   tab.type("Notes", "C4:10")
-  for button in ["Hear it", "Hear it", "Stop the tune", "Hear it"] {
+  for button in ["Hear it", "Hear it", "Stop", "Hear it"] {
     hushes = Speaker.hush.calls.size
     tab.click(button)
     expect Speaker.hush.calls.size == hushes + 1
   }
 
   wait(6s)
-  expect tab.is_visible("Stop the tune")
+  expect tab.is_visible("Stop")
   wait(3s)
-  expect not tab.is_visible("Stop the tune")
+  expect not tab.is_visible("Stop")
 }
 
 test "Hear it says what's wrong, and plays nothing" {
