@@ -1,5 +1,5 @@
 // Casts bells for a song. This can take any length of time, so the page runs it in a worker.
-import ./conditions { Conditions, Room }
+import ./conditions { Conditions, Room, can_be_played, no_rack_is_overlooked }
 import ./opening
 import ./rack { HungBell, Rack }
 import ./solver
@@ -12,7 +12,11 @@ pub data Casting { solution: List<HungBell>, first_rack: List<HungBell>? }
 
 // Finds so many bells or fewer that can play the song. It doesn't look long for a first rack.
 export fn cast(song: Song, room: Room) -> Casting? {
+  // It never gives up on a song that some bells can play.
+  claim if can_be_played(song, room) { result is not none }
+
   conditions = Conditions(song, room)
+  proof no_rack_is_overlooked(conditions)
   solution = conditions.rack_from(try solver.solve(conditions.clauses))
   Casting {
     solution: solution.places,

@@ -58,7 +58,9 @@ pub view PuzzleScreen(puzzle: Puzzle, is_set_aside: Bool, children: view()) {
   <main on.keydown={press(event)}>
     children()
     <section class="hall" class.solved={@state.misses == 0}>
-      <hgroup class.own={address.is_own(puzzle.id)}><h2>{puzzle.title}</h2><p>{puzzle.source}</p></hgroup>
+      <hgroup class.own={address.is_own(puzzle.id)}>
+        <h2>{puzzle.title}</h2><p>{puzzle.source}</p>
+      </hgroup>
       <Outcome puzzle={puzzle} misses={@state.misses}/>
       <Stage game={@state} time={@show.stage_time} on.disturb={@show.stop()}/>
       <p class="caption" role="status">{caption()}</p>

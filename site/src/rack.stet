@@ -9,6 +9,10 @@ pub table Ringer | title: Str {
   jade           | "Jade"
 }
 
+pub fn Ringer.other(self) -> Ringer {
+  if self == :amber { :jade } else { :amber }
+}
+
 // As on the ancient bells, the edge sounds a minor or a major third above the center.
 pub data Bell is Json { center: Pitch, edge: Pitch } where 3 <= edge - center <= 4
 

@@ -21,15 +21,49 @@ pub fn left_by(bell: Bell, pitches: [Pitch]) -> List<Pitch> {
   pitches.filter(note => not bell.gives(note))
 }
 
+pub spec fn cover(bells: [Bell], pitches: [Pitch]) -> Bool {
+  every note in pitches {
+    any bell in bells { bell.gives(note) }
+  }
+}
+
 // Whether so many bells are enough to have all of the pitches.
 pub fn can_cover(pitches: [Pitch], count: Int) -> Bool {
+  claim every bells: List<Bell> {
+    if bells.size <= count and cover(bells, pitches) { result }
+  }
+
+  claim never panics except ["deep recursion"]
+  decreases count
+
   // The lowest may as well be a bell's center, since a note below it would be of no use.
   lowest = pitches.min() else return true
-  (major, minor) =
-    (Bell { center: lowest, edge: lowest + 4 }, Bell { center: lowest, edge: lowest + 3 })
-  count > 0
-    and (can_cover(left_by(major, pitches), count - 1)
-      or can_cover(left_by(minor, pitches), count - 1))
+  after_major = pitches.filter(note => note != lowest and note != lowest + 4)
+  after_minor = pitches.filter(note => note != lowest and note != lowest + 3)
+  prove every bells: List<Bell> {
+    if cover(bells, pitches) {
+      any rest: List<Bell> {
+        rest.size < bells.size and (cover(rest, after_major) or cover(rest, after_minor))
+      }
+    }
+  } by {
+    if cover(bells, pitches) and bells.find_where(bell => bell.gives(lowest)) is some(at) {
+      rest_cover_the_rest(
+        bells,
+        at,
+        pitches,
+        if bells[at].edge == lowest + 3 { after_minor } else { after_major },
+      )
+    }
+  }
+
+  count > 0 and (can_cover(after_major, count - 1) or can_cover(after_minor, count - 1))
+}
+
+pub proof fn rest_cover_the_rest(bells: [Bell], at: Int, pitches: [Pitch], left: [Pitch]) {
+  require cover(bells, pitches) and 0 <= at < bells.size
+  require every note in left { pitches.has(note) and not bells[at].gives(note) }
+  claim cover(bells.without(at), left) and bells.without(at).size == bells.size - 1
 }
 
 // Every set of so many bells that has all of the pitches. Of sets that differ only in other notes,
