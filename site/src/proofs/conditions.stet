@@ -55,18 +55,8 @@ spec fn Plan.values(self) -> [Bool] {
     .map(variable => any fact: Fact { fact.variable() == variable and @has(fact) })
 }
 
-proof fn variables_differ(one: Fact, other: Fact) {
-  claim if one.variable() == other.variable() { one == other }
-}
-
 proof fn value_is_the_fact(plan: Plan, fact: Fact) {
   claim plan.values().get(fact.variable()) == plan.has(fact)
-
-  prove every other: Fact {
-    if fact.variable() == other.variable() { fact == other }
-  } by {
-    variables_differ(fact, other)
-  }
 }
 
 spec fn is_needed(clause: [Size], song: Song, room: Room, pivot: Int) -> Bool {
@@ -94,11 +84,6 @@ spec fn swapped(plan: Plan) -> Plan {
   }
 }
 
-proof fn mirror_plays(plan: Plan, song: Song, room: Room) {
-  require plan.plays(song, room)
-  claim mirrored(plan).plays(song, room)
-}
-
 proof fn swap_plays(plan: Plan, song: Song, room: Room) {
   require plan.plays(song, room) and song.paces.amber == song.paces.jade
   claim swapped(plan).plays(song, room)
@@ -108,7 +93,7 @@ proof fn some_plan_suits(plan: Plan, song: Song, room: Room, pivot: Int) {
   require plan.plays(song, room) and song.tune.is_due(pivot)
   claim any other: Plan { other.suits(song, room, pivot) }
 
-  mirror_plays(plan, song, room)
+  // It's mirrored if the pivot is on the right, and then swapped if that has to be Amber's.
   spec left = if plan.strikes[pivot].place * 2 < room { plan } else { mirrored(plan) }
   if song.paces.amber == song.paces.jade and left.strikes[pivot].ringer == :jade {
     swap_plays(left, song, room)
@@ -154,6 +139,5 @@ proof fn others_cover_the_rest(plan: Plan, song: Song, room: Room, place: Int, p
   claim thirds.can_cover(thirds.left_by(plan.places[place].bell, pitches), room - 1)
 
   spec bells = plan.places.map(hung => hung.bell)
-  prove thirds.cover(bells, pitches)
   thirds.rest_cover_the_rest(bells, place, pitches, thirds.left_by(bells[place], pitches))
 }
