@@ -12,7 +12,7 @@ It's written in Stet, whose pages are experimental. It has only been tried in Ch
 
     stet run --watch    # serves it at http://127.0.0.1:8080
     stet test           # needs Node 22.15 or later, and Chromium
-    stet test --scripts # also records the sound, and measures it
+    stet test --scripts # also measures the sound, and searches in a real worker
     stet prove
     stet release        # writes the site to site/dist
 
@@ -28,6 +28,9 @@ These are proved for every rack, tune and pace. Apart from rule 6, the proofs do
 6. **Every silent note has a true reason.** For any bell that could have given it, the page finds a note that the same ringer does play, with the places and the time between the two, and that walk is too long. Putting those into words is only tested. Explaining a note can't panic, unless a pace is so large that multiplying it overflows. That the note belongs to the performance is checked on every call. (commentary.stet)
 7. **A performance's time never goes backward,** whatever the page's clock and the speaker's say. It stays at the start until there's sound or two seconds pass, and once there's sound it moves just as far as the speaker's clock. That the playhead shows that time, and that late sound is given the right notes, are only tested. (timekeeper.stet)
 8. **A tune's answer has its own bells, and misses no note,** whatever was saved. A rack that misses no note becomes the answer, and no other rack changes or erases it. Nor does a change to another tune. That every change is recorded, and that My answer hangs that rack, are only tested. (attempt.stet, progress.stet)
+9. **A puzzle from an address can be solved, and doesn't start that way,** whatever the address. The page tries both of an address's racks as it opens it, and opens nothing unless they have the same bells, one misses no note and the other misses some. A puzzle from the form opens by its address too. That a good address does open, and a damaged one doesn't, are only tested. (own_tune.stet, address.stet)
+10. **The search overlooks no rack.** If some rack of so many different bells can play a tune, the search for that many never ends by finding none. The solver's guesswork isn't proved, but each thing that it learns is checked on every call, and that check is proved. That the page says "No eight bells" only when the search for eight has found none, and goes on to fewer until there are none, is only tested. That the rack it finds plays the tune is checked on every call. (casting.stet, conditions.stet, thirds.stet, solver.stet, logic.stet)
+11. **Remove forgets one puzzle's work, and no other's.** That the button reaches it is only tested. (progress.stet)
 
 The proofs stop at values, before anything is drawn, sounded or saved.
 
@@ -43,7 +46,11 @@ The proofs stop at values, before anything is drawn, sounded or saved.
 - **Shared airs stay the same.** One is written out in the tests, and a hundred more are pinned by a hash.
 - **Addresses.** Mistyped ones are drawn, against a model of which name a tune.
 - **The list of begun airs,** and its order when several tabs take turns.
-- Reading the songbook's notation, the other drawings, saving, sharing a rack between tabs, and the controls by mouse, finger and keys.
+- **Too easy, and the fewest bells,** against a model that tries every rack of up to three bells. The search for a rack that misses a note is compared with every rack of up to four, and has examples with eight.
+- **The search's time limit,** with slow workers. test/write.mjs also has a real one run out of time, be canceled and fail to load, and checks that the page goes on answering.
+- **Links.** One is written out in the tests. A few are cut at every point, and have each character changed, dropped or added to.
+- **The looks** at 360 and 1,280 pixels: the mallets, the grips, the beats' numbers, the chart's labels, and the longest title and tune.
+- Reading what's typed in the form, the songbook's notation, the other drawings, saving, sharing a rack between tabs, and the controls by mouse, finger and keys.
 
 ## Tunes of your own
 
@@ -52,7 +59,8 @@ The proofs stop at values, before anything is drawn, sounded or saved.
 - A title's characters are Unicode's code points, not counting spaces at its ends.
 - **Make the puzzle** casts the fewest bells that can play every note: thirds, no two alike, and eight at most. A bell's other note needn't be in the tune, or between C3 and C6. The puzzle starts from a rack that misses a note.
 - A tune is too easy only if that's so of every set of the fewest bells that can play it. The page never adds a bell to make it harder.
-- Closing the form cancels the search. After ten seconds it settles for the fewest bells that it has found, or says that it ran out of time.
+- Closing the form cancels the search. After ten seconds it settles for the fewest bells that it has found, or says that it ran out of time. Bells count as found once it has a rack of them to start from. If the search can't be downloaded, the form says that.
+- **Hear it** starts from the beginning at each press, and opening the form stops a performance. Changing the fields doesn't change a search that's under way, but pressing Make the puzzle again does.
 - The address has the title, the tune, the tempo, the paces, the first rack and one answer, in under 2,000 characters, with a checksum. One that's damaged, or that holds anything but a puzzle, names no tune. Whatever follows an `&` or a `#` is no part of the puzzle.
 - Tunes lists one that was made here at once, and one from a link once its rack is changed, with the latest made or changed first. Making the same puzzle again moves it to the top, unless there's work on it. Then the new one is a separate puzzle, so that it starts unsolved and the work is left alone.
 - **Remove** asks first, and then forgets the puzzle and its work. A tab that has it open goes back to its first rack, with nothing to undo.
@@ -82,8 +90,12 @@ It's all in site/src, where each view has its style sheet beside it. The longer 
 |-|-|
 | The rules | pitch, rack, tune, piece, division, planner, performance |
 | The puzzles | puzzle, songbook, composer, hints |
+| Tunes of your own | song, notation, draft, own_tune, address |
+| Casting their bells | search, casting, thirds, conditions, opening, solver, guesser, logic |
 | From a performance to sound, movement and words | chime, speaker, motion, commentary |
 | The state | board, game, timekeeper, playback, attempt, progress |
-| The views | app, puzzle_screen, stage, rack_view, bell_picture, ringer_picture, controls, score, walks, tune_list, help |
+| The views | app, puzzle_screen, stage, rack_view, bell_picture, ringer_picture, controls, score, walks, tune_list, tune_form, sharing, help |
 
-It uses Stet's look, icons, dialog, shortcuts, extra/sortable and extra/undo. It leaves out tooltips and toasts, since an explanation, a hint or the notice of a wrong address has to stay up while you play, and mustn't cover the rack or the buttons on a phone. The notice is the look's alert. It leaves out tabs, since each tune is a link with an address of its own.
+To cast bells, conditions.stet says what a rack has to do as clauses, and a small SAT solver satisfies them or shows that nothing can. That runs as Wasm in a worker, which is only downloaded when it's needed. Most melodies take under a second, but 64 beats of quick notes at random often use up all ten, and about 140 MB.
+
+It uses Stet's look, icons, dialog, shortcuts, extra/sortable and extra/undo. It leaves out tooltips and toasts, since an explanation, a hint, a link that couldn't be copied or the notice of a wrong address has to stay up while you play, and mustn't cover the rack or the buttons on a phone. The notice is the look's alert. It leaves out tabs, since each tune is a link with an address of its own.
