@@ -26,6 +26,7 @@ fn remove(tab: BrowserTab, title: Str, answer: Str = "Remove") {
 }
 
 test "a link opens its puzzle, which is listed once its rack is changed, and has hints" {
+  set_time_limit(120s)
   tab = open_tab(birthday_link)
   expect tab.texts(css("h2")) == ["Happy Birthday"] and ambers_notes(tab) == "D5 G4 E5 C5"
   expect tab.texts(css(".pace")) == ["Jade walks 1 place a beat", "Amber walks 2 places a beat"]

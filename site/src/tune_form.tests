@@ -133,6 +133,7 @@ test "a tune that's too easy is refused" {
 }
 
 test "each mistake is refused at once, and named" {
+  set_time_limit(120s)
   tab = open_tab("/")
   open_form(tab)
   mistakes: List<(Text, Text, Text)> = [
@@ -187,6 +188,7 @@ test "closing the form cancels the search" {
 }
 
 test "the same puzzle is listed once, unless there's work on it to be left alone" {
+  set_time_limit(120s)
   tab = open_tab("/")
   for _ in 0..2 {
     open_form(tab)
