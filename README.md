@@ -3,7 +3,7 @@
 A musical puzzle in a web page. Each bronze bell gives one note at its center and another near its edge. Amber stands in front of the rack and Jade behind it, and each can strike only the notes that face them. They walk slowly, so your job is to hang the bells so that no note of the tune is out of reach.
 
 - **Press a bell** to turn it, and **hold it and drag** to move it. A finger has to rest on it for a moment, so that a swipe can still scroll. With the keys, Tab to its grip, and use Space and the arrows.
-- **Perform** plays what the ringers can manage, with silence for the rest. The page synthesizes all of its sound.
+- **Perform** plays what the ringers can manage, with silence for the rest. The page synthesizes all of its sound. With **Repeat** on (its key is R), they play it round and round.
 - The score shows who plays each note, and where they walk. **Press a silent note** to see which walk was too long.
 - There are twelve tunes, with hints and undo, and the browser remembers your racks. **My answer** brings back the last one that solved a tune. **A new air** makes up another puzzle, which you can share by its address, and find again in **Tunes** once you've begun it.
 - **Write a tune**, in Tunes, makes a puzzle of any song that you type. The page casts the fewest bells that can play it, and the puzzle's address holds all of it.
@@ -64,6 +64,16 @@ The proofs stop at values, before anything is drawn, sounded or saved.
 - The address has the title, the tune, the tempo, the paces, the first rack and one answer, in under 2,000 characters, with a checksum. One that's damaged, or that holds anything but a puzzle, names no tune. Whatever follows an `&` or a `#` is no part of the puzzle.
 - Tunes lists one that was made here at once, and one from a link once its rack is changed, with the latest made or changed first. Making the same puzzle again moves it to the top, unless there's work on it. Then the new one is a separate puzzle, so that it starts unsolved and the work is left alone.
 - **Remove** asks first, and then forgets the puzzle and its work. A tab that has it open goes back to its first rack, with nothing to undo.
+
+## Repeat
+
+- It's off at first, and stays as it's set, from tune to tune, until a reload. Each tab has its own. It starts nothing, and Hear the whole tune and Hear it play once.
+- Every round has the score's notes, ringers and silences. A bell that's still ringing from one round is damped at the next round's first missed note.
+- **Nobody hurries between rounds either.** After their last note, each ringer walks back to the bell of their first, and has until that note is due to get there. The chart doesn't show that walk.
+- The next round begins on the first whole beat at which the last note has had its length and both ringers can be back in time. So on some racks there's a pause between rounds, in which the playhead waits at the end of the score.
+- Switching it on before the last note has had its length makes the performance go on. The ringers only set off once it's on, so if that's near the end, the next round may wait a few beats for them. Any later, and the performance ends.
+- Switching it off lets the round under way finish. A ringer who has already set off walks on.
+- The wait for sound and the lead-in come only before the first round. Sound that's late joins whichever round is under way.
 
 ## Where the brief was silent
 
