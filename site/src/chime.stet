@@ -86,6 +86,14 @@ pub fn of_performance(performance: Performance, seconds_per_tick: F64, start: F6
   chimes.reversed()
 }
 
+// When the first note is missed, which is when the round before has to be damped.
+pub fn first_miss(performance: Performance, seconds_per_tick: F64, start: F64) -> F64? {
+  claim identical(result, first_silence(performance.cues(), seconds_per_tick, start))
+
+  missed = try performance.cues().first_where(cue => cue.strike is none)
+  start + F64(missed.tick) * seconds_per_tick
+}
+
 // The tune as it's meant to go, with every note.
 pub fn of_tune(tune: Tune, seconds_per_tick: F64, start: F64) -> List<Chime> {
   claim result.size == tune.notes().size

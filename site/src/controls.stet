@@ -13,6 +13,15 @@ pub view Controls(game: game, playback: playback) {
         "Perform"
       }
     </button>
+    <label class="repeat">
+      <input
+        type="checkbox"
+        role="switch"
+        checked={playback.is_repeating}
+        on.change={playback.set_repeat(checked)}
+      />
+      "Repeat"
+    </label>
     <button
       class="ghost"
       aria-pressed={playback.program is some(:preview)}

@@ -12,6 +12,12 @@ pub data QuietSpeaker {}
 pub QuietSpeaker is Speaker {
   fn ring(self, _chimes: [Chime]) {}
 
+  fn begin_rounds(self) -> F64 { 0.0 }
+
+  fn add_round(self, _start: F64, _chimes: [Chime], _first_silence: F64?) {}
+
+  fn drop_rounds(self, _after: F64) {}
+
   fn hush(self) {}
 
   fn time(self) -> F64 { 0.0 }

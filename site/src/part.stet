@@ -66,5 +66,5 @@ pub spec fn Part.is_ready_at(self, tick: Int) -> Bool {
 pub fn Part.again(self, tick: Int) -> Part {
   proved require @is_ready_at(tick)
 
-  Part { ..self, opening: @step(tick), leaves: none }
+  Part { ..copy self, opening: @step(tick), leaves: none }
 }

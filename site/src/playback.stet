@@ -1,7 +1,9 @@
-// Plays a performance. The sound is handed to the speaker all at once, so that it keeps exact time,
-// and the picture follows a timekeeper, which says when sound that's late has to be handed afresh.
-import ./chime
+// Plays a performance. The sound is handed to the speaker ahead of time, a whole round at once, so
+// that it keeps exact time. The picture follows a timekeeper, which says when sound that's late has
+// to be handed afresh.
+import ./chime { Chime }
 import ./performance { Cue, Performance }
+import ./round { Round }
 import ./speaker { Speaker }
 import ./timekeeper { Timekeeper }
 
@@ -14,12 +16,25 @@ data Playing { program: Program, since: MonotonicTime, speaker_since: F64, keepe
 const lead_in_seconds = 0.4
 const ring_out_seconds = 0.8
 
+// A hidden tab's timers can be a second late, and a minute late after half a minute of quiet. So
+// the speaker is kept this many notes ahead, which is over a minute of any tune that has such a
+// gap.
+const notes_ahead = 100
+
+// It outlasts the tune.
+var repeats = false
+
 pub helper playback(performance: Performance, seconds_per_tick: F64) {
   var playing: Playing? = none
 
-  // How far the tune has got, in ticks.
+  // The round that's under way, and the first that the speaker hasn't been given.
+  var under_way: Round? = none
+  var unrung: Round? = none
+
+  // How far the round has got, in ticks.
   pub var playhead: F64? = none
   pub live program = @playing?.program
+  pub live is_repeating = @repeats
 
   // The moment that the ringers are acting out, if any.
   pub live stage_time = if @program is some(:preview) { none } else { @playhead }
@@ -28,23 +43,60 @@ pub helper playback(performance: Performance, seconds_per_tick: F64) {
   pub live inspected =
     performance.cues().first_where(cue => @playing is none and @playhead == F64(cue.tick))
 
+  live ticks_ahead = F64(notes_ahead * performance.route.size)
+    / F64(max(performance.cues().size - performance.misses(), 1))
+
   pub fn toggle(chosen: Program) {
     was_playing = @program == chosen
     stop()
     if was_playing { return }
 
-    ring_from(chosen, 0s)
+    Speaker.ring(chimes_of(chosen, lead_in_seconds))
     @playing = Playing {
       program: chosen,
       since: Clock.monotonic(),
-      speaker_since: Speaker.time(),
+      speaker_since: Speaker.begin_rounds(),
       keeper: Timekeeper(),
     }
+
+    @under_way = Round(performance)
+    follow_the_switch()
+  }
+
+  pub fn set_repeat(is_on: Bool) {
+    // A round that has begun since the last frame is already under way.
+    keep_time()
+    @repeats = is_on
+    follow_the_switch()
+  }
+
+  fn follow_the_switch() {
+    current = @playing else return
+    var round = @under_way else return
+    if current.program == :preview or (round.length is not none) == @repeats { return }
+
+    passed = ticks_played(current).floor().to_int() else panic("the time isn't a number")
+    coming = passed + 1 - round.start
+    if @repeats {
+      round.go_on(coming)
+    } else {
+      round.finish(coming)
+
+      // This is safely after the start of this round, and before that of the next.
+      if speaker_time(current, round.start + 1) is some(time) { Speaker.drop_rounds(time) }
+    }
+
+    (@under_way, @unrung) = (round, round.next())
+    ring_ahead()
   }
 
   pub fn stop() {
     Speaker.hush()
-    (@playing, @playhead) = (none, none)
+    end()
+  }
+
+  fn end() {
+    (@playing, @playhead, @under_way, @unrung) = (none, none, none, none)
   }
 
   // Freezes the performance at one note.
@@ -80,32 +132,84 @@ pub helper playback(performance: Performance, seconds_per_tick: F64) {
     }
   }
 
+  // Nor may it run out of rounds.
+  task keep_the_rounds_coming {
+    run while @under_way?.length is not none
+
+    loop {
+      await sleep(1s)
+      keep_time()
+    }
+  }
+
   fn keep_time() {
     var current = @playing else return
     heard = Duration.from_float_seconds(Speaker.time() - current.speaker_since)
       else panic("the speaker's time isn't a number")
-    match current.keeper.advance(Clock.monotonic() - current.since, heard) {
+    signal = current.keeper.advance(Clock.monotonic() - current.since, heard)
+
+    var round = @under_way else panic("a performance always has a round under way")
+    ticks = ticks_played(current)
+    while round.length is some(length) and ticks >= F64(round.start + length) {
+      round = round.next() else panic("a round with a length has another after it")
+      @under_way = round
+    }
+
+    into_round = ticks - F64(round.start)
+    (@playing, @playhead) = (current, into_round)
+    match signal {
       some(:give_up) => Speaker.hush()
-      some(:join_in) => ring_from(current.program, current.keeper.elapsed)
+      some(:join_in) => @unrung = round
       none => {}
     }
 
-    seconds = current.keeper.elapsed.float_seconds() - lead_in_seconds
-    if seconds > F64(performance.route.size) * seconds_per_tick + ring_out_seconds {
-      (@playing, @playhead) = (none, none)
-    } else {
-      (@playing, @playhead) = (current, seconds / seconds_per_tick)
+    ring_ahead()
+    overtime = (into_round - F64(performance.route.size)) * seconds_per_tick
+    if round.length is none and overtime > ring_out_seconds { end() }
+  }
+
+  // Hands the speaker the rounds that are nearly due, but no note that the ringers have passed.
+  fn ring_ahead() {
+    (some(current), some(round)) = (@playing, @under_way) else return
+    origin = speaker_time(current, 0) else return
+    ticks = ticks_played(current)
+    now = origin + ticks * seconds_per_tick
+    while @unrung is some(due) and F64(due.start) < ticks + @ticks_ahead {
+      start = origin + F64(due.start) * seconds_per_tick
+      chimes = chimes_of(current.program, start)
+      if due.start > round.start {
+        Speaker.add_round(start, chimes, chime.first_miss(performance, seconds_per_tick, start))
+      } else if due.start == round.start {
+        Speaker.add_round(start, chimes.filter(it => it.start >= now), none)
+      }
+
+      @unrung = due.next()
     }
   }
 
-  // Hands the speaker the notes that the ringers haven't yet passed.
-  fn ring_from(chosen: Program, elapsed: Duration) {
-    start = lead_in_seconds - elapsed.float_seconds()
-    chimes = match chosen {
+  // This counts from the start of the first round, so that no error can build up.
+  fn ticks_played(current: Playing) -> F64 {
+    (current.keeper.elapsed.float_seconds() - lead_in_seconds) / seconds_per_tick
+  }
+
+  // When a tick is due by the speaker's clock, unless the ringers are going on without it.
+  fn speaker_time(current: Playing, tick: Int) -> F64? {
+    head_start = match current.keeper.phase {
+      :waiting => 0s
+      :alone => return none
+      :with_sound(ahead) => ahead
+    }
+
+    current.speaker_since
+      - head_start.float_seconds()
+      + lead_in_seconds
+      + F64(tick) * seconds_per_tick
+  }
+
+  fn chimes_of(chosen: Program, start: F64) -> List<Chime> {
+    match chosen {
       :performance => chime.of_performance(performance, seconds_per_tick, start)
       :preview => chime.of_tune(performance.piece.tune, seconds_per_tick, start)
     }
-
-    Speaker.ring(chimes.filter(it => it.start >= 0.0))
   }
 }

@@ -145,6 +145,12 @@ shared type HaltingSpeaker { tenths: Int }
 HaltingSpeaker is Speaker {
   fn ring(self, _chimes: [Chime]) {}
 
+  fn begin_rounds(self) -> F64 { @time() }
+
+  fn add_round(self, _start: F64, _chimes: [Chime], _first_silence: F64?) {}
+
+  fn drop_rounds(self, _after: F64) {}
+
   fn hush(self) {}
 
   fn time(self) -> F64 { F64(@tenths) / 10.0 }

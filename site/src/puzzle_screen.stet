@@ -11,10 +11,11 @@ import ./songbook
 import ./stage { Stage }
 import ./tune_list { NewAirButton }
 
-pub type Shortcut = perform | undo | redo
+pub type Shortcut = perform | repeat | undo | redo
 
 pub const commands: List<Command<Shortcut>> = [
   Command { id: :perform, label: "Perform, or stop", keys: "p" },
+  Command { id: :repeat, label: "Repeat, on or off", keys: "r" },
   Command { id: :undo, label: "Undo", keys: "mod+z" },
   Command { id: :redo, label: "Redo", keys: "mod+shift+z" },
 ]
@@ -50,6 +51,7 @@ pub view PuzzleScreen(puzzle: Puzzle, is_set_aside: Bool, children: view()) {
     shortcut = @keys.press(key, commands) else return
     match shortcut {
       :perform => if not key.repeat { @show.toggle(:performance) }
+      :repeat => if not key.repeat { @show.set_repeat(not @show.is_repeating) }
       :undo => @state.undo()
       :redo => @state.redo()
     }

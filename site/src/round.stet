@@ -58,7 +58,7 @@ pub fn Round.finish(edit self, tick: Int) {
 pub fn Round.next(self) -> Round? {
   length = try @length
   var next = Round {
-    performance: @performance,
+    performance: copy @performance,
     start: @start + length,
     length: none,
     amber: @amber.again(length),

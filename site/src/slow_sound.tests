@@ -21,6 +21,14 @@ SlowSpeaker is Speaker {
     for chime in chimes { @due.push((@seconds + chime.start, names_of([chime]))) }
   }
 
+  fn begin_rounds(self) -> F64 { @seconds }
+
+  fn add_round(edit self, _start: F64, chimes: [Chime], _first_silence: F64?) {
+    for chime in chimes { @due.push((chime.start, names_of([chime]))) }
+  }
+
+  fn drop_rounds(self, _after: F64) { panic("these performances don't repeat") }
+
   fn hush(edit self) { @due.clear() }
 
   fn time(self) -> F64 { @seconds }

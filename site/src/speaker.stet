@@ -7,6 +7,17 @@ import ./pitch
 pub port Speaker {
   ring(chimes: [Chime])
 
+  // Makes the chimes that were just rung the first round of a performance. Returns the time that
+  // theirs were counted from.
+  begin_rounds() -> F64
+
+  // Adds a round, whose times are all by the speaker's clock, so that it's exactly in time. What's
+  // still ringing from the round before is damped at `first_silence`.
+  add_round(start: F64, chimes: [Chime], first_silence: F64?)
+
+  // Takes back each round that would start after that time, and its damping too.
+  drop_rounds(after: F64)
+
   // Fades out whatever is sounding, and drops whatever is still to come.
   hush()
 
@@ -48,6 +59,9 @@ const echo_level = 0.3
 // After this many time constants, a partial is too faint to hear.
 const fades_until_silent = 7.0
 
+// No partial rings for this long.
+const longest_ring_seconds = 5.0
+
 // A browser allows sound only after a click or a key press, so the hall is made for the first note.
 data Hall { context: AudioContext, entrance: GainNode }
 
@@ -56,13 +70,26 @@ var hall: Hall? = none
 // Everything since the last hush goes through this, so that the next one can fade it all.
 var fader: GainNode? = none
 
-// The speaker's time when it was last given chimes.
-var rung_at = 0.0
+// Chimes that were handed over together, and can be damped or dropped together.
+data Peal { start: F64, volume: GainNode }
+
+var last_rung: Peal? = none
+
+// The rounds that are sounding or still to come, in order.
+var rounds: List<Peal> = []
 
 pub data WebAudio {}
 
 pub WebAudio is Speaker {
   fn ring(self, chimes: [Chime]) { play(chimes) }
+
+  fn begin_rounds(self) -> F64 { keep_as_first_round() }
+
+  fn add_round(self, start: F64, chimes: [Chime], first_silence: F64?) {
+    play_round(start, chimes, first_silence)
+  }
+
+  fn drop_rounds(self, after: F64) { unplug_rounds(after) }
 
   fn hush(self) { fade_out() }
 
@@ -77,22 +104,61 @@ fn current_time() -> F64 {
 fn play(chimes: [Chime]) {
   if not window.supports("AudioContext") { return }
   room = @hall else build_hall()
-  output = @fader else GainNode(room.context)
-  output.connect(room.entrance)
-  (@hall, @fader) = (room, output)
+  @hall = room
   wake(room.context)
 
-  @rung_at = room.context.current_time
-  for chime in chimes { strike(room.context, output, chime, @rung_at) }
+  peal = Peal { start: room.context.current_time, volume: new_volume(room) }
+  @last_rung = peal
+  for chime in chimes { strike(room.context, peal.volume, chime, peal.start) }
+}
+
+fn new_volume(room: Hall) -> GainNode {
+  output = @fader else GainNode(room.context)
+  output.connect(room.entrance)
+  @fader = output
+  volume = GainNode(room.context)
+  volume.connect(output)
+  volume
+}
+
+fn keep_as_first_round() -> F64 {
+  peal = @last_rung else return current_time()
+  @rounds = [peal]
+  peal.start
+}
+
+fn play_round(start: F64, chimes: [Chime], first_silence: F64?) {
+  room = @hall else return
+  if @rounds.last() is some(before) and first_silence is some(time) {
+    before.volume.gain.set_target_at_time(0, time, damping_fade)
+  }
+
+  volume = new_volume(room)
+  for chime in chimes { strike(room.context, volume, chime, 0.0) }
+  @rounds.push(Peal { start, volume })
+
+  // A performance may go on for hours, so the rounds that have died away are let go.
+  while @rounds.size > 1 and @rounds[1].start + longest_ring_seconds < room.context.current_time {
+    @rounds.remove(0).volume.disconnect()
+  }
+}
+
+fn unplug_rounds(after: F64) {
+  for round in @rounds {
+    if round.start > after { round.volume.disconnect() }
+  }
+
+  @rounds.retain(round => round.start <= after)
+  if @rounds.last() is some(last) { last.volume.gain.cancel_scheduled_values(0) }
 }
 
 fn fade_out() {
   output = @fader else return
-  @fader = none
+  (@fader, @rounds) = (none, [])
 
   // If the sound is standing still, a fade would wait for it, and let the first strokes through.
   now = output.context.current_time
-  if now == @rung_at {
+  if @last_rung?.start == now {
     output.disconnect()
   } else {
     output.gain.set_target_at_time(0, now, damping_fade)

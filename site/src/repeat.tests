@@ -1,0 +1,283 @@
+// Performances that go round and round. Times are in seconds from the first note.
+import test_tabs { BrowserTab, css, open_tab, role, wait }
+import ./chime { Chime }
+import ./page_helpers { hang, make, names_of, open_form, playhead_of, tally }
+import ./speaker { Speaker }
+
+with test_tabs, Speaker = SteadySpeaker {}
+
+// A chime's times are by the speaker's clock here. `round` is when its round starts.
+data Stroke { chime: Chime, round: F64, silenced_at: F64? = none }
+
+// Its clock moves only in `listen`. `strokes` has all that has been heard, or is still to be.
+shared type SteadySpeaker { clock: Duration = 7s, strokes: List<Stroke> = [] }
+
+SteadySpeaker is Speaker {
+  fn ring(edit self, chimes: [Chime]) {
+    now = @time()
+    for chime in chimes {
+      @strokes.push(Stroke { chime: Chime { ..chime, start: now + chime.start }, round: now })
+    }
+  }
+
+  fn begin_rounds(self) -> F64 { @time() }
+
+  fn add_round(edit self, start: F64, chimes: [Chime], first_silence: F64?) {
+    expect chimes.all(chime => chime.start > @time() - 0.000001)
+    before = @strokes.last()?.round
+    for edit stroke in @strokes {
+      if stroke.round == before { stroke.silenced_at = first_silence }
+    }
+
+    for chime in chimes { @strokes.push(Stroke { chime, round: start }) }
+  }
+
+  fn drop_rounds(edit self, after: F64) {
+    now = @time()
+    @strokes.retain(stroke => stroke.round <= after or stroke.chime.start <= now)
+  }
+
+  fn hush(edit self) {
+    now = @time()
+    @strokes.retain(stroke => stroke.chime.start <= now)
+  }
+
+  fn time(self) -> F64 { @clock.float_seconds() }
+}
+
+const frame = 500ms
+const lead_in = 400ms
+const repeat = "Repeat"
+
+// Twinkle's notes, each with its beat. It has 16 beats, and 104 to the minute.
+const in_reach = "0:C4 1:C4 4:A4 5:A4 6:G4 8:F4 9:F4 10:E4 11:E4 12:D4 13:D4"
+const whole_tune = "0:C4 1:C4 2:G4 3:G4 4:A4 5:A4 6:G4 8:F4 9:F4 10:E4 11:E4 12:D4 13:D4 14:C4"
+
+// What Twinkle should sound like, with a round at each of these beats.
+fn rounds_of(notes: Str, starts: [Int]) -> List<Text> {
+  starts.flat_map(start => {
+    notes.words().list().map(word => {
+      (beat, some(name)) = word.cut(':') else panic("no name")
+      seconds = F64(start + (beat.to_int() else panic("no beat"))) * 60.0 / 104.0
+      "{seconds.to_fixed(3)}:{name}"
+    })
+  })
+}
+
+fn heard() -> List<Text> {
+  first = Speaker.strokes.first()?.chime.start else 0.0
+  now = Speaker.time()
+  Speaker.strokes
+    .filter(stroke => stroke.chime.start <= now)
+    .map(stroke => "{(stroke.chime.start - first).to_fixed(3)}:{names_of([stroke.chime])}")
+}
+
+// Lets time pass, with the sound running.
+fn listen(time: Duration) {
+  var left = time
+  while left > 0s {
+    step = min(left, frame)
+    Speaker.clock += step
+    wait(step)
+    left -= step
+  }
+}
+
+fn open_slowly(address: Str = "/") -> BrowserTab {
+  tab = open_tab(address)
+  tab.set_frame_rate(1s / frame)
+  tab
+}
+
+// Forgets any bells that were turned, and returns as the first note is due.
+fn perform(tab: BrowserTab, button: Str = "Perform") {
+  tab.click(button)
+  now = Speaker.time()
+  Speaker.strokes.retain(stroke => stroke.chime.start > now)
+  listen(lead_in)
+}
+
+fn has_ended(tab: BrowserTab) -> Bool {
+  now = Speaker.time()
+  tab.is_visible("Perform")
+    and tab.count(css(".playhead")) == 0
+    and Speaker.strokes.all(stroke => stroke.chime.start <= now)
+}
+
+test "Repeat is off at first, and R switches it on without starting anything" {
+  set_time_limit(120s)
+  tab = open_slowly()
+  expect not tab.is_checked(role(:switch, repeat))
+  perform(tab)
+  listen(11s)
+  expect heard() == rounds_of(in_reach, [0]) and has_ended(tab)
+  tab.key_down("r")
+  tab.key_repeat("r")
+  tab.key_up("r")
+  listen(2s)
+  expect tab.is_checked(repeat) and has_ended(tab) and heard().size == 11
+  expect tally(tab) == "3 silent of 14 notes"
+  tab.click("How to play")
+  expect tab.has_text(css("dialog"), "Repeat, on or off")
+}
+
+test "a hundred rounds keep the beat in a hidden tab, and the picture catches up" {
+  set_time_limit(120s)
+  tab = open_slowly()
+  tab.press("r")
+  perform(tab)
+  tab.hide()
+  listen(22s)
+
+  // After a while, the browser may run the tab's timers only once in each minute of sound.
+  for _ in 0..15 {
+    Speaker.clock += 1m
+    wait(1s)
+  }
+
+  expect heard() == rounds_of(in_reach, List.filled_by(100, round => 16 * round))
+  expect [11, 22, 99 * 11].map(at => heard()[at]) == ["9.231:C4", "18.462:C4", "913.846:C4"]
+  expect Speaker.strokes.size < 112 * 11
+  tab.show()
+  listen(2s)
+  expect tab.name_of(css(".note.current")) == "C4 on beat 2, Amber"
+  expect tally(tab) == "3 silent of 14 notes" and tab.is_visible("Tunes 0/12")
+}
+
+test "switching it off lets the round finish, and no note of another is heard" {
+  set_time_limit(120s)
+  tab = open_slowly()
+  hang(tab, "D4/B3 E4/C4 F4/A4 G4/B4")
+  tab.click(repeat)
+  perform(tab)
+
+  // The last is just after the third round has begun, with no frame in between.
+  (time, starts) = each((12s, [0, 16][..]), (18.2s, [0, 16][..]), (18.47s, [0, 16, 32][..]))
+  listen(time)
+  tab.click(repeat)
+  expect tab.is_visible("Stop")
+  listen(11s)
+  expect heard() == rounds_of(whole_tune, starts) and has_ended(tab)
+  expect tally(tab) == "Every note is in reach" and tab.is_visible("Tunes 1/12")
+}
+
+test "switching it on makes a performance go on, and off and on again doubles nothing" {
+  set_time_limit(120s)
+  tab = open_slowly()
+  perform(tab)
+  listen(2s)
+  tab.click(repeat)
+  listen(9s)
+  tab.click(repeat)
+  tab.click(repeat)
+  listen(16s)
+  expect heard() == rounds_of(in_reach, [0, 16, 32])
+}
+
+test "switched on near the end, it waits for Amber to walk back, and after the end it does nothing" {
+  set_time_limit(120s)
+  tab = open_slowly()
+  perform(tab)
+  (time, starts) = each((8s, [0, 16][..]), (9.2s, [0, 18][..]), (9.3s, [0][..]))
+  listen(time)
+  tab.click(repeat)
+  listen(18.2s - time)
+  expect heard() == rounds_of(in_reach, starts)
+  expect has_ended(tab) == (starts.size == 1) and tab.is_checked(repeat)
+}
+
+test "whatever stops a performance stops a repeating one, and leaves the switch on" {
+  set_time_limit(120s)
+  tab = open_slowly()
+  tab.click(repeat)
+  perform(tab)
+  listen(10s)
+  (button, answer) = each(
+    ("Turn the C4–E4 bell", "10.000:E4 10.180:C4"),
+    ("Stop", ""),
+    ("A4 on beat 5, Jade", "10.000:A4"),
+    ("Hint", ""),
+    ("Write a tune", ""),
+  )
+
+  if button == "Write a tune" {
+    open_form(tab)
+    for key in ["shift+r", "a", "r", "e", "space", "a", "i", "r"] { tab.press(key) }
+    expect tab.value("Title") == "Rare air"
+    tab.press("escape")
+  } else {
+    tab.click(button)
+  }
+
+  listen(20s)
+  expect heard()[..13] == rounds_of(in_reach, [0, 16])[..13] and heard()[13..].join(" ") == answer
+  expect tab.is_visible("Perform") and tab.is_checked(repeat)
+}
+
+test "it stays on from tune to tune until a reload, and the whole tune still plays once" {
+  set_time_limit(120s)
+  tab = open_slowly()
+  tab.click(repeat)
+  perform(tab)
+  tab.click("Tunes 0/12")
+  tab.click(css("a", showing: "London Bridge"))
+  expect tab.is_checked(repeat) and has_ended(tab)
+  perform(tab)
+  listen(34s)
+  names = heard().map(note => note.cut(':').1 else "").join(" ")
+  score = tab.texts(css(".note:not(.silent)")).join(" ")
+  expect heard().size == 32 and names == "{score} {score}" and heard()[16] == "17.143:G4"
+  perform(tab, "Hear the whole tune")
+  tab.click(repeat)
+  tab.click(repeat)
+  listen(19s)
+  expect heard().size == 24 and has_ended(tab)
+  tab.reload()
+  expect not tab.is_checked(repeat)
+}
+
+test "a tune of five and a half beats comes round every six, but Hear it plays it once" {
+  set_time_limit(120s)
+  tab = open_slowly()
+  tab.click(repeat)
+  open_form(tab)
+  tab.type("Tempo", "120")
+  tab.type("Notes", "C4:0.5 D4 E4 F4 C4:2")
+  perform(tab, "Hear it")
+  listen(7s)
+  expect heard().size == 5
+  make(tab, "C4:0.5 D4 E4 F4 C4:2")
+  hang(tab, "C4/E4 F4/D4")
+  perform(tab)
+  listen(5.9s)
+  expect heard().join(" ")
+    == "0.000:C4 0.250:D4 0.750:E4 1.250:F4 1.750:C4 3.000:C4 3.250:D4 3.750:E4 4.250:F4 4.750:C4"
+}
+
+test "the playhead crosses the score in each round, and each round is damped at the next one's first silence" {
+  set_time_limit(120s)
+  tab = open_slowly()
+  tab.click(repeat)
+  perform(tab)
+  for seconds in [5.0, 10.0, 15.0, 20.0] {
+    listen(5s)
+    expect (playhead_of(tab) - (seconds * 104.0 / 30.0) % 32.0).abs() < 0.01
+  }
+
+  first = Speaker.strokes[0].chime.start
+  silences = [10, 21].map(at => ((Speaker.strokes[at].silenced_at else 0.0) - first).to_fixed(3))
+  expect silences == ["10.385", "19.615"]
+}
+
+test "only the first round waits for the sound, and late sound joins the round under way" {
+  set_time_limit(120s)
+
+  // The ringers give up after two seconds, so the later sound begins at the second round's first A.
+  (delay, first_beat, missed) = each((1.5s, 0, 0), (13s, -20, 13))
+  tab = open_slowly()
+  tab.click(repeat)
+  tab.click("Perform")
+  wait(delay)
+  listen(min(delay, 2s) + lead_in + 27s - delay)
+  expect heard() == rounds_of(in_reach, [0, 16, 32].map(beat => first_beat + beat))[missed..]
+}
