@@ -103,3 +103,8 @@ pub fn playhead_of(tab: BrowserTab) -> F64 {
   style = tab.attribute(css(".playhead"), "style") else ""
   style.replace("--time: ", "").replace(";", "").to_float() else panic("no playhead")
 }
+
+pub fn position_of(tab: BrowserTab, ringer: Str) -> F64 {
+  style = tab.attribute(css(".by-{ringer} .ringer"), "style") else ""
+  style.replace("--position: ", "").replace(";", "").to_float() else panic("no position")
+}

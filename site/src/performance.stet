@@ -1,9 +1,8 @@
 // A piece as the ringers will play it. Everything that the page shows or sounds is read from here.
 import ./division
-import ./piece { Piece, Stance, Strike, steps_per_place }
+import ./piece { Piece, Stance, Strike }
 import ./pitch { Pitch }
 import ./planner
-import ./rack { Ringer }
 
 // A note of the tune, and who strikes it. Without a strike, it's silent.
 pub data Cue { key tick: Int, pitch: Pitch, length: Int, strike: Strike? }
@@ -74,15 +73,4 @@ pub fn Performance.misses(self) -> Int {
   prove @cues().count(cue => cue.strike is none)
     == @cues().map(cue => cue.tick).count(tick => @piece.strike(tick, @route[tick]) is none)
   misses
-}
-
-// Where a ringer is, in places, at a time in ticks. They walk evenly from one tick to the next, and
-// stand still before the tune and after it.
-pub fn Performance.position(self, ringer: Ringer, time: F64) -> F64 {
-  if @route.is_empty() { return 0.0 }
-  last = @route.size - 1
-  tick = time.floor().to_int_clamped(0, last)
-  (from, to) = (@route[tick].of(ringer), @route[min(tick + 1, last)].of(ringer))
-  progress = (time - F64(tick)).clamp(0.0, 1.0)
-  (F64(from) + F64(to - from) * progress) / F64(steps_per_place)
 }

@@ -36,7 +36,8 @@ pub helper playback(performance: Performance, seconds_per_tick: F64) {
   pub live program = @playing?.program
   pub live is_repeating = @repeats
 
-  // The moment that the ringers are acting out, if any.
+  // The round and the moment that the ringers are acting out, if any.
+  pub live stage_round = if @program is some(:preview) { none } else { @under_way }
   pub live stage_time = if @program is some(:preview) { none } else { @playhead }
 
   // The note that the playhead has been left on, while nothing is playing.

@@ -1,7 +1,7 @@
 import random
 import test_tabs { BrowserTab, css, open_tab, wait }
 import ./chime { Chime }
-import ./page_helpers { QuietSpeaker, names_of, playhead_of, tally }
+import ./page_helpers { QuietSpeaker, names_of, playhead_of, position_of, tally }
 
 with test_tabs, Speaker = QuietSpeaker {}
 
@@ -10,11 +10,6 @@ const beat = 577ms
 
 // QuietSpeaker never starts, so the ringers wait two seconds for it, and then 0.4 s as always.
 const lead_in = 2400ms
-
-fn position_of(tab: BrowserTab, ringer: Str) -> F64 {
-  style = tab.attribute(css(".by-{ringer} .ringer"), "style") else ""
-  style.replace("--position: ", "").replace(";", "").to_float() else panic("no position")
-}
 
 test "a performance leaves out the silent notes, and the whole tune has them all" {
   tab = open_tab("/")

@@ -3,14 +3,14 @@ import extra/sortable
 import ./bell_picture { BellPicture }
 import ./game { game }
 import ./motion
+import ./performance { Cue }
 import ./pitch { Pitch }
 import ./rack { Bell, HungBell, Rack, Ringer }
 
 // `on.disturb` comes if the ringers are at work while a bell is being moved. The bells then aren't
 // drawn where the ringers expect them.
-pub view RackView(game: game, time: F64?, on.disturb) {
-  live cues = game.performance.cues()
-  live missed = motion.missed_note(@cues, time)
+pub view RackView(game: game, cues: [Cue], time: F64?, on.disturb) {
+  live missed = motion.missed_note(cues, time)
   live bells = sortable.board(
     [game.rack.places],
     hung => hung.bell.name(),
@@ -35,7 +35,7 @@ pub view RackView(game: game, time: F64?, on.disturb) {
         <Place
           game={game}
           hung={hung}
-          ringing={motion.ringing(@cues, place, time)}
+          ringing={motion.ringing(cues, place, time)}
           missed={@missed}
         />
       }

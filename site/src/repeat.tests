@@ -1,7 +1,12 @@
 // Performances that go round and round. Times are in seconds from the first note.
+import random
 import test_tabs { BrowserTab, css, open_tab, role, wait }
+import ./address
 import ./chime { Chime }
-import ./page_helpers { hang, make, names_of, open_form, playhead_of, tally }
+import ./helpers { rack_of, song_of }
+import ./own_tune { OwnTune }
+import ./page_helpers { hang, make, names_of, open_form, playhead_of, position_of, tally }
+import ./song { Song }
 import ./speaker { Speaker }
 
 with test_tabs, Speaker = SteadySpeaker {}
@@ -280,4 +285,64 @@ test "only the first round waits for the sound, and late sound joins the round u
   wait(delay)
   listen(min(delay, 2s) + lead_in + 27s - delay)
   expect heard() == rounds_of(in_reach, [0, 16, 32].map(beat => first_beat + beat))[missed..]
+}
+
+// Amber has C, D and G from left to right, and a beat lasts a second.
+fn repeat_own_tune(notes: Str) -> BrowserTab {
+  song = Song { ..song_of(notes), beats_a_minute: 60 }
+  own = OwnTune.of(song, rack_of("C4/E4 G4/B4 D4/F4"), rack_of("C4/E4 D4/F4 G4/B4"))
+  tab = open_slowly("/?tune={address.id_of(own else panic("that's a puzzle"))}")
+  hang(tab, "C4/E4 D4/F4 G4/B4")
+  tab.click(repeat)
+  perform(tab)
+  tab
+}
+
+test "the ringers are seen to walk back, and the next round waits for them" {
+  set_time_limit(120s)
+  tab = repeat_own_tune("C4 D4 G4")
+  var places = List<Text>(), playheads = List<Text>()
+  for _ in 0..10 {
+    listen(frame)
+    places.push(position_of(tab, "amber").to_fixed(1))
+    playheads.push(playhead_of(tab).to_fixed(0))
+  }
+
+  expect places.join(" ") == "0.5 1.0 1.5 2.0 1.5 1.0 0.5 0.0 0.5 1.0"
+  expect playheads.join(" ") == "1 2 3 4 5 6 6 0 1 2"
+  expect heard().join(" ") == "0.000:C4 1.000:D4 2.000:G4 4.000:C4 5.000:D4"
+}
+
+test "however the switch is pressed, nobody on the screen moves more than a place in a beat" {
+  set_time_limit(120s)
+  var rng = random.new(each(0..3))
+  tab = open_slowly()
+  tab.click(repeat)
+  perform(tab)
+  var amber = position_of(tab, "amber"), jade = position_of(tab, "jade")
+  for _ in 0..50 {
+    listen(frame)
+    (amber_now, jade_now) = (position_of(tab, "amber"), position_of(tab, "jade"))
+    expect max((amber_now - amber).abs(), (jade_now - jade).abs()) <= 0.87
+    (amber, jade) = (amber_now, jade_now)
+
+    // It has to be on by the end of each round, at tick 32.
+    playhead = playhead_of(tab)
+    is_on = playhead > 30.0 or rng.chance(0.3)
+    if is_on != tab.is_checked(repeat) { tab.press("r") }
+  }
+
+  expect tab.is_visible("Stop") and heard().size > 22
+}
+
+test "a mallet swings for the next round, and a bell glows on from the last" {
+  set_time_limit(120s)
+  tab = repeat_own_tune("C4 D4 G4 D4")
+  mallet_at_rest = css(".by-amber g[transform*='rotate(6)']")
+  listen(3.5s)
+  expect tab.count(mallet_at_rest) == 1
+  listen(400ms)
+  expect tab.count(mallet_at_rest) == 0
+  listen(500ms)
+  expect tab.count(css("li:nth-child(1) .glow, li:nth-child(2) .glow")) == 2
 }

@@ -1,7 +1,8 @@
 // One time through a performance, and when the next begins. Times are in ticks from the start of
 // the round, apart from `start` itself, which is from the start of the first.
 import ./part { Part }
-import ./performance { Performance }
+import ./performance { Cue, Performance }
+import ./piece { steps_per_place }
 import ./rack { Ringer }
 import ./tune { ticks_per_beat }
 
@@ -10,6 +11,7 @@ pub type Round {
   pub readonly start: Int,
   // How long it is until the next round begins. The last round has none.
   pub readonly length: Int?,
+  length_before: Int?,
   amber: Part,
   jade: Part,
 }
@@ -19,7 +21,7 @@ pub fn Round.new(performance: Performance) -> Round {
   require not performance.route.is_empty()
 
   (amber, jade) = (part_of(performance, :amber), part_of(performance, :jade))
-  Round { performance, start: 0, length: none, amber, jade }
+  Round { performance, start: 0, length: none, length_before: none, amber, jade }
 }
 
 // A ringer who has no notes stays where they began.
@@ -36,6 +38,22 @@ pub fn Round.step(self, ringer: Ringer, tick: Int) -> Int {
   require tick >= 0
 
   if ringer == :amber { @amber.step(tick) } else { @jade.step(tick) }
+}
+
+// Where a ringer is, in places, at any time. They walk evenly from one tick to the next.
+pub fn Round.position(self, ringer: Ringer, time: F64) -> F64 {
+  tick = max(time.floor().to_int() else panic("the time isn't a number"), 0)
+  (from, to) = (@step(ringer, tick), @step(ringer, tick + 1))
+  progress = max(time - F64(tick), 0.0)
+  (F64(from) + F64(to - from) * progress) / F64(steps_per_place)
+}
+
+// This round's cues, between those of the rounds on either side. A bell may still be ringing from
+// the one, and a mallet already swinging for the other.
+pub fn Round.nearby_cues(self) -> List<Cue> {
+  cues = @performance.cues()
+  starts = [@length_before.map(length => -length), some(0), @length].filter_map(start => start)
+  starts.flat_map(start => cues.map(cue => Cue { ..cue, tick: start + cue.tick }))
 }
 
 // Has another round follow this one, unless its last note is already over. `tick` is the next to
@@ -61,6 +79,7 @@ pub fn Round.next(self) -> Round? {
     performance: copy @performance,
     start: @start + length,
     length: none,
+    length_before: length,
     amber: @amber.again(length),
     jade: @jade.again(length),
   }

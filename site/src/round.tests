@@ -107,3 +107,37 @@ test "however it's switched, nobody hurries, and everyone is at their bell in ti
     }
   }
 }
+
+test "a ringer walks evenly between ticks, and waits at each end of the tune" {
+  round = Round(Performance(piece_of("C4/E4 D4/F4", "C4 D4:1")))
+  positions = [-3.0, 0.0, 0.5, 1.0, 2.0, 9.0].map(time => round.position(:amber, time))
+  expect positions == [0.0, 0.0, 0.25, 0.5, 1.0, 1.0]
+}
+
+// Eighths of a tick are exact as floats, and a tick is half a beat.
+test "a ringer is drawn at each bell that they strike, and never outruns their pace" (seed: Int) {
+  piece = random_piece(seed)
+  round = Round(Performance(piece))
+  for cue in round.performance.cues() {
+    strike = cue.strike else continue
+    expect round.position(strike.ringer, F64(cue.tick)) == F64(strike.place)
+  }
+
+  for (ringer, pace) in [(Ringer.amber, piece.paces.amber), (Ringer.jade, piece.paces.jade)] {
+    for eighths in -8..(piece.tune.ticks.size + 1) * 8 {
+      here = round.position(ringer, F64(eighths) / 8.0)
+      there = round.position(ringer, F64(eighths + 1) / 8.0)
+      expect (there - here).abs() <= F64(pace) / 16.0
+      expect 0.0 <= here <= F64(piece.rack.places.size - 1)
+    }
+  }
+}
+
+test "a round's cues have its neighbors' on either side" {
+  first = repeating(Performance(piece_of(four_bells, "C4 D4:1")), from: 3)
+  var second = first.next() else panic("it repeats")
+  expect first.nearby_cues().map(cue => cue.tick) == [0, 2, 6, 8]
+  expect second.nearby_cues().map(cue => cue.tick) == [-6, -4, 0, 2, 4, 6]
+  second.finish(1)
+  expect second.nearby_cues().map(cue => cue.tick) == [-6, -4, 0, 2]
+}
