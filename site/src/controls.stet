@@ -4,24 +4,26 @@ import ./playback { playback }
 
 pub view Controls(game: game, playback: playback) {
   <div class="controls">
-    <button class="primary play" on.click={playback.toggle(:performance)}>
-      if playback.program is some(:performance) {
-        <Icon name={icons.square}/>
-        "Stop"
-      } else {
-        <Icon name={icons.play}/>
-        "Perform"
-      }
-    </button>
-    <label class="repeat">
-      <input
-        type="checkbox"
-        role="switch"
-        checked={playback.is_repeating}
-        on.change={playback.set_repeat(checked)}
-      />
-      "Repeat"
-    </label>
+    <div class="performing">
+      <button class="primary play" on.click={playback.toggle(:performance)}>
+        if playback.program is some(:performance) {
+          <Icon name={icons.square}/>
+          "Stop"
+        } else {
+          <Icon name={icons.play}/>
+          "Perform"
+        }
+      </button>
+      <label class="repeat">
+        <input
+          type="checkbox"
+          role="switch"
+          checked={playback.is_repeating}
+          on.change={playback.set_repeat(checked)}
+        />
+        "Repeat"
+      </label>
+    </div>
     <button
       class="ghost"
       aria-pressed={playback.program is some(:preview)}

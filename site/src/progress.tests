@@ -250,7 +250,7 @@ test "otherwise it has no answer, and is still marked as solved" {
 test "My answer fits any screen, and doesn't push Undo or Start over aside" {
   set_time_limit(120s)
   tab = open_older_save("D4/B3 E4/C4 F4/A4 G4/B4")
-  tab.resize(each(360, 520, 700, 780, 870, 1280), 900)
+  tab.resize(each(360, 520, 700, 780, 870, 970, 1130, 1220, 1280), 900)
   (undo, start_over) = (tab.bounding_box("Undo"), tab.bounding_box("Start over"))
   tab.click("Start over")
   expect tab.is_visible("My answer") and not tab.overflows_horizontally(css("html, .tools"))

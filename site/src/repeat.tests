@@ -1,6 +1,6 @@
 // Performances that go round and round. Times are in seconds from the first note.
 import random
-import test_tabs { BrowserTab, css, open_tab, role, wait }
+import test_tabs { BrowserTab, css, open_blank_tab, open_tab, role, wait }
 import ./address
 import ./chime { Chime }
 import ./helpers { rack_of, song_of }
@@ -345,4 +345,19 @@ test "a mallet swings for the next round, and a bell glows on from the last" {
   expect tab.count(mallet_at_rest) == 0
   listen(500ms)
   expect tab.count(css("li:nth-child(1) .glow, li:nth-child(2) .glow")) == 2
+}
+
+test "the switch is beside Perform on any screen, and stays put when that's pressed" {
+  set_time_limit(120s)
+  (width, has_touch) = each((360, true), (390, true), (360, false), (520, false), (1280, false))
+  tab = open_blank_tab()
+  if has_touch { tab.add_touch_screen() }
+  tab.resize(width, 900)
+  tab.visit("/?tune=mountain-king")
+  (button, label) = (tab.bounding_box("Perform"), tab.bounding_box(css(".repeat")))
+  expect 0.0 < label.x - button.x - button.width < 16.0 and label.x + label.width < F64(width)
+  expect label.y == button.y and label.height == button.height
+  expect not tab.overflows_horizontally(css("html, .controls, .play"))
+  tab.click("Perform")
+  expect tab.bounding_box(css(".repeat")) == label
 }
