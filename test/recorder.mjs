@@ -20,7 +20,7 @@ async function recordInPage(presses, seconds, sampleRate) {
   window.AudioContext = function () { return context }
 
   const sleep = ms => new Promise(done => setTimeout(done, ms))
-  const buttonCalled = label => [...document.querySelectorAll("button")]
+  const buttonCalled = label => [...document.querySelectorAll("button, label")]
     .find(button => (button.ariaLabel ?? button.textContent).trim() === label)
   while (!buttonCalled("Perform")) await sleep(20)
 
@@ -35,7 +35,8 @@ async function recordInPage(presses, seconds, sampleRate) {
     if (label && !buttonCalled(label)) throw new Error(`there's no ${label} button`)
     if (label) buttonCalled(label).click()
     await sleep(linger * 1000)
-    if (!isAwake && label && label !== "Stop") throw new Error(`${label} didn't resume the sound`)
+    const plays = label && !["Stop", "Repeat"].includes(label)
+    if (plays && !isAwake) throw new Error(`${label} didn't resume the sound`)
     if (presses[index + 1]?.[0] !== time) await resume()
   }
 
