@@ -64,7 +64,12 @@ pub view PuzzleScreen(puzzle: Puzzle, is_set_aside: Bool, children: view()) {
         <h2>{puzzle.title}</h2><p>{puzzle.source}</p>
       </hgroup>
       <Outcome puzzle={puzzle} misses={@state.misses}/>
-      <Stage game={@state} round={@show.stage_round} time={@show.stage_time} on.disturb={@show.stop()}/>
+      <Stage
+        game={@state}
+        round={@show.stage_round}
+        time={@show.stage_time}
+        on.disturb={@show.stop()}
+      />
       <p class="caption" role="status">{caption()}</p>
     </section>
     <Controls game={@state} playback={@show}/>

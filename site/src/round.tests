@@ -92,7 +92,13 @@ test "however it's switched, nobody hurries, and everyone is at their bell in ti
   var rng = random.new(seed), round = repeating(Performance(piece)), tick = 0
   for _ in 0..80 {
     for cue in round.performance.cues().filter(it => it.tick == tick) {
-      if cue.strike is some(strike) { expect round.step(strike.ringer, tick) == 2 * strike.place }
+      if cue.strike is some(strike) {
+        expect round.step(strike.ringer, tick) == 2 * strike.place
+      } else {
+        // Nor does the way back take anyone to a note that the score calls silent.
+        expect piece.ways_to_sound(cue.pitch)
+          .all(way => round.step(way.ringer, tick) != 2 * way.place)
+      }
     }
 
     // They're already on their way to the next tick when the switch is pressed.
