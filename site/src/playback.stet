@@ -16,9 +16,9 @@ data Playing { program: Program, since: MonotonicTime, speaker_since: F64, keepe
 const lead_in_seconds = 0.4
 const ring_out_seconds = 0.8
 
-// A hidden tab's timers can be a second late, and a minute late after half a minute of quiet. So
-// the speaker is kept this many notes ahead, which is over a minute of any tune that has such a
-// gap.
+// The speaker is kept this many notes ahead, which is at least 15 seconds. After half a minute of
+// quiet, a hidden tab's timers can be a minute late. But a tune with such a gap has so few notes
+// that these last longer than that.
 const notes_ahead = 100
 
 // It outlasts the tune.
@@ -44,6 +44,7 @@ pub helper playback(performance: Performance, seconds_per_tick: F64) {
   pub live inspected =
     performance.cues().first_where(cue => @playing is none and @playhead == F64(cue.tick))
 
+  // How long it takes to strike `notes_ahead` notes.
   live ticks_ahead = F64(notes_ahead * performance.route.size)
     / F64(max(performance.cues().size - performance.misses(), 1))
 
@@ -133,7 +134,7 @@ pub helper playback(performance: Performance, seconds_per_tick: F64) {
     }
   }
 
-  // Nor may it run out of rounds.
+  // Without frames, the speaker would also run out of rounds.
   task keep_the_rounds_coming {
     run while @under_way?.length is not none
 

@@ -1,4 +1,5 @@
 import random
+import ./composer
 import ./helpers { piece_of, random_piece }
 import ./performance { Performance }
 import ./rack { Ringer }
@@ -84,6 +85,16 @@ test "each round follows as soon as a model says that it can" (seed: Int) {
   for number in 1..=3 {
     round = round.next() else panic("it repeats")
     expect round.start == number * 2 * fewest_beats(performance)
+  }
+}
+
+test "the twelve tunes and some airs come round when the model says, solved or not" {
+  airs = List.filled_by(12, number => composer.find("air-{number}") else panic("that's an air"))
+  for puzzle in songbook.puzzles + airs {
+    for rack in [puzzle.first_rack, puzzle.solution] {
+      performance = Performance(puzzle.played_on(rack))
+      expect repeating(performance).length == 2 * fewest_beats(performance)
+    }
   }
 }
 
