@@ -31,17 +31,19 @@ These are proved for every rack, tune and pace. Apart from rule 6, the proofs do
 9. **A puzzle from an address can be solved, and doesn't start that way,** whatever the address. The page tries both of an address's racks as it opens it, and opens nothing unless they have the same bells, one misses no note and the other misses some. A puzzle from the form opens by its address too. That a good address does open, and a damaged one doesn't, are only tested. (own_tune.stet, address.stet)
 10. **The search overlooks no rack.** If some rack of so many different bells can play a tune, the search for that many never ends by finding none. The solver's guesswork isn't proved, but each thing that it learns is checked on every call, and that check is proved. That the page says "No eight bells" only when the search for eight has found none, and goes on to fewer until there are none, is only tested. That the rack it finds plays the tune is checked on every call. (casting.stet, conditions.stet, thirds.stet, solver.stet, logic.stet)
 11. **Remove forgets one puzzle's work, and no other's.** That the button reaches it is only tested. (progress.stet)
+12. **Nobody walks too fast with Repeat either,** whenever it's switched. In every round, each ringer keeps to their pace from one half beat to the next, and is at the bell for each of their notes in the score. A round begins where the last left them, a whole number of beats after that one began, once its last note has had its length. Switching changes nothing up to the coming half beat, and a first round that's never told to go on has just the chart's walks. That a round follows as soon as it can is only tested, and so is the page's part: telling the round when the switch was pressed, and handing each round to the speaker once. (part.stet, round.stet)
 
 The proofs stop at values, before anything is drawn, sounded or saved.
 
 ## What's only tested
 
 - **The page's wiring.** That the puzzle in play is the one on the screen, which is checked after every event of every page test. That a press or a drag reaches the right bell, that the tally and the score show the performance, and that the speaker is sent its chimes.
-- **The sound.** test/listen.mjs records the built page in Chromium, and measures a few tunes and single notes for pitch, timing, damping, left and right, Stop, starting late, being held up and clipping. No test can say whether it sounds like a bell.
+- **The sound.** test/listen.mjs records the built page in Chromium, and measures a few tunes and single notes for pitch, timing, damping, left and right, Stop, starting late, being held up, repeating and clipping. No test can say whether it sounds like a bell.
 - **Undo and redo** bring back the right rack, on random changes, against a plain list.
 - **The tie-breaks** below, on small random pieces, against a model that tries every division.
 - **The explanations' words,** that they give each bell's reason in turn, and that they name the ringer's nearest note, against a model.
 - **The ringers are drawn** at the bells that they strike, keeping to their pace between half beats, and in time with the speaker's clock. Each note is heard as it's struck, for drawn delays and hold-ups of the sound.
+- **Repeat.** The time between rounds, against a model that tries each number of beats on every pair of notes. What's heard and when, for a hundred rounds in a hidden tab, as the switch is pressed, after Stop and with late sound. That it leaves the tally alone, and that the switch fits at 360 pixels.
 - **The puzzles.** Each of the twelve tunes, and a sample of the airs, begins unsolved and has a solution that the hints reach from random racks. All 99,999 airs that the page hands out were checked once, outside the tests, to begin unsolved and have a solution.
 - **Shared airs stay the same.** One is written out in the tests, and a hundred more are pinned by a hash.
 - **Addresses.** Mistyped ones are drawn, against a model of which name a tune.
@@ -74,6 +76,7 @@ The proofs stop at values, before anything is drawn, sounded or saved.
 - Switching it on before the last note has had its length makes the performance go on. The ringers only set off once it's on, so if that's near the end, the next round may wait a few beats for them. Any later, and the performance ends.
 - Switching it off lets the round under way finish. A ringer who has already set off walks on.
 - The wait for sound and the lead-in come only before the first round. Sound that's late joins whichever round is under way.
+- The speaker is kept about a hundred notes ahead, so that a hidden tab's slow timers lose nothing. If the browser freezes the page for longer than those last, the notes in between are skipped, and it carries on in time.
 
 ## Where the brief was silent
 
@@ -98,7 +101,7 @@ It's all in site/src, where each view has its style sheet beside it. The longer 
 
 | Part | Files |
 |-|-|
-| The rules | pitch, rack, tune, piece, division, planner, performance |
+| The rules | pitch, rack, tune, piece, division, planner, performance, part, round |
 | The puzzles | puzzle, songbook, composer, hints |
 | Tunes of your own | song, notation, draft, own_tune, address |
 | Casting their bells | search, casting, thirds, conditions, opening, solver, guesser, logic |
