@@ -18,22 +18,20 @@ It's written in Stet, whose pages are experimental. It has only been tried in Ch
 
 ## Its rules, and what's proved
 
-These are proved for every rack, tune and pace. Apart from rule 6, the proofs don't say that the code can't panic.
+Each rule is proved for every rack, tune and pace, apart from any part that's said to be tested or checked. The proofs cover what the page works out. Passing your presses to that code, and drawing, sounding and saving its answers, are only tested. Only rule 6 says that the code can't panic.
 
-1. **A bell keeps its two pitches.** The rack in play always has just its puzzle's bells, whatever a handler does to it. A rack that comes from a save, an undo or a redo is checked on every call, and ignored if it has others. Turning a bell swaps which ringer gets which note, and leaves the other bells alone. Moving one turns none. (rack.stet, board.stet)
-2. **Nobody walks too fast.** Between any two half beats of a performance, a ringer moves no more than their pace allows, and so they have time to get from any of their notes to any other. The explanations reckon the pace just as the planner does. That the airs keep to it is only tested. (piece.stet, division.stet, performance.stet)
-3. **The performance misses the fewest notes.** No other division of the notes that keeps to the paces would miss fewer. The planner searches routes of half places and half beats, and that's proved to lose nothing. (planner.stet, division.stet, performance.stet)
-4. **Each note is played or silent, and no strike is wrong.** Each note of the tune has exactly one cue, in order, and the tally is the number of silent ones. A note is given to a ringer only if they're at a bell where it faces them, and is marked silent only if neither is. (tune.stet, piece.stet, performance.stet)
-5. **Just the struck notes are chimed.** A performance has one chime for each, at its own pitch and time, which is damped at the next missed note. The whole tune has one for every note, and none is damped. (chime.stet)
-6. **Every silent note has a true reason.** For any bell that could have given it, the page finds a note that the same ringer does play, with the places and the time between the two, and that walk is too long. Putting those into words is only tested. Explaining a note can't panic, unless a pace is so large that multiplying it overflows. That the note belongs to the performance is checked on every call. (commentary.stet)
-7. **A performance's time never goes backward,** whatever the page's clock and the speaker's say. It stays at the start until there's sound or two seconds pass, and once there's sound it moves just as far as the speaker's clock. That the playhead shows that time, and that late sound is given the right notes, are only tested. (timekeeper.stet)
-8. **A tune's answer has its own bells, and misses no note,** whatever was saved. A rack that misses no note becomes the answer, and no other rack changes or erases it. Nor does a change to another tune. That every change is recorded, and that My answer hangs that rack, are only tested. (attempt.stet, progress.stet)
-9. **A puzzle from an address can be solved, and doesn't start that way,** whatever the address. The page tries both of an address's racks as it opens it, and opens nothing unless they have the same bells, one misses no note and the other misses some. A puzzle from the form opens by its address too. That a good address does open, and a damaged one doesn't, are only tested. (own_tune.stet, address.stet)
-10. **The search overlooks no rack.** If some rack of so many different bells can play a tune, the search for that many never ends by finding none. The solver's guesswork isn't proved, but each thing that it learns is checked on every call, and that check is proved. That the page says "No eight bells" only when the search for eight has found none, and goes on to fewer until there are none, is only tested. That the rack it finds plays the tune is checked on every call. (casting.stet, conditions.stet, thirds.stet, solver.stet, logic.stet)
-11. **Remove forgets one puzzle's work, and no other's.** That the button reaches it is only tested. (progress.stet)
-12. **Nobody walks too fast with Repeat either,** whenever it's switched. In every round, each ringer keeps to their pace from one half beat to the next, and is at the bell for each of their notes in the score. A round begins where the last left them, a whole number of beats after that one began, once its last note has had its length. Switching changes nothing up to the coming half beat, and a first round that's never told to go on has just the chart's walks. That a round follows as soon as it can is only tested, and so is the page's part: telling the round when the switch was pressed, and handing each round to the speaker once. (part.stet, round.stet)
-
-The proofs stop at values, before anything is drawn, sounded or saved.
+1. **A bell keeps its two pitches.** The rack in play always has just its puzzle's bells. Turning a bell swaps which ringer gets which note, and leaves the other bells alone. Moving one turns none. A rack from a save, an undo or a redo is checked each time, and ignored if it has other bells. (rack.stet, board.stet)
+2. **Nobody walks too fast.** Between any two half beats of a performance, a ringer moves no more than their pace allows. So they always have time to get from one of their notes to the next. (piece.stet, division.stet, performance.stet)
+3. **The performance misses the fewest notes.** No other way of sharing the notes between the ringers, at their paces, would miss fewer. (planner.stet, division.stet, performance.stet)
+4. **Each note is played or silent, and no strike is wrong.** A performance has each note of the tune once, in order, and the tally is the number of silent ones. A ringer is given a note only if they're at a bell where it faces them, and a note is silent only if neither ringer is. (tune.stet, piece.stet, performance.stet)
+5. **Just the struck notes are sounded.** Each gets one stroke, at its own pitch and beat, which is damped at the next missed note. Hear the whole tune has a stroke for every note, and damps none. This is for one time through the tune. That the beats go at the tune's tempo is only tested. (chime.stet)
+6. **Every silent note has a true reason.** For any bell that could have given it, the page finds another note that the same ringer does play, and the walk between the two really is too long for their pace. Putting that into words is only tested. Explaining one of a performance's notes can't panic, at any pace that the page allows. (commentary.stet)
+7. **A performance's clock never goes backward.** It stays at the start until there's sound or two seconds pass. Once there's sound, it keeps in step with the sound. That sound which starts late joins in at the right note is only tested. (timekeeper.stet)
+8. **My answer has the tune's own bells, and misses no note,** whatever was saved. A rack that misses no note becomes the answer, and one that misses notes leaves the answer alone. So does a change to another tune. That each change is added to the tune's saved work, without losing what was there, is only tested. (attempt.stet, progress.stet)
+9. **A tune of your own can be solved, and doesn't start that way,** whether it comes from the form or from a link. This is checked each time that one is opened, and it's proved that none opens without passing. That a good link does open, and a damaged one doesn't, is only tested. For the twelve tunes and the airs, this whole rule is only tested. (own_tune.stet, address.stet)
+10. **The search for bells overlooks no rack that can play your tune.** If some rack of up to eight bells, no two alike, can play it, a search with room for that many never answers that there's none. It may run out of time instead. The search checks each of its deductions as it goes, and that check is proved. That the page ends up with the fewest bells, and is right to say "No eight bells" or "too easy", is only tested. (casting.stet, conditions.stet, thirds.stet, solver.stet, logic.stet)
+11. **Remove forgets one puzzle's work, and no other's.** (progress.stet)
+12. **Nobody walks too fast with Repeat either,** whenever it's switched. In every round, each ringer keeps to their pace, and is at the bell for each of their notes in the score. A round begins with the ringers where the last one left them. Rounds begin a whole number of beats apart, and never before the last note has had its length. Pressing the switch makes nobody jump, and if it stays off, the ringers walk just as the chart shows. That the next round comes as soon as it can, and that each round's notes are heard once and in time, are only tested. (part.stet, round.stet)
 
 ## What's only tested
 
