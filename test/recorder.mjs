@@ -49,7 +49,7 @@ async function recordInPage(presses, seconds, sampleRate) {
   })))
 }
 
-async function serve(folder) {
+async function serve(folder, send) {
   const types = {
     ".html": "text/html", ".js": "text/javascript", ".css": "text/css", ".wasm": "application/wasm",
   }
@@ -57,7 +57,7 @@ async function serve(folder) {
     const path = new URL(request.url, "http://localhost").pathname.replace(/\/$/, "/index.html")
     const body = await readFile(join(folder, path)).catch(() => null)
     response.writeHead(body ? 200 : 404, { "content-type": types[extname(path)] ?? "text/plain" })
-    response.end(body)
+    send(path, body, response)
   })
   await once(server.listen(0, "127.0.0.1"), "listening")
   return server.unref()
@@ -88,8 +88,9 @@ function connect(chromium) {
   return { call, next }
 }
 
-export async function openRecorder(site) {
-  const server = await serve(site)
+// `send` writes each file's body, so a test can give one that's slow, or that hangs.
+export async function openRecorder(site, send = (_path, body, response) => response.end(body)) {
+  const server = await serve(site, send)
   const profile = await mkdtemp(join(tmpdir(), "bells-"))
   const chromium = spawn(
     process.env.CHROME_PATH ?? process.env.CHROME ?? "chromium",
@@ -99,21 +100,35 @@ export async function openRecorder(site) {
   )
   const { call, next } = connect(chromium)
 
-  // Opens a tune in a new tab, and calls a function there.
-  async function run(tune, inPage, ...values) {
+  // Opens a tune in a new tab.
+  async function open(tune) {
     const { targetId } = await call("Target.createTarget", { url: "about:blank" })
     const { sessionId } = await call("Target.attachToTarget", { targetId, flatten: true })
     await call("Page.enable", {}, sessionId)
     const url = `http://127.0.0.1:${server.address().port}/?tune=${tune}`
     await Promise.all([next("Page.loadEventFired"), call("Page.navigate", { url }, sessionId)])
-    const expression = `(${inPage})(...${JSON.stringify(values)})`
-    const { result } = await call(
-      "Runtime.evaluate", { expression, awaitPromise: true, returnByValue: true }, sessionId)
-    await call("Target.closeTarget", { targetId })
-    return result.value
+    return {
+      async run(inPage, ...values) {
+        const expression = `(${inPage})(...${JSON.stringify(values)})`
+        const { result } = await call(
+          "Runtime.evaluate", { expression, awaitPromise: true, returnByValue: true }, sessionId)
+        return result.value
+      },
+
+      close: () => call("Target.closeTarget", { targetId }),
+    }
+  }
+
+  // Calls a function in a tab of its own.
+  async function run(tune, inPage, ...values) {
+    const tab = await open(tune)
+    const result = await tab.run(inPage, ...values)
+    await tab.close()
+    return result
   }
 
   return {
+    open,
     run,
 
     async record(tune, seconds, presses) {

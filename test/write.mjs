@@ -3,63 +3,10 @@
 import assert from "node:assert/strict"
 import { after, test } from "node:test"
 import { openRecorder } from "./recorder.mjs"
+import { hardTune, writeInPage } from "./writer.mjs"
 
 const browser = await openRecorder(process.env.SITE)
 after(() => browser.close())
-
-// This runs in the page. It makes a puzzle, and reports what came of it. `longestPause` is how long
-// the page ever took to answer a timer during the search.
-async function writeInPage(notes, paces, options = {}) {
-  const sleep = ms => new Promise(done => setTimeout(done, ms))
-  const all = selector => [...document.querySelectorAll(selector)]
-  async function press(label) {
-    const find = () => all("button").find(it => (it.ariaLabel ?? it.textContent).startsWith(label))
-    while (!find()) await sleep(20)
-    find().click()
-    await sleep(50)
-  }
-
-  let workers = 0
-  window.Worker = class extends Worker {
-    constructor(url, settings) { super(options.isOffline ? "missing.js" : url, settings); workers++ }
-    terminate() { super.terminate(); workers-- }
-  }
-
-  await press("Tunes")
-  await press("Write a tune")
-  for (const [index, field] of all("textarea, select").entries()) {
-    field.value = [notes, ...paces][index]
-    for (const kind of ["input", "change"]) field.dispatchEvent(new Event(kind, { bubbles: true }))
-  }
-
-  const start = performance.now()
-  await press("Make the puzzle")
-  let longestPause = 0
-  for (let last = performance.now(); all("dialog .spinner").length; last = performance.now()) {
-    if (last - start > options.closeAfter) await press("Close")
-    await sleep(10)
-    if (all("dialog .spinner").length) longestPause = Math.max(longestPause, performance.now() - last)
-  }
-
-  const seconds = (performance.now() - start) / 1000
-  if (options.refusesToCopy) {
-    navigator.clipboard.writeText = () => Promise.reject(new DOMException("", "NotAllowedError"))
-    document.execCommand = () => false
-    await press("Copy link")
-  }
-
-  // Stet gives a worker a moment to finish before it ends it.
-  await sleep(1000)
-  localStorage.clear()
-  const { value, selectionStart, selectionEnd } = document.activeElement
-  return {
-    seconds, longestPause, workers,
-    address: location.href,
-    selected: value?.slice(selectionStart, selectionEnd),
-    complaint: all("dialog [role=alert]")[0]?.textContent,
-    bells: all(".place").length,
-  }
-}
 
 const write = (...values) => browser.run("twinkle", writeInPage, ...values)
 
@@ -69,14 +16,6 @@ test("the longest tune is cast", async () => {
   assert.equal(bells, 4)
   assert.match(address, /tune=own-/)
 })
-
-// These notes were drawn at random, which makes for a far harder search than a melody does.
-const hardTune = `
-  F# G# D C# E G F# C# F F C E G F C# F G E G D# D C F C# D F# C G G C C# F E D E F# F C C G F E
-  E G# D# F F# D D# G# F D# G# F D# F# F# F# G# E D# F D D F# G# C# G C C# D# F C E C# C D# C F#
-  F D D D# D G G D# D# C# F# C# C# D E G G E F# G# C# D# C E G# G# F# F F# F# D C F# C# F# F G#
-  D D# F# F F G F C# C#
-`.replace(/\S+/g, "$&4:0.5")
 
 test("a search that's too hard leaves the page free, and is stopped after ten seconds", async () => {
   const { complaint, seconds, longestPause, workers } = await write(hardTune, [2, 2])
