@@ -1,31 +1,67 @@
 #!/usr/bin/env node
 // Writes tunes in the built page, while the search's files are slow to download or never arrive.
 import assert from "node:assert/strict"
-import { test } from "node:test"
+import { readdirSync } from "node:fs"
+import { describe, test } from "node:test"
 import { openRecorder } from "./recorder.mjs"
 import { hardTune, writeInPage } from "./writer.mjs"
 
 const easyTune = "C4:0.5 D4 E4 F4 C4:2"
 const notLoaded = "The search couldn't be loaded. Check your connection, and try again."
 
+// Whatever the page doesn't need in order to open is part of the search.
+const parts = readdirSync(`${process.env.SITE}/assets`).filter(name => !name.startsWith("main-"))
+assert(parts.length > 0)
+
 // Opens the page in a new browser, where `send` writes each of the search's files.
 async function openWith(t, send) {
   const browser = await openRecorder(process.env.SITE, (path, body, response) =>
-    /casting-|worker-/.test(path) ? send(path, body, response) : response.end(body))
+    parts.some(part => path.endsWith(part)) ? send(path, body, response) : response.end(body))
   t.after(() => browser.close())
   return browser.open("twinkle")
 }
 
-test("a download that hangs halfway isn't blamed on the tune, and the next press works", async t => {
+// The first download of that part sends half of its bytes, and is left open.
+function hangingOnce(part) {
   let hasHung = false
-  const tab = await openWith(t, (path, body, response) => {
-    if (hasHung || !path.endsWith(".wasm")) return response.end(body)
+  return (path, body, response) => {
+    if (hasHung || !path.endsWith(part)) return response.end(body)
     hasHung = true
     response.write(body.subarray(0, body.length / 2))
+  }
+}
+
+const taking = ms => (_path, body, response) => setTimeout(() => response.end(body), ms)
+
+function assertRefused({ complaint, seconds }, words, expected) {
+  assert.equal(complaint, words)
+  assert(expected <= seconds && seconds < expected + 3, `it took ${seconds} s`)
+}
+
+// They mostly wait, so two run at a time.
+describe("the search's download", { concurrency: 2 }, () => {
+  for (const part of parts) {
+    test(`if ${part} hangs, the tune isn't blamed, and the next press works`, async t => {
+      const tab = await openWith(t, hangingOnce(part))
+      assertRefused(await tab.run(writeInPage, easyTune, [1, 1]), notLoaded, 10)
+      assert.equal((await tab.run(writeInPage, null)).bells, 2)
+    })
+
+    test(`if the form is closed while ${part} hangs, the next press works`, async t => {
+      const tab = await openWith(t, hangingOnce(part))
+      await tab.run(writeInPage, easyTune, [1, 1], { closeAfter: 1000 })
+      assert.equal((await tab.run(writeInPage, null)).bells, 2)
+    })
+  }
+
+  test("one that takes six seconds gives the puzzle at the first press", async t => {
+    const tab = await openWith(t, taking(6000))
+    assert.equal((await tab.run(writeInPage, easyTune, [1, 1])).bells, 2)
   })
 
-  const { complaint, seconds } = await tab.run(writeInPage, easyTune, [1, 1])
-  assert.equal(complaint, notLoaded)
-  assert(10 <= seconds && seconds < 13, `it took ${seconds} s`)
-  assert.equal((await tab.run(writeInPage, null)).bells, 2)
+  test("the search has its own ten seconds after that", async t => {
+    const tab = await openWith(t, taking(6000))
+    const result = await tab.run(writeInPage, hardTune, [2, 2])
+    assertRefused(result, "The search ran out of time. Try a shorter tune.", 16)
+  })
 })
