@@ -47,7 +47,7 @@ Each rule is proved for every rack, tune and pace, apart from any part that's sa
 - **Addresses.** Mistyped ones are drawn, against a model of which name a tune.
 - **The list of begun airs,** and its order when several tabs take turns.
 - **Too easy, and the fewest bells,** against a model that tries every rack of up to three bells. The search for a rack that misses a note is compared with every rack of up to four, and has examples with eight.
-- **The search's time limit,** with slow workers. test/write.mjs also has a real one run out of time, be canceled and fail to load, and checks that the page goes on answering.
+- **The search's time limits,** and that a late download is never blamed on the tune, for drawn times of the download and the workers. test/write.mjs also has a real worker run out of time, be canceled and fail to load, and checks that the page goes on answering. test/download.mjs has each of the search's files hang, or come slowly, and presses again.
 - **Links.** One is written out in the tests. A few are cut at every point, and have each character changed, dropped or added to.
 - **The looks** at 360 and 1,280 pixels: the mallets, the grips, the beats' numbers, the chart's labels, and the longest title and tune.
 - Reading what's typed in the form, the songbook's notation, the other drawings, saving, sharing a rack between tabs, and the controls by mouse, finger and keys.
@@ -59,7 +59,8 @@ Each rule is proved for every rack, tune and pace, apart from any part that's sa
 - A title's characters are Unicode's code points, not counting spaces at its ends.
 - **Make the puzzle** casts the fewest bells that can play every note: thirds, no two alike, and eight at most. A bell's other note needn't be in the tune, or between C3 and C6. The puzzle starts from a rack that misses a note.
 - A tune is too easy only if that's so of every set of the fewest bells that can play it. The page never adds a bell to make it harder.
-- Closing the form cancels the search. After ten seconds it settles for the fewest bells that it has found, or says that it ran out of time. Bells count as found once it has a rack of them to start from. If the search can't be downloaded, the form says that.
+- The search is downloaded at the first press. If any part of it fails to arrive, or hasn't arrived ten seconds after the press, the form says that it couldn't be loaded, and never blames the tune. The next press drops a download that's still unfinished and starts afresh, so no reload is needed.
+- Closing the form cancels the search. Ten seconds after it has arrived, it settles for the fewest bells that it has found, or says that it ran out of time. Bells count as found once it has a rack of them to start from.
 - **Hear it** starts from the beginning at each press, and opening the form stops a performance. Changing the fields doesn't change a search that's under way, but pressing Make the puzzle again does.
 - The address has the title, the tune, the tempo, the paces, the first rack and one answer, in under 2,000 characters, with a checksum. One that's damaged, or that holds anything but a puzzle, names no tune. Whatever follows an `&` or a `#` is no part of the puzzle.
 - Tunes lists one that was made here at once, and one from a link once its rack is changed, with the latest made or changed first. Making the same puzzle again moves it to the top, unless there's work on it. Then the new one is a separate puzzle, so that it starts unsolved and the work is left alone.

@@ -21,17 +21,17 @@ async function openWith(t, send) {
   return browser.open("twinkle")
 }
 
+const taking = ms => (_path, body, response) => setTimeout(() => response.end(body), ms)
+
 // The first download of that part sends half of its bytes, and is left open.
-function hangingOnce(part) {
+function hangingOnce(part, otherwise = taking(0)) {
   let hasHung = false
   return (path, body, response) => {
-    if (hasHung || !path.endsWith(part)) return response.end(body)
+    if (hasHung || !path.endsWith(part)) return otherwise(path, body, response)
     hasHung = true
     response.write(body.subarray(0, body.length / 2))
   }
 }
-
-const taking = ms => (_path, body, response) => setTimeout(() => response.end(body), ms)
 
 function assertRefused({ complaint, seconds }, words, expected) {
   assert.equal(complaint, words)
@@ -47,8 +47,8 @@ describe("the search's download", { concurrency: 2 }, () => {
       assert.equal((await tab.run(writeInPage, null)).bells, 2)
     })
 
-    test(`if the form is closed while ${part} hangs, the next press works`, async t => {
-      const tab = await openWith(t, hangingOnce(part))
+    test(`if the form is closed while ${part} hangs, the next press works, even slowly`, async t => {
+      const tab = await openWith(t, hangingOnce(part, taking(6000)))
       await tab.run(writeInPage, easyTune, [1, 1], { closeAfter: 1000 })
       assert.equal((await tab.run(writeInPage, null)).bells, 2)
     })

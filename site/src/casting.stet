@@ -10,6 +10,9 @@ import ./thirds
 // lists, since a Rack can't be passed out of Wasm.
 pub data Casting { solution: List<HungBell>, first_rack: List<HungBell>? }
 
+// A worker can't answer this until it has both its own script and this module.
+export fn has_arrived() -> Bool { true }
+
 // Finds so many bells or fewer that can play the song. It doesn't look long for a first rack.
 export fn cast(song: Song, room: Room) -> Casting? {
   // It never gives up on a song that some bells can play.

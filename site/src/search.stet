@@ -7,16 +7,18 @@ import ./own_tune { OwnTune }
 import ./rack { Rack }
 import ./song { Song, most_bells }
 
+const download_limit = 10s
 const time_limit = 10s
 
 pub table NoPuzzle | words: Str {
   impossible       | "No eight bells can play this. Try a quicker ringer, or longer notes."
   too_easy         | "This is too easy: however its bells are hung, no note is missed."
   out_of_time      | "The search ran out of time. Try a shorter tune."
-  no_worker        | "The search couldn't be loaded. Check your connection, and try again."
+  not_loaded       | "The search couldn't be loaded. Check your connection, and try again."
 }
 
 pub fn puzzle_for(song: Song) -> OwnTune {
+  await download()
   deadline = Clock.monotonic() + time_limit
   var best: OwnTune? = none
   {
@@ -39,6 +41,17 @@ pub fn puzzle_for(song: Song) -> OwnTune {
   }
 }
 
+// The jobs that follow go to the same worker, so none of them has to wait for the network.
+fn download() {
+  _ = await race(
+    () => await worker.run(() => casting.has_arrived()) else fail NoPuzzle.not_loaded,
+    () => {
+      await sleep(download_limit)
+      fail NoPuzzle.not_loaded
+    },
+  )
+}
+
 fn puzzle_from(song: Song, found: Casting) -> OwnTune? {
   OwnTune.of(song, Rack(try found.first_rack), Rack(found.solution))
     else panic("that casting isn't a puzzle")
@@ -49,7 +62,7 @@ type Question = cast(Room) | recast(Room)
 // When the time is up, the race stops the worker.
 fn ask(song: Song, question: Question, deadline: MonotonicTime) -> Casting? {
   await race(
-    () => await worker.run(() => answer(song, question)) else fail NoPuzzle.no_worker,
+    () => await worker.run(() => answer(song, question)) else fail NoPuzzle.not_loaded,
     () => {
       await sleep(deadline - Clock.monotonic())
       fail NoPuzzle.out_of_time

@@ -15,20 +15,20 @@ SlowWorkers is Workers {
 }
 
 test "after ten seconds it settles for the fewest bells that it has found"
-    with Workers = SlowWorkers { delay: 6s } {
+    with Workers = SlowWorkers { delay: 6s, arrives: Clock.monotonic() + 1s } {
   (song, start) = (song_of(birthday, amber: 2), Clock.monotonic())
   first = casting.cast(song, 8) else panic("eight bells are enough")
   expect puzzle_for(song).solution.places == first.solution and first.solution.size > 4
-  expect Clock.monotonic() - start == 10s
+  expect Clock.monotonic() - start == 1s + 10s
 }
 
 test "if it has found none by then, it doesn't say that there are none"
-    with Workers = SlowWorkers { delay: 11s } {
+    with Workers = SlowWorkers { delay: 11s, arrives: Clock.monotonic() + 1s } {
   expect puzzle_for(song_of(each(birthday, fur_elise))) fails NoPuzzle.out_of_time
 }
 
 test "nor that a tune is too easy, before it has tried every set of bells"
-    with Workers = SlowWorkers { delay: 6s } {
+    with Workers = SlowWorkers { delay: 6s, arrives: Clock.monotonic() + 1s } {
   expect puzzle_for(song_of("C4")) fails NoPuzzle.out_of_time
 }
 
@@ -52,5 +52,5 @@ test "a download only puts the answer off, unless it takes over ten seconds, and
   (late_by, each_job) = (1s * download + 1ms, 700ms * delay)
   (words, time) = outcome(notes, 1ms, each_job)
   expect outcome(notes, late_by, each_job)
-    == if late_by > 10s { (NoPuzzle.no_worker.words, 10s) } else { (words, time + 1s * download) }
+    == if late_by > 10s { (NoPuzzle.not_loaded.words, 10s) } else { (words, time + 1s * download) }
 }

@@ -1,4 +1,5 @@
 // The form in which a player writes a tune.
+import browser
 import icons { Icon }
 import router
 import widgets/dialog { Dialog }
@@ -17,6 +18,18 @@ const lead_in_seconds = 0.1
 
 // It outlasts the form.
 var typed = Draft {}
+
+// Whether the last search was canceled or couldn't be loaded, and so may still be downloading. It's
+// left alone until the next press, since it may only be slow.
+var may_have_stalled = false
+
+// Otherwise the page would wait for that download for ever, and never ask again.
+fn drop_the_download() {
+  window.stop()
+
+  // It takes the page a moment to hear that the download has ended.
+  await sleep(100ms)
+}
 
 pub fn fill_in(puzzle: Puzzle) { @typed = Draft.copy_of(puzzle) }
 
@@ -54,11 +67,14 @@ pub view TuneForm(on.close) {
     restart on @wanted
 
     song = @wanted else return
+    if @may_have_stalled { await drop_the_download() }
+    @may_have_stalled = true
     own = await search.puzzle_for(song) catch why {
-      (@problem, @wanted) = (why.words, none)
+      (@problem, @wanted, @may_have_stalled) = (why.words, none, why is :not_loaded)
       return
     }
 
+    @may_have_stalled = false
     router.push("?tune={progress.add(own)}")
     on.close()
   }
