@@ -55,3 +55,33 @@ test "a copy begins the same, and then has its own bells and its own work" {
   tab.visit(original)
   expect ambers_notes(tab) == first_notes and not tab.is_visible("My answer")
 }
+
+const made = "C4:0.5 D4 E4 F4 C4:2"
+const half_written = "G4 A4 B4 G4"
+const question = "Replace the tune that you were writing?"
+
+test "Edit a copy asks before it replaces a tune that's being written" {
+  set_time_limit(120s)
+  tab = open_tab("/")
+  open_form(tab)
+  make(tab, made)
+  tab.click("Edit a copy")
+  expect not tab.is_visible(question) and tab.value("Notes") == made
+  tab.type("Notes", half_written)
+  tab.click("Close")
+
+  tab.click("Edit a copy")
+  expect tab.is_visible(question) and not tab.is_visible("Notes")
+  tab.click("Cancel")
+  expect tab.count(css("dialog")) == 0
+  open_form(tab)
+  expect tab.value("Notes") == half_written
+  tab.click("Close")
+
+  tab.click("Edit a copy")
+  tab.click("Replace")
+  expect tab.value("Notes") == made
+  tab.click("Close")
+  tab.click("Edit a copy")
+  expect not tab.is_visible(question) and tab.value("Notes") == made
+}
