@@ -36,6 +36,10 @@ pub fn open_form(tab: BrowserTab) {
   tab.click("Write a tune")
 }
 
+pub const field_labels: List<Text> = ["Title", "Notes", "Tempo", "Amber's pace", "Jade's pace"]
+
+pub fn fields_of(tab: BrowserTab) -> List<Text> { field_labels.map(label => tab.value(label)) }
+
 // The form has to be open. A page test gives each of the worker's jobs 10 ms.
 pub fn make(tab: BrowserTab, notes: Str, amber: Int = 1, jade: Int = 1) {
   tab.type("Notes", notes)

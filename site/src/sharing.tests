@@ -1,8 +1,11 @@
-import test_tabs { css, open_tab }
+import random
+import test_tabs { css, open_tab, wait }
+import ./address
 import ./helpers { birthday, birthday_id }
 import ./notation
 import ./page_helpers {
-  QuietSpeaker, ambers_notes, bells_of, follow_hints, hang, make, open_form, own_tunes_listed,
+  QuietSpeaker, ambers_notes, bells_of, field_labels, fields_of, follow_hints, hang, make,
+  open_form, own_tunes_listed,
 }
 import ./speaker { Speaker }
 
@@ -84,4 +87,56 @@ test "Edit a copy asks before it replaces a tune that's being written" {
   tab.click("Close")
   tab.click("Edit a copy")
   expect not tab.is_visible(question) and tab.value("Notes") == made
+}
+
+// What may be typed in each field. Some of these make no puzzle.
+const typings: List<List<Text>> = [
+  ["", "Mine"],
+  [made, made, "C4:0.5 D4", "C4 E4", "H4", " "],
+  ["100", "72", "fast"],
+  ["1", "2"],
+  ["1", "2"],
+]
+
+// `fields` is what the form should have, and `safe` is what was last made or filled in.
+test "whatever is done, what's typed is only lost after a yes, and there's no needless question" {
+  set_time_limit(120s)
+  var rng = random.new(each(0..4))
+  tab = open_tab("/")
+  open_form(tab)
+  make(tab, made)
+  var fields: List<Text> = ["", made, "100", "1", "1"]
+  var safe = copy fields
+  for _ in 0..14 {
+    open_form(tab)
+    expect fields_of(tab) == fields
+
+    // A field may be changed while the search is under way.
+    pressed = copy fields
+    if rng.chance(0.4) { tab.click("Make the puzzle") }
+    if rng.chance(0.7) {
+      at = rng.below(fields.size)
+      fields[at] = typings[at][rng.below(typings[at].size)]
+      tab.type(field_labels[at], fields[at])
+    }
+
+    wait(200ms)
+    if tab.count(css("dialog")) == 0 { safe = pressed } else { tab.click("Close") }
+    if rng.chance(0.3) { continue }
+
+    tab.click("Edit a copy")
+    would_be_lost = not fields[1].is_blank() and fields != safe
+    expect tab.is_visible(question) == would_be_lost
+    if would_be_lost and rng.chance(0.6) {
+      if rng.chance(0.5) { tab.click("Cancel") } else { tab.press("escape") }
+      expect tab.count(css("dialog")) == 0
+      continue
+    }
+
+    if would_be_lost { tab.click("Replace") }
+    shown = address.find(tab.address().cut('=').1 else "") else panic("that's a tune of one's own")
+    (fields, safe) = (fields_of(tab), fields_of(tab))
+    expect fields[..2] == [shown.title, notation.write(shown.tune)]
+    tab.click("Close")
+  }
 }

@@ -1,15 +1,11 @@
 import test_tabs { BrowserTab, css, open_tab, role, wait }
 import ./helpers { birthday, fur_elise, scales }
 import ./page_helpers {
-  QuietSpeaker, ambers_notes, bells_of, follow_hints, hang, make, names_of, open_form,
+  QuietSpeaker, ambers_notes, bells_of, fields_of, follow_hints, hang, make, names_of, open_form,
   own_tunes_listed, tally,
 }
 
 with test_tabs, Speaker = QuietSpeaker {}
-
-fn fields_of(tab: BrowserTab) -> List<Text> {
-  ["Title", "Notes", "Tempo", "Amber's pace", "Jade's pace"].map(label => tab.value(label))
-}
 
 fn complaint(tab: BrowserTab) -> Text { tab.texts(role(:alert)).join("") }
 
