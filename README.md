@@ -48,6 +48,7 @@ Each rule is proved for every rack, tune and pace, apart from any part that's sa
 - **The list of begun airs,** and its order when several tabs take turns.
 - **Too easy, and the fewest bells,** against a model that tries every rack of up to three bells. The search for a rack that misses a note is compared with every rack of up to four, and has examples with eight.
 - **The search's time limits,** and that a late download is never blamed on the tune, for drawn times of the download and the workers. test/write.mjs also has a real worker run out of time, be canceled and fail to load, and checks that the page goes on answering. test/download.mjs has each of the search's files hang, or come slowly, and presses again.
+- **Edit a copy** loses typing only after a yes, and asks no needless question, in drawn sessions against a model.
 - **Links.** One is written out in the tests. A few are cut at every point, and have each character changed, dropped or added to.
 - **The looks** at 360 and 1,280 pixels: the mallets, the grips, the beats' numbers, the chart's labels, and the longest title and tune.
 - Reading what's typed in the form, the songbook's notation, the other drawings, saving, sharing a rack between tabs, and the controls by mouse, finger and keys.
@@ -55,6 +56,7 @@ Each rule is proved for every rack, tune and pace, apart from any part that's sa
 ## Tunes of your own
 
 - The form has a title of up to 40 characters ("My tune" if it's blank), the notes, a tempo from 40 to 200, and each ringer's pace, 1 or 2. It keeps what's typed until a reload. **Edit a copy** fills in that same form, with sharps for flats and no bar lines.
+- Edit a copy first asks "Replace the tune that you were writing?", and canceling opens nothing and changes nothing. It doesn't ask if the notes are blank, or if every field is as it was when last made into a puzzle or filled in by Edit a copy, whichever came later. A tune that was refused wasn't made, and nor was what's typed during the search.
 - A note is a letter in either case, perhaps `#`, `♯`, `b` or `♭`, and an octave, and its pitch is from C3 to C6. It lasts a beat, unless a colon gives its beats in whole halves, as in `Bb4:1.5`. `R` or `r` lengthens the note before it, and at the start is dropped and not counted. Spaces, new lines and `|` separate notes. A tune has at least one note, and at most 64 beats. A bad word is reported before a tune's length is.
 - A title's characters are Unicode's code points, not counting spaces at its ends.
 - **Make the puzzle** casts the fewest bells that can play every note: thirds, no two alike, and eight at most. A bell's other note needn't be in the tune, or between C3 and C6. The puzzle starts from a rack that misses a note.

@@ -1,6 +1,7 @@
 import icons { Icon }
 import router
 import site
+import widgets/dialog
 import ./address
 import ./composer
 import ./help { Help }
@@ -35,21 +36,20 @@ view Page() {
     @is_writing = false
   }
 
+  action edit_a_copy() {
+    skip if running
+
+    if await tune_form.fill_in(@puzzle) { @is_writing = true }
+  }
+
   <title>"{@puzzle.title} · Bells With Two Voices"</title>
   <PuzzleScreen key={@puzzle.id} puzzle={@puzzle} is_set_aside={@is_writing}>
     <Header on.write={@is_writing = true}/>
     if @is_writing { <TuneForm on.close={@is_writing = false}/> }
     if @found is none and not @asked_for.is_empty() { <NoSuchTune key={@asked_for}/> }
-    if address.is_own(@puzzle.id) {
-      <Sharing
-        id={@puzzle.id}
-        on.edit={
-          tune_form.fill_in(@puzzle)
-          @is_writing = true
-        }
-      />
-    }
+    if address.is_own(@puzzle.id) { <Sharing id={@puzzle.id} on.edit={edit_a_copy()}/> }
   </PuzzleScreen>
+  <dialog.ConfirmDialog/>
 }
 
 view NoSuchTune() {

@@ -140,3 +140,25 @@ test "whatever is done, what's typed is only lost after a yes, and there's no ne
     tab.click("Close")
   }
 }
+
+test "keys don't reach the puzzle while it asks, and going back takes the question away" {
+  tab = open_tab("/")
+  open_form(tab)
+  make(tab, made)
+  open_form(tab)
+  tab.type("Notes", half_written)
+  tab.click("Close")
+  tab.click("Edit a copy")
+  tab.press("p")
+  expect tab.is_visible(question) and tab.texts(css(".play")) == ["Perform"]
+  tab.back()
+  expect tab.count(css("dialog")) == 0
+  open_form(tab)
+  expect tab.value("Notes") == half_written
+  tab.click("Close")
+  tab.forward()
+  tab.click("Edit a copy")
+  tab.click("Cancel")
+  tab.press("p")
+  expect tab.texts(css(".play")) == ["Stop"]
+}

@@ -2,6 +2,7 @@
 import browser
 import icons { Icon }
 import router
+import unicode
 import widgets/dialog { Dialog }
 import ./chime
 import ./draft { Draft }
@@ -19,6 +20,25 @@ const lead_in_seconds = 0.1
 // It outlasts the form.
 var typed = Draft {}
 
+// What was last made into a puzzle, or copied from one, and so can be had again.
+var kept = Draft {}
+
+// Returns false if the player would rather keep what they were writing.
+pub fn fill_in(puzzle: Puzzle) -> Bool {
+  if not unicode.trim(@typed.notes).is_empty() and @typed != @kept {
+    is_sure = await dialog.confirm(
+      "Replace the tune that you were writing?",
+      accept: "Replace",
+      is_destructive: true,
+    )
+    if not is_sure { return false }
+  }
+
+  @typed = Draft.copy_of(puzzle)
+  @kept = @typed
+  true
+}
+
 // Whether the last search was canceled or couldn't be loaded, and so may still be downloading. It's
 // left alone until the next press, since it may only be slow.
 var may_have_stalled = false
@@ -31,13 +51,12 @@ fn drop_the_download() {
   await sleep(100ms)
 }
 
-pub fn fill_in(puzzle: Puzzle) { @typed = Draft.copy_of(puzzle) }
-
 pub view TuneForm(on.close) {
   var problem: Text? = none
 
-  // The song that's being searched for.
+  // The song that's being searched for, and the fields that it came from, which may change meanwhile.
   var wanted: Song? = none
+  var submitted = Draft {}
 
   action hear() {
     restart if running
@@ -55,7 +74,7 @@ pub view TuneForm(on.close) {
   }
 
   fn make() {
-    @problem = none
+    (@problem, @submitted) = (none, @typed)
     @wanted = some(@typed.song()) catch refusal {
       @problem = refusal.words
       none
@@ -74,7 +93,7 @@ pub view TuneForm(on.close) {
       return
     }
 
-    @may_have_stalled = false
+    (@kept, @may_have_stalled) = (@submitted, false)
     router.push("?tune={progress.add(own)}")
     on.close()
   }

@@ -46,7 +46,6 @@ pub view TuneList(current_id: Str, on.close, on.write) {
     <OwnTunes current_id={current_id} on.choose={on.close()}/>
     <BegunAirs current_id={current_id} on.choose={on.close()}/>
   </Dialog>
-  <dialog.ConfirmDialog/>
 }
 
 view OwnTunes(current_id: Str, on.choose) {
