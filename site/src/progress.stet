@@ -9,7 +9,9 @@ import ./puzzle { Puzzle }
 import ./rack { HungBell, Rack }
 
 // The attempts are in the order that their racks were last changed.
-data Progress is Json { attempts: Map<Text, Attempt> = Map() }
+pub data Progress is Json { attempts: Map<Text, Attempt> = Map() }
+
+pub fn read(text: Str) -> Progress? { json.try_decode<Progress>(text) }
 
 fn Progress.record(edit self, puzzle: Puzzle, rack: Rack, is_solved: Bool) {
   // Every other tune's work is left as it was.
@@ -31,7 +33,7 @@ fn Progress.forget(edit self, id: Str) {
 pub data ListedTune { key id: Text, title: Text, bells: Int, was_solved: Bool }
 pub data BegunAir { key id: Text, title: Text, was_solved: Bool }
 
-live saved = storage.slot("bells-with-two-voices", Progress {})
+live saved = storage.slot("bells-with-two-voices", Progress {}, from_text: read)
 
 // A tab that's frozen in the background doesn't hear what the others save.
 task catch_up_when_shown {
