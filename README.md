@@ -49,6 +49,7 @@ Each rule is proved for every rack, tune and pace, apart from any part that's sa
 - **Too easy, and the fewest bells,** against a model that tries every rack of up to three bells. The search for a rack that misses a note is compared with every rack of up to four, and has examples with eight.
 - **The search's time limits,** and that a late download is never blamed on the tune, for drawn times of the download and the workers. test/write.mjs also has a real worker run out of time, be canceled and fail to load, and checks that the page goes on answering. test/download.mjs has each of the search's files hang, or come slowly, and presses again.
 - **Edit a copy** loses typing only after a yes, and asks no needless question, in drawn sessions against a model.
+- **Damage to one tune's saved work loses no other's.** Each character of five entries is dropped, changed and added to, drawn junk is written over them, and the save is cut at every point.
 - **Links.** One is written out in the tests. A few are cut at every point, and have each character changed, dropped or added to.
 - **The looks** at 360 and 1,280 pixels: the mallets, the grips, the beats' numbers, the chart's labels, and the longest title and tune.
 - Reading what's typed in the form, the songbook's notation, the other drawings, saving, sharing a rack between tabs, and the controls by mouse, finger and keys.
@@ -67,6 +68,12 @@ Each rule is proved for every rack, tune and pace, apart from any part that's sa
 - The address has the title, the tune, the tempo, the paces, the first rack and one answer, in under 2,000 characters, with a checksum. One that's damaged, or that holds anything but a puzzle, names no tune. Whatever follows an `&` or a `#` is no part of the puzzle.
 - Tunes lists one that was made here at once, and one from a link once its rack is changed, with the latest made or changed first. Making the same puzzle again moves it to the top, unless there's work on it. Then the new one is a separate puzzle, so that it starts unsolved and the work is left alone.
 - **Remove** asks first, and then forgets the puzzle and its work. A tab that has it open goes back to its first rack, with nothing to undo.
+
+## A damaged save
+
+- An entry that can't be read costs only its own tune, which starts afresh. An air or a tune of your own keeps its place in Tunes, unless its id is what's damaged. Every other entry is kept, in order, even if the save is no longer JSON or has been cut short.
+- The page then says "Some saved work couldn't be read." until that's dismissed, from tune to tune. The next change mends the save, so that a reload doesn't bring the notice back. The damaged text is kept in the browser's storage, under `bells-with-two-voices.unread`.
+- A name in the save that the page doesn't know brings the notice too. A rack that can be read, but has other bells than its tune's, is ignored with no notice, and the tune keeps its solved mark and its answer.
 
 ## Repeat
 
@@ -107,9 +114,9 @@ It's all in site/src, where each view has its style sheet beside it. The longer 
 | Tunes of your own | song, notation, draft, own_tune, address |
 | Casting their bells | search, casting, thirds, conditions, opening, solver, guesser, logic |
 | From a performance to sound, movement and words | chime, speaker, motion, commentary |
-| The state | board, game, timekeeper, playback, attempt, progress |
+| The state | board, game, timekeeper, playback, attempt, progress, salvage |
 | The views | app, puzzle_screen, stage, rack_view, bell_picture, ringer_picture, controls, score, walks, tune_list, tune_form, sharing, help |
 
 To cast bells, conditions.stet says what a rack has to do as clauses, and a small SAT solver satisfies them or shows that nothing can. That runs as Wasm in a worker, which is only downloaded when it's needed. Most melodies take under a second, but 64 beats of quick notes at random often use up all ten, and about 140 MB.
 
-It uses Stet's look, icons, dialog, shortcuts, extra/sortable and extra/undo. It leaves out tooltips and toasts, since an explanation, a hint, a link that couldn't be copied or the notice of a wrong address has to stay up while you play, and mustn't cover the rack or the buttons on a phone. The notice is the look's alert. It leaves out tabs, since each tune is a link with an address of its own.
+It uses Stet's look, icons, dialog, shortcuts, extra/sortable and extra/undo. It leaves out tooltips and toasts, since an explanation, a hint, a link that couldn't be copied or the notice of a wrong address or a damaged save has to stay up while you play, and mustn't cover the rack or the buttons on a phone. Each notice is the look's alert. It leaves out tabs, since each tune is a link with an address of its own.

@@ -47,6 +47,9 @@ view Page() {
     <Header on.write={@is_writing = true}/>
     if @is_writing { <TuneForm on.close={@is_writing = false}/> }
     if @found is none and not @asked_for.is_empty() { <NoSuchTune key={@asked_for}/> }
+    if progress.has_lost_work {
+      <Notice words="Some saved work couldn't be read." on.dismiss={progress.dismiss_loss()}/>
+    }
     if address.is_own(@puzzle.id) { <Sharing id={@puzzle.id} on.edit={edit_a_copy()}/> }
   </PuzzleScreen>
   <dialog.ConfirmDialog/>
@@ -56,13 +59,20 @@ view NoSuchTune() {
   var is_dismissed = false
 
   if not @is_dismissed {
-    <div class="alert warning" role="alert">
-      <p>"There's no tune at that address, so here's another."</p>
-      <button class="ghost icon" aria-label="Dismiss" on.click={@is_dismissed = true}>
-        <Icon name={icons.x}/>
-      </button>
-    </div>
+    <Notice
+      words="There's no tune at that address, so here's another."
+      on.dismiss={@is_dismissed = true}
+    />
   }
+}
+
+view Notice(words: Str, on.dismiss) {
+  <div class="alert warning" role="alert">
+    <p>{words}</p>
+    <button class="ghost icon" aria-label="Dismiss" on.click={on.dismiss()}>
+      <Icon name={icons.x}/>
+    </button>
+  </div>
 }
 
 view Header(on.write) {

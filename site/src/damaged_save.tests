@@ -1,5 +1,7 @@
 // Saves that the page can read only in part, or not at all.
-import test_tabs { BrowserTab, css, open_blank_tab, open_tab }
+import json
+import test_tabs { BrowserTab, css, open_blank_tab, open_tab, wait }
+import ./helpers { rack_of }
 import ./page_helpers { QuietSpeaker, make, open_form, own_tunes_listed, tally }
 import ./speaker { Speaker }
 
@@ -22,6 +24,11 @@ fn tally_at(tab: BrowserTab, tune: Str) -> Text {
   tally(tab)
 }
 
+fn go_to(tab: BrowserTab, title: Str) {
+  tab.click("Tunes 0/12")
+  tab.click(css("a", showing: title))
+}
+
 test "a bell that's damaged in the save costs only its own tune, and the page says so" {
   set_time_limit(120s)
   before = open_tab("/?tune=sakura")
@@ -41,7 +48,66 @@ test "a bell that's damaged in the save costs only its own tune, and the page sa
   expect tally_at(tab, "twinkle") == "3 silent of 14 notes"
   tab.click("Turn the C4–E4 bell")
   tab.reload()
+  expect tab.stored(:local, "{slot}.unread") == damaged
   expect tally(tab) == "1 silent of 14 notes" and not tab.is_visible(notice)
   expect tally_at(tab, "sakura") == "4 silent of 22 notes"
   expect own_tunes_listed(tab) == ["My tune 2 bells"]
+}
+
+test "a save that can't be read at all leaves a page that works, and a notice until it's dismissed" {
+  tab = open_save(each(`{"attempts":`, `{"attempts":[]}`, "null", ""), "twinkle")
+  expect tally(tab) == "3 silent of 14 notes" and tab.is_visible(notice)
+  tab.click("Turn the C4–E4 bell")
+  expect tally(tab) == "1 silent of 14 notes" and tab.is_visible(notice)
+  go_to(tab, "Sakura")
+  wait(1m)
+  expect tab.is_visible(notice)
+  tab.click("Dismiss")
+  go_to(tab, "Twinkle, Twinkle")
+  expect tally(tab) == "1 silent of 14 notes" and not tab.is_visible(notice)
+}
+
+test "damage that comes while the page is open is reported each time, but only once" {
+  tab = open_tab("/?tune=sakura")
+  tab.click("Turn the B4–D5 bell")
+  for tune in ["minuet", "air-3"] {
+    expect not tab.is_visible(notice)
+    tab.store(:local, slot, save_of(tab).replace(`"sakura"`, json.quote(tune) + `:7,"sakura"`))
+    tab.click("Dismiss")
+    tab.hide()
+    tab.show()
+    expect tally(tab) == "4 silent of 22 notes" and not tab.is_visible(notice)
+    tab.click("Turn the C4–E4 bell")
+    tab.click("Undo")
+  }
+}
+
+test "with nothing saved, or a save from an earlier version, there's no notice" {
+  expect not open_tab("/").is_visible(notice)
+  entry =
+    `{"places":` + json.encode(rack_of("E4/C4 F4/A4 D4/B3 G4/B4").places) + `,"was_solved":true}`
+  tab = open_save(`{"attempts":{"air--5":` + entry + `,"twinkle":` + entry + `}}`, "twinkle")
+  expect tally(tab) == "1 silent of 14 notes" and tab.is_visible("Tunes 1/12")
+  expect not tab.is_visible(notice)
+}
+
+test "a tune of one's own whose entry is damaged stays listed, as one with no work on it" {
+  before = open_tab("/")
+  open_form(before)
+  make(before, "C4:0.5 D4")
+  tab = open_save(save_of(before).replace(`"edge":`, `"edge":9`), "twinkle")
+  expect tab.is_visible(notice) and own_tunes_listed(tab) == ["My tune 2 bells"]
+  open_form(tab)
+  make(tab, "C4:0.5 D4")
+  expect tab.address() == before.address() and own_tunes_listed(tab) == ["My tune 2 bells"]
+}
+
+test "on a phone, the notice covers no bell or button" {
+  tab = open_save(`{"attempts":`, "twinkle")
+  tab.resize(360, 740)
+  alert = tab.bounding_box(css(".alert"))
+  expect not tab.overflows_horizontally(css("html, .alert"))
+  for box in tab.bounding_boxes(css("button:not(.alert *), .place")) {
+    expect box.y + box.height <= alert.y or alert.y + alert.height <= box.y
+  }
 }

@@ -7,11 +7,21 @@ import ./composer
 import ./own_tune { OwnTune }
 import ./puzzle { Puzzle }
 import ./rack { HungBell, Rack }
+import ./salvage
 
-// The attempts are in the order that their racks were last changed.
-pub data Progress is Json { attempts: Map<Text, Attempt> = Map() }
+// The attempts are in the order that their racks were last changed. `is_salvaged` says that the
+// saved text is damaged, which the next change mends.
+pub data Progress { attempts: Map<Text, Attempt> = Map(), is_salvaged: Bool = false }
+pub Progress is Json { skip is_salvaged }
 
-pub fn read(text: Str) -> Progress? { json.try_decode<Progress>(text) }
+// It always gives something, or the next change would be saved over all that's left.
+pub fn read(text: Str) -> Progress? {
+  if salvage.knows_every_name(text) and json.try_decode<Progress>(text) is some(whole) {
+    return whole
+  }
+
+  Progress { attempts: salvage.attempts_in(text), is_salvaged: true }
+}
 
 fn Progress.record(edit self, puzzle: Puzzle, rack: Rack, is_solved: Bool) {
   // Every other tune's work is left as it was.
@@ -21,6 +31,7 @@ fn Progress.record(edit self, puzzle: Puzzle, rack: Rack, is_solved: Bool) {
   attempt.record(puzzle, rack, is_solved)
   @attempts.retain((id, _) => id != puzzle.id)
   @attempts[puzzle.id] = attempt
+  @is_salvaged = false
 }
 
 fn Progress.forget(edit self, id: Str) {
@@ -28,12 +39,29 @@ fn Progress.forget(edit self, id: Str) {
   claim every other, attempt in old @attempts { other == id or @attempts.get(other) == attempt }
 
   @attempts.retain((other, _) => other != id)
+  @is_salvaged = false
 }
 
 pub data ListedTune { key id: Text, title: Text, bells: Int, was_solved: Bool }
 pub data BegunAir { key id: Text, title: Text, was_solved: Bool }
 
-live saved = storage.slot("bells-with-two-voices", Progress {}, from_text: read)
+const slot_name = "bells-with-two-voices"
+
+live saved = storage.slot(slot_name, Progress {}, from_text: read)
+
+// This outlasts the change that mends the save, until the player has been told.
+pub var has_lost_work = false
+
+task notice_damage {
+  run while @saved.value.is_salvaged
+
+  @has_lost_work = true
+
+  // The slot only keeps a copy like this of a text that `read` gives up on.
+  _ = Storage.set(:local, "{slot_name}.unread", Storage.get(:local, slot_name))
+}
+
+pub fn dismiss_loss() { @has_lost_work = false }
 
 // A tab that's frozen in the background doesn't hear what the others save.
 task catch_up_when_shown {
@@ -87,8 +115,10 @@ pub fn add(own: OwnTune) -> Text {
   id
 }
 
+// A blank attempt is what's left of one that couldn't be read.
 fn has_work(id: Str, first_rack: Rack) -> Bool {
   @saved.value.attempts.get(id) is some(attempt)
+    and attempt != Attempt {}
     and (attempt.was_solved or attempt.places != first_rack.places)
 }
 

@@ -65,3 +65,32 @@ test "a save that's cut short keeps each entry that's whole" {
     expect entries_read(save[..size]).filter(((_, attempt)) => attempt != Attempt {}) == whole
   }
 }
+
+test "a save that the page wrote is read whole, however it's laid out" {
+  save = save_of(entries.map(entry => text_of(entry)))
+  text = each(save, json.pretty(save))
+  expect entries_read(text) == entries and progress.read(text)?.is_salvaged == false
+  expect entries_read(text.replace("attempts", "attempt")) == entries
+}
+
+test "an entry that can't be read is noticed, and its tune starts afresh in the same place" {
+  (wrong, right) = each(
+    (`"edge":66`, `"edge":64`),
+    (`"center":600`, `"center":60`),
+    (`"was_solved":"no"`, `"was_solved":false`),
+    (`"places":{`, `"places":[`),
+    (`null`, json.encode(entries[1].1)[..]),
+  )
+
+  var texts = entries.map(entry => text_of(entry)), expected = copy entries
+  texts[1] = texts[1].replace(right, wrong)
+  expected[1].1 = Attempt {}
+  expect entries_read(save_of(texts)) == expected
+  expect progress.read(save_of(texts))?.is_salvaged == true
+}
+
+test "so is a name that's misspelled, or an id that's no tune's" {
+  save = save_of(entries.map(entry => text_of(entry)))
+  name = each("attempts", "places", "is_turned", "twinkle", "air-12", birthday_id)
+  expect progress.read(save.replace(name, "{name}x"))?.is_salvaged == true
+}

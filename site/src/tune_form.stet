@@ -54,7 +54,8 @@ fn drop_the_download() {
 pub view TuneForm(on.close) {
   var problem: Text? = none
 
-  // The song that's being searched for, and the fields that it came from, which may change meanwhile.
+  // The song that's being searched for, and the fields that it came from, which may change
+  // meanwhile.
   var wanted: Song? = none
   var submitted = Draft {}
 

@@ -1,0 +1,69 @@
+// Picks each tune's entry out of a damaged save. One wrong character can leave no JSON to parse, so
+// it looks for the tunes' ids in the text, and reads what follows each by itself.
+import json
+import ./address
+import ./attempt { Attempt }
+import ./composer
+import ./songbook
+
+const field_names: List<Text> = [
+  "attempts", "places", "was_solved", "earlier_answer", "bell", "center", "edge", "is_turned",
+]
+
+// Decoding would skip a misspelled name without a word. The strict decoder wouldn't, but it adds a
+// sixth to the page's download.
+pub fn knows_every_name(save: Str) -> Bool {
+  for at, part in save.split('"').list() {
+    is_quoted = at % 2 == 1
+    if is_quoted and not field_names.has(part) and not is_tunes_id(part) { return false }
+  }
+
+  true
+}
+
+// A tune whose entry can't be read starts afresh. It keeps its place, since the id of a tune of
+// one's own may be the only copy of it.
+pub fn attempts_in(save: Str) -> Map<Text, Attempt> {
+  var attempts = Map<Text, Attempt>(), rest = save
+  while rest.cut('"') is (id, some(after)) {
+    rest = after
+    if not is_tunes_id(id) { continue }
+    attempt = attempt_after_id(after) else Attempt {}
+
+    // Damage can give one entry another's id, and then the bells tell which is the real one.
+    if attempts.has(id) {
+      if not has_its_bells(id, attempt) { continue }
+      attempts.retain((other, _) => other != id)
+    }
+
+    attempts[id] = attempt
+  }
+
+  attempts
+}
+
+// Early versions also had airs with negative numbers.
+fn is_tunes_id(id: Str) -> Bool {
+  songbook.find(id) is not none
+    or composer.number_of(id.replace("--", "-")) is not none
+    or address.summary(id) is not none
+}
+
+// An entry holds no text, so it ends where its braces balance.
+fn attempt_after_id(text: Str) -> Attempt? {
+  entry = try text.trim().strip_prefix(":")
+  var depth = 0
+  for at, byte in entry.bytes {
+    if byte == '{' { depth += 1 }
+    if byte != '}' { continue }
+    depth -= 1
+    if depth <= 0 { return json.try_decode<Attempt>(entry[..at + 1]) }
+  }
+
+  none
+}
+
+fn has_its_bells(id: Str, attempt: Attempt) -> Bool {
+  puzzle = songbook.find(id) else composer.find(id) else address.find(id) else return false
+  puzzle.first_rack.has_same_bells(attempt.places)
+}
