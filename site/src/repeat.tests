@@ -191,6 +191,27 @@ test "switched on near the end, it waits for Amber to walk back, and after the e
   expect has_ended(tab) == (starts.size == 1) and tab.is_checked(repeat)
 }
 
+test "switched off and on again in the pause between rounds, it goes on" {
+  set_time_limit(120s)
+  tab = open_slowly("/?tune=ode-to-joy")
+  tab.press("r")
+  perform(tab)
+  listen(17.3s)
+  tab.press("r")
+  listen(50ms)
+  is_on_again = each(true, false)
+  if is_on_again { tab.press("r") }
+  listen(35.5s)
+  score = tab.texts(css(".note:not(.silent)")).join(" ")
+  names = heard().map(note => note.cut(':').1 else "").join(" ")
+  if is_on_again {
+    expect names == "{score} {score} {score}" and heard().size == 3 * 22
+    expect (heard()[22], heard()[44]) == ("17.679:E4", "35.357:E4")
+  } else {
+    expect names == score and has_ended(tab)
+  }
+}
+
 test "whatever stops a performance stops a repeating one, and leaves the switch on" {
   set_time_limit(120s)
   tab = open_slowly()
