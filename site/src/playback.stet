@@ -48,6 +48,9 @@ pub helper playback(performance: Performance, seconds_per_tick: F64) {
   live ticks_ahead = F64(notes_ahead * performance.route.size)
     / F64(max(performance.cues().size - performance.misses(), 1))
 
+  // While a performance is under way with Repeat on, another round always follows.
+  tested claim if @program is some(:performance) and @repeats { @under_way?.length is not none }
+
   pub fn toggle(chosen: Program) {
     was_playing = @program == chosen
     stop()

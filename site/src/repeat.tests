@@ -206,10 +206,31 @@ test "switched off and on again in the pause between rounds, it goes on" {
   names = heard().map(note => note.cut(':').1 else "").join(" ")
   if is_on_again {
     expect names == "{score} {score} {score}" and heard().size == 3 * 22
-    expect (heard()[22], heard()[44]) == ("17.679:E4", "35.357:E4")
+    expect (heard()[22], heard()[44]) == ("17.679:D4", "35.357:D4")
   } else {
     expect names == score and has_ended(tab)
   }
+}
+
+// A hidden tab has no frames, so its button goes on saying Stop for as long as a slow frame would.
+test "whenever it's switched on while the button says Stop, whole rounds follow on the beat" {
+  set_time_limit(120s)
+  (is_hidden, earliest, latest) =
+    each((false, 8000, 9200), (false, 9250, 10000), (true, 10100, 30000))
+  var rng = random.new(earliest + each(0..2))
+  time = Duration.from_ms(rng.between(earliest, latest))
+  tab = open_slowly()
+  perform(tab)
+  if is_hidden { tab.hide() }
+  listen(time)
+  expect tab.is_visible("Stop")
+  tab.press("r")
+  listen(20s)
+
+  // Amber has two places to walk back, which takes her two beats.
+  beats = (time.float_seconds() * 104.0 / 60.0).ceil().to_int() else panic("not a number")
+  second = max(beats + 2, 16)
+  expect heard()[..33] == rounds_of(in_reach, [0, second, second + 16]) and tab.is_visible("Stop")
 }
 
 test "whatever stops a performance stops a repeating one, and leaves the switch on" {

@@ -128,11 +128,11 @@ pub fn Round.nearby_cues(self) -> List<Cue> {
 // come, so it's too late to change where anyone is until then.
 pub fn Round.go_on(edit self, tick: Int) {
   claim @agrees_with(old self, tick)
-  claim if tick > @performance.piece.tune.ticks.size {
-    self == old self
-  } else {
-    @length is some(length) and every shorter in 0..length { not @can_last(shorter) }
-  }
+
+  // However late that is, the next round begins on the first beat that can be met, and hasn't passed.
+  claim @length is some(length)
+    and length >= tick
+    and every shorter in tick..length { not @can_last(shorter) }
 
   tune_length = @performance.route.size
   if tick > tune_length { return }
