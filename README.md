@@ -31,7 +31,7 @@ Each rule is proved for every rack, tune and pace, apart from any part that's sa
 9. **A tune of your own can be solved, and doesn't start that way,** whether it comes from the form or from a link. This is checked each time that one is opened, and it's proved that none opens without passing. That a good link does open, and a damaged one doesn't, is only tested. For the twelve tunes and the airs, this whole rule is only tested. (own_tune.stet, address.stet)
 10. **The search for bells overlooks no rack that can play your tune.** If some rack of up to eight bells, no two alike, can play it, a search with room for that many never answers that there's none. It may run out of time instead. The search checks each of its deductions as it goes, and that check is proved. That the page ends up with the fewest bells, and is right to say "No eight bells" or "too easy", is only tested. (casting.stet, conditions.stet, thirds.stet, solver.stet, logic.stet)
 11. **Remove forgets one puzzle's work, and no other's.** (progress.stet)
-12. **Nobody walks too fast with Repeat either,** whenever it's switched. In every round, each ringer keeps to their pace, and is at the bell for each of their notes in the score. A round begins with the ringers where the last one left them. Rounds begin a whole number of beats apart, and never before the last note has had its length. Pressing the switch makes nobody jump, and if it stays off, the ringers walk just as the chart shows. That the next round comes as soon as it can, and that each round's notes are heard once and in time, are only tested. (part.stet, round.stet)
+12. **Nobody walks too fast with Repeat either,** whenever it's switched. In every round, each ringer keeps to their pace, and is at the bell for each of their notes in the score. A round begins with the ringers where the last one left them. Rounds begin a whole number of beats apart, and never before the last note has had its length. Pressing the switch makes nobody jump, and if it stays off, the ringers walk just as the chart shows. However late a round is told to go on, it gets another after it, on a beat that hasn't passed. That the switch always tells it to, that the next round comes as soon as it can, and that each round's notes are heard once and in time, are only tested. (part.stet, round.stet)
 
 ## What's only tested
 
@@ -41,7 +41,7 @@ Each rule is proved for every rack, tune and pace, apart from any part that's sa
 - **The tie-breaks** below, on small random pieces, against a model that tries every division.
 - **The explanations' words,** that they give each bell's reason in turn, and that they name the ringer's nearest note, against a model.
 - **The ringers are drawn** at the bells that they strike, keeping to their pace between half beats, and in time with the speaker's clock. Each note is heard as it's struck, for drawn delays and hold-ups of the sound.
-- **Repeat.** The time between rounds, against a model that tries each number of beats on every pair of notes. What's heard and when, for a hundred rounds in a hidden tab, as the switch is pressed, after Stop and with late sound. That it leaves the tally alone, and that the switch fits at 360 pixels.
+- **Repeat.** That a performance with it on always has another round to follow, which is checked after every event of every page test. The time between rounds, against a model that tries each number of beats on every pair of notes. What's heard and when, for a hundred rounds in a hidden tab, as the switch is pressed, after Stop and with late sound. That it leaves the tally alone, and that the switch fits at 360 pixels.
 - **The puzzles.** Each of the twelve tunes, and a sample of the airs, begins unsolved and has a solution that the hints reach from random racks. All 99,999 airs that the page hands out were checked once, outside the tests, to begin unsolved and have a solution.
 - **Shared airs stay the same.** One is written out in the tests, and a hundred more are pinned by a hash.
 - **Addresses.** Mistyped ones are drawn, against a model of which name a tune.
@@ -81,8 +81,8 @@ Each rule is proved for every rack, tune and pace, apart from any part that's sa
 - Every round has the score's notes, ringers and silences. A bell that's still ringing from one round is damped at the next round's first missed note.
 - **Nobody hurries between rounds either.** After their last note, each ringer walks back to the bell of their first, and has until that note is due to get there. The chart doesn't show that walk.
 - The next round begins on the first whole beat at which the last note has had its length and both ringers can be back in time. So on some racks there's a pause between rounds, in which the playhead waits at the end of the score.
-- Switching it on before the last note has had its length makes the performance go on. The ringers only set off once it's on, so if that's near the end, the next round may wait a few beats for them. Any later, and the performance ends.
-- Switching it off lets the round under way finish. A ringer who has already set off walks on.
+- Switching it on makes a performance go on at any moment while its button says Stop, even after the last note has had its length. The next round begins on the first whole beat, of those still to come, for which both ringers can be back in time. They only set off once it's on, so it may wait a few beats for them.
+- Switching it off lets the round under way finish. A ringer who has already set off walks on. The button says Perform 0.8 s after the last note has had its length, or at once if it's switched off later than that in a long pause.
 - The wait for sound and the lead-in come only before the first round. Sound that's late joins whichever round is under way.
 - The speaker is kept about a hundred notes ahead, so that a hidden tab's slow timers lose nothing. If the browser freezes the page for longer than those last, the notes in between are skipped, and it carries on in time.
 

@@ -167,6 +167,11 @@ test("rounds keep the beat however Repeat is switched, and none follows once it'
   expectStrokes(await recorder.record("twinkle", 31, presses), struckInRounds([0, 16, 32], 0.5))
 })
 
+test("switched on after the last note has had its length, it waits for Amber and goes on", async () => {
+  const presses = [[0.5, "Perform"], [timeOf(0, 0.5) + 9.5, "Repeat"], [26, "Repeat"]]
+  expectStrokes(await recorder.record("twinkle", 32, presses), struckInRounds([0, 19, 35], 0.5))
+})
+
 test("Stop drops the rounds that are still to come", async () => {
   const presses = [[0.5, "Repeat"], [0.5, "Perform"], [11, "Stop"]]
   const heard = struckInRounds([0, 16], 0.5).slice(0, 13)

@@ -18,7 +18,7 @@ pub type Part {
   claim 0 <= @first <= @last < @chart.size
   claim every tick in 1..@chart.size { (@chart[tick] - @chart[tick - 1]).abs() <= @pace }
   claim if @opening is some(step) { (step - @chart[@first]).abs() <= @pace * @first }
-  claim if @leaves is some(tick) { @last <= tick <= @chart.size }
+  claim if @leaves is some(tick) { @last <= tick }
 
 pub fn Part.new(pace: Pace, take chart: List<Int>, first: Int, last: Int) -> Part {
   require 0 <= first <= last < chart.size
@@ -54,14 +54,13 @@ fn Part.walk_back(self, from: Int, ticks: Int) -> Int {
 // Has them set off back as soon as they're free, but no sooner than `tick`. Returns the earliest
 // tick at which they could then begin another round.
 pub fn Part.send_back(edit self, tick: Int) -> Int {
-  require tick <= @chart.size
   claim self == Part { ..old self, leaves: @leaves }
   claim every past in 0..=tick { @step(past) == (old self).step(past) }
   claim every start: Int { @is_ready_at(start) == (start >= max(result, @chart.size)) }
 
   left = @leaves else max(@last, tick)
   @leaves = left
-  left + (@charted(left) - @chart[@first]).abs().ceil_div(@pace) - @first
+  max(left, left + (@charted(left) - @chart[@first]).abs().ceil_div(@pace) - @first)
 }
 
 // Keeps them at their last bell, unless they've left it before `tick`.
@@ -75,7 +74,8 @@ pub fn Part.hold(edit self, tick: Int) {
 // A round that begins at `tick` leaves them time to get to its first note.
 pub spec fn Part.is_ready_at(self, tick: Int) -> Bool {
   left = @leaves else return false
-  tick >= @chart.size and (@charted(left) - @chart[@first]).abs() <= @pace * (tick + @first - left)
+  tick >= max(@chart.size, left)
+    and (@charted(left) - @chart[@first]).abs() <= @pace * (tick + @first - left)
 }
 
 // They go from the one note to where they set off, back to their first bell, and on to the other.
@@ -91,7 +91,7 @@ pub proof fn has_time_between_rounds(part: Part, length: Int, one: Int, other: I
 }
 
 proof fn chart_keeps_pace(part: Part, from: Int, to: Int) {
-  require 0 <= from <= to <= part.chart.size
+  require 0 <= from <= to
   claim (part.charted(to) - part.charted(from)).abs() <= part.pace * (to - from)
 
   if from < to { chart_keeps_pace(part, from, to - 1) }

@@ -69,8 +69,9 @@ pub helper playback(performance: Performance, seconds_per_tick: F64) {
   }
 
   pub fn set_repeat(is_on: Bool) {
-    // A round that has begun since the last frame is already under way.
-    keep_time()
+    // A round that has begun since the last frame is already under way. But the performance isn't
+    // over until its button has stopped saying Stop.
+    catch_up()
     @repeats = is_on
     follow_the_switch()
   }
@@ -148,6 +149,13 @@ pub helper playback(performance: Performance, seconds_per_tick: F64) {
   }
 
   fn keep_time() {
+    catch_up()
+    (some(round), some(into_round)) = (@under_way, @playhead) else return
+    overtime = (into_round - F64(performance.route.size)) * seconds_per_tick
+    if round.length is none and overtime > ring_out_seconds { end() }
+  }
+
+  fn catch_up() {
     var current = @playing else return
     heard = Duration.from_float_seconds(Speaker.time() - current.speaker_since)
       else panic("the speaker's time isn't a number")
@@ -160,8 +168,7 @@ pub helper playback(performance: Performance, seconds_per_tick: F64) {
       @under_way = round
     }
 
-    into_round = ticks - F64(round.start)
-    (@playing, @playhead) = (current, into_round)
+    (@playing, @playhead) = (current, ticks - F64(round.start))
     match signal {
       some(:give_up) => Speaker.hush()
       some(:join_in) => @unrung = round
@@ -169,8 +176,6 @@ pub helper playback(performance: Performance, seconds_per_tick: F64) {
     }
 
     ring_ahead()
-    overtime = (into_round - F64(performance.route.size)) * seconds_per_tick
-    if round.length is none and overtime > ring_out_seconds { end() }
   }
 
   // Hands the speaker the rounds that are nearly due, but no note that the ringers have passed.

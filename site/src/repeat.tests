@@ -179,14 +179,23 @@ test "switching it on makes a performance go on, and off and on again doubles no
   expect heard() == rounds_of(in_reach, [0, 16, 32])
 }
 
-test "switched on near the end, it waits for Amber to walk back, and after the end it does nothing" {
+test "switched on near the end, it waits for Amber to walk back, and once it's over it does nothing" {
   set_time_limit(120s)
   tab = open_slowly()
   perform(tab)
-  (time, starts) = each((8s, [0, 16][..]), (9.2s, [0, 18][..]), (9.3s, [0][..]))
+  (time, starts) = each(
+    (8s, [0, 16, 32][..]),
+    (9.2s, [0, 18, 34][..]),
+    (9.3s, [0, 19, 35][..]),
+    (9.5s, [0, 19, 35][..]),
+    (11s, [0][..]),
+  )
+
   listen(time)
   tab.click(repeat)
-  listen(18.2s - time)
+
+  // This is just before a fourth round would begin.
+  listen(60s * (max(starts[starts.size - 1], 32) + 15) / 104 - time)
   expect heard() == rounds_of(in_reach, starts)
   expect has_ended(tab) == (starts.size == 1) and tab.is_checked(repeat)
 }
@@ -212,17 +221,17 @@ test "switched off and on again in the pause between rounds, it goes on" {
   }
 }
 
-// A hidden tab has no frames, so its button goes on saying Stop for as long as a slow frame would.
+// A page that's held up draws no frame, so its button still says Stop after the sound has died
+// away.
 test "whenever it's switched on while the button says Stop, whole rounds follow on the beat" {
   set_time_limit(120s)
-  (is_hidden, earliest, latest) =
+  (is_held_up, earliest, latest) =
     each((false, 8000, 9200), (false, 9250, 10000), (true, 10100, 30000))
   var rng = random.new(earliest + each(0..2))
   time = Duration.from_ms(rng.between(earliest, latest))
   tab = open_slowly()
   perform(tab)
-  if is_hidden { tab.hide() }
-  listen(time)
+  if is_held_up { Speaker.clock += time } else { listen(time) }
   expect tab.is_visible("Stop")
   tab.press("r")
   listen(20s)

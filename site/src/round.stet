@@ -124,19 +124,19 @@ pub fn Round.nearby_cues(self) -> List<Cue> {
   starts.flat_map(start => cues.map(cue => Cue { ..cue, tick: start + cue.tick }))
 }
 
-// Has another round follow this one, unless its last note is already over. `tick` is the next to
-// come, so it's too late to change where anyone is until then.
+// Has another round follow this one. `tick` is the next to come, so it's too late to change where
+// anyone is until then.
 pub fn Round.go_on(edit self, tick: Int) {
   claim @agrees_with(old self, tick)
 
-  // However late that is, the next round begins on the first beat that can be met, and hasn't passed.
+  // However late that is, the next round begins on the first beat that can be met, and hasn't
+  // passed.
   claim @length is some(length)
     and length >= tick
     and every shorter in tick..length { not @can_last(shorter) }
 
-  tune_length = @performance.route.size
-  if tick > tune_length { return }
-  earliest = max(tune_length, max(@amber.send_back(tick), @jade.send_back(tick)))
+  back = max(@amber.send_back(tick), @jade.send_back(tick))
+  earliest = max(back, max(tick, @performance.route.size))
   @length = earliest.ceil_div(ticks_per_beat) * ticks_per_beat
 }
 

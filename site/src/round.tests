@@ -38,13 +38,21 @@ test "a ringer whose first note comes late is still walking back as the next rou
   expect next.start == 12 and walk_of(next, :amber, 7) == [4, 3, 2, 1, 0, 1, 2]
 }
 
-test "the later Repeat is switched on, the longer the ringers need, until it's too late" {
+test "the later Repeat is switched on, the longer the ringers need" {
   twinkle = songbook.puzzles[0]
   performance = Performance(twinkle.played_on(twinkle.first_rack))
 
   // Amber's last note is at tick 26, two places from her first.
-  lengths = [-1, 28, 29, 30, 31, 32, 33].map(tick => repeating(performance, from: tick).length)
-  expect lengths == [32, 32, 34, 34, 36, 36, none]
+  lengths = [-1, 28, 29, 30, 31, 32, 33, 99].map(tick => repeating(performance, from: tick).length)
+  expect lengths == [32, 32, 34, 34, 36, 36, 38, 104]
+}
+
+test "once the ringers are back, the next round begins on the first beat that's still to come" {
+  var round = repeating(Performance(piece_of(four_bells, "C4 D4:4")))
+  (tick, length) = each((6, 6), (7, 8), (8, 8), (9, 10))
+  round.finish(5)
+  round.go_on(tick)
+  expect round.length == length
 }
 
 test "in the last round, only a ringer who has already set off walks back" {
