@@ -115,6 +115,14 @@ export async function openRecorder(site, send = (_path, body, response) => respo
         return result.value
       },
 
+      // Presses the key at `code`, on a layout where that types `key`.
+      async press(key, code, options = {}) {
+        const text = [...key].length === 1 && !options.modifiers ? key : undefined
+        for (const event of [{ type: "keyDown", text }, { type: "keyUp" }]) {
+          await call("Input.dispatchKeyEvent", { key, code, ...event, ...options }, sessionId)
+        }
+      },
+
       close: () => call("Target.closeTarget", { targetId }),
     }
   }
