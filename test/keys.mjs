@@ -33,9 +33,52 @@ async function shownAfter(tab, ...keypress) {
   return tab.run(lookInPage)
 }
 
-test("on a Russian layout, the keys in the places of P and R perform and repeat", async t => {
+// What each layout types where a US keyboard has P, R and L.
+const layouts = {
+  Russian: "зкд", "Russian with Caps Lock": "ЗКД", Greek: "πρλ", Hebrew: "פרך", Arabic: "حقم",
+  Armenian: "պռլ", Georgian: "პრლ", Hindi: "जीत", Thai: "ยพส", Korean: "ㅔㄱㅣ", Japanese: "せすり",
+}
+
+for (const [layout, [p, r, l]] of Object.entries(layouts)) {
+  test(`on ${layout}, the keys in the places of P and R perform and repeat`, async t => {
+    const tab = await openTab(t)
+    assert.equal(await shownAfter(tab, l, "KeyL"), "Perform, off")
+    assert.equal(await shownAfter(tab, p, "KeyP"), "Stop, off")
+    assert.equal(await shownAfter(tab, r, "KeyR"), "Stop, on")
+    assert.equal(await shownAfter(tab, p, "KeyP"), "Perform, on")
+  })
+}
+
+test("a Latin layout goes by the letter, and a key that types no letter does nothing", async t => {
   const tab = await openTab(t)
-  assert.equal(await shownAfter(tab, "з", "KeyP"), "Stop, off")
-  assert.equal(await shownAfter(tab, "к", "KeyR"), "Stop, on")
-  assert.equal(await shownAfter(tab, "з", "KeyP"), "Perform, on")
+  for (const key of ["l", "é", "ı", "ğ", "ệ", "µ", ";", "«", "٣", "Dead"]) {
+    for (const code of ["KeyP", "KeyR"]) assert.equal(await shownAfter(tab, key, code), "Perform, off")
+  }
+
+  // These are Dvorak's.
+  assert.equal(await shownAfter(tab, "p", "KeyR"), "Stop, off")
+  assert.equal(await shownAfter(tab, "r", "KeyO"), "Stop, on")
+})
+
+test("held down, or with Alt, Ctrl, Meta or Shift, they do just what P and R do", async t => {
+  const [latin, russian] = [[], []]
+  for (const [shown, [p, r]] of [[latin, "pr"], [russian, "зк"]]) {
+    const tab = await openTab(t)
+    for (const options of [{ autoRepeat: true }, ...[1, 2, 4, 8].map(modifiers => ({ modifiers }))]) {
+      shown.push(await shownAfter(tab, p, "KeyP", options), await shownAfter(tab, r, "KeyR", options))
+    }
+  }
+
+  assert.deepEqual(russian, latin)
+})
+
+test("in a dialog they do nothing, and in a field they type", async t => {
+  const tab = await openTab(t)
+  for (const button of ["Tunes", "Write a tune"]) {
+    await tab.run(lookInPage, button)
+    assert.equal(await shownAfter(tab, "з", "KeyP"), "Perform, off")
+    assert.equal(await shownAfter(tab, "к", "KeyR"), "Perform, off")
+  }
+
+  assert.equal(await tab.run(() => document.activeElement.value), "зк")
 })
