@@ -12,7 +12,7 @@ It's written in Stet, whose pages are experimental. It has only been tried in Ch
 
     stet run --watch    # serves it at http://127.0.0.1:8080
     stet test           # needs Node 22.15 or later, and Chromium
-    stet test --scripts # also measures the sound, and searches in a real worker
+    stet test --scripts # also tries the sound, the search and the keys in the built page
     stet prove
     stet release        # writes the site to site/dist
 
@@ -51,6 +51,7 @@ Each rule is proved for every rack, tune and pace, apart from any part that's sa
 - **Edit a copy** loses typing only after a yes, and asks no needless question, in drawn sessions against a model.
 - **Damage to one tune's saved work loses no other's.** Each character of five entries is dropped, changed and added to, drawn junk is written over them, and the save is cut at every point.
 - **Links.** One is written out in the tests. A few are cut at every point, and have each character changed, dropped or added to.
+- **The keys on other layouts.** test/keys.mjs sends Chromium what eleven of them type, and Dvorak too.
 - **The looks** at 360 and 1,280 pixels: the mallets, the grips, the beats' numbers, the chart's labels, and the longest title and tune.
 - Reading what's typed in the form, the songbook's notation, the other drawings, saving, sharing a rack between tabs, and the controls by mouse, finger and keys.
 
@@ -95,6 +96,7 @@ Each rule is proved for every rack, tune and pace, apart from any part that's sa
 - Changing the rack stops a performance, and so does holding a bell out of its place.
 - The page can't know whether sound will ever come, so the ringers wait at the start for up to two seconds. If it starts by then, they begin with it, and no note is lost. If not, they go on without it, and sound that comes later joins in where they've got to: notes that they've passed aren't heard. Either way, the first note is 0.4 s after the wait. Stop works during the wait, and the same goes for Hear the whole tune.
 - If the browser holds the sound up after it has started, the ringers wait for it.
+- P performs or stops, and R switches Repeat. A Latin layout goes by the letter that's typed. A key that types a letter of any other script counts as the one in its place on a US keyboard.
 - A tune stays marked as solved, with or without hints.
 - Each tune, airs included, remembers the last rack that missed no note, whichever tab made it. While the rack in play misses notes, **My answer** hangs that one again, as a change like any other. Start over never erases it. One that has other bells, or misses a note, is ignored. In a save from before answers were kept, the rack is the answer if it misses no note.
 - Tunes lists each air whose rack has ever been changed, with the latest change first, and airs from older saves last. Opening an air neither lists it nor moves it. The count on the button is of the twelve tunes alone.
@@ -115,7 +117,7 @@ It's all in site/src, where each view has its style sheet beside it. The longer 
 | Casting their bells | search, casting, thirds, conditions, opening, solver, guesser, logic |
 | From a performance to sound, movement and words | chime, speaker, motion, commentary |
 | The state | board, game, timekeeper, playback, attempt, progress, salvage |
-| The views | app, puzzle_screen, stage, rack_view, bell_picture, ringer_picture, controls, score, walks, tune_list, tune_form, sharing, help |
+| The views | app, puzzle_screen, stage, rack_view, bell_picture, ringer_picture, controls, score, walks, tune_list, tune_form, sharing, help, keyboard |
 
 To cast bells, conditions.stet says what a rack has to do as clauses, and a small SAT solver satisfies them or shows that nothing can. That runs as Wasm in a worker, which is only downloaded when it's needed. Most melodies take under a second, but 64 beats of quick notes at random often use up all ten, and about 140 MB.
 

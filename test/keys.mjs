@@ -72,6 +72,16 @@ test("held down, or with Alt, Ctrl, Meta or Shift, they do just what P and R do"
   assert.deepEqual(russian, latin)
 })
 
+test("Ctrl+Z undoes on a Russian layout, and with Shift it redoes", async t => {
+  const tab = await openTab(t)
+  const tally = () => tab.run(() => document.querySelector(".tally b").textContent)
+  await tab.run(() => document.querySelector(".turn").click())
+  await shownAfter(tab, "я", "KeyZ", { modifiers: 2 })
+  assert.equal(await tally(), "3 silent")
+  await shownAfter(tab, "Я", "KeyZ", { modifiers: 2 + 8 })
+  assert.equal(await tally(), "1 silent")
+})
+
 test("in a dialog they do nothing, and in a field they type", async t => {
   const tab = await openTab(t)
   for (const button of ["Tunes", "Write a tune"]) {

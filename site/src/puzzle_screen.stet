@@ -4,6 +4,7 @@ import ./address
 import ./commentary
 import ./controls { Controls }
 import ./game { game }
+import ./keyboard
 import ./playback { playback }
 import ./puzzle { Puzzle }
 import ./score { Score }
@@ -48,7 +49,7 @@ pub view PuzzleScreen(puzzle: Puzzle, is_set_aside: Bool, children: view()) {
   }
 
   fn press(key: KeyEvent) {
-    shortcut = @keys.press(key, commands) else return
+    shortcut = @keys.press(keyboard.in_latin(key), commands) else return
     match shortcut {
       :perform => if not key.repeat { @show.toggle(:performance) }
       :repeat => if not key.repeat { @show.set_repeat(not @show.is_repeating) }
