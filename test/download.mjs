@@ -23,13 +23,14 @@ async function openWith(t, send) {
 
 const taking = ms => (_path, body, response) => setTimeout(() => response.end(body), ms)
 
-// The first download of that part sends half of its bytes, and is left open.
-function hangingOnce(part, otherwise = taking(0)) {
+// The first download of that part sends that share of its bytes, and is left open. With none, it
+// doesn't even send the headers.
+function hangingOnce(part, share, otherwise = taking(0)) {
   let hasHung = false
   return (path, body, response) => {
     if (hasHung || !path.endsWith(part)) return otherwise(path, body, response)
     hasHung = true
-    response.write(body.subarray(0, body.length / 2))
+    if (share > 0) response.write(body.subarray(0, body.length * share))
   }
 }
 
@@ -38,17 +39,23 @@ function assertRefused({ complaint, seconds }, words, expected) {
   assert(expected <= seconds && seconds < expected + 3, `it took ${seconds} s`)
 }
 
-// They mostly wait, so two run at a time.
-describe("the search's download", { concurrency: 2 }, () => {
+// They mostly wait, so three run at a time.
+describe("the search's download", { concurrency: 3 }, () => {
   for (const part of parts) {
     test(`if ${part} hangs, the tune isn't blamed, and the next press works`, async t => {
-      const tab = await openWith(t, hangingOnce(part))
+      const tab = await openWith(t, hangingOnce(part, 0.5))
       assertRefused(await tab.run(writeInPage, easyTune, [1, 1]), notLoaded, 10)
       assert.equal((await tab.run(writeInPage, null)).bells, 2)
     })
 
+    test(`if ${part} gets no reply at all, the next press works`, async t => {
+      const tab = await openWith(t, hangingOnce(part, 0))
+      await tab.run(writeInPage, easyTune, [1, 1], { closeAfter: 1000 })
+      assert.equal((await tab.run(writeInPage, null)).bells, 2)
+    })
+
     test(`if the form is closed while ${part} hangs, the next press works, even slowly`, async t => {
-      const tab = await openWith(t, hangingOnce(part, taking(6000)))
+      const tab = await openWith(t, hangingOnce(part, 0.5, taking(6000)))
       await tab.run(writeInPage, easyTune, [1, 1], { closeAfter: 1000 })
       assert.equal((await tab.run(writeInPage, null)).bells, 2)
     })
