@@ -47,7 +47,7 @@ Each rule is proved for every rack, tune and pace, apart from any part that's sa
 - **Addresses.** Mistyped ones are drawn, against a model of which name a tune.
 - **The list of begun airs,** and its order when several tabs take turns.
 - **Too easy, and the fewest bells,** against a model that tries every rack of up to three bells. The search for a rack that misses a note is compared with every rack of up to four, and has examples with eight.
-- **The search's time limits,** and that a late download is never blamed on the tune, for drawn times of the download and the workers. test/write.mjs also has a real worker run out of time, be canceled and fail to load, and checks that the page goes on answering. test/download.mjs has each of the search's files hang, or come slowly, and presses again.
+- **The search's time limits,** and that a late download is never blamed on the tune, for drawn times of the download and the workers. test/write.mjs also has a real worker run out of time, be canceled and fail to load, and checks that the page goes on answering. test/download.mjs has each of the search's files hang, before its reply or halfway through it, or come slowly, and presses again.
 - **Edit a copy** loses typing only after a yes, and asks no needless question, in drawn sessions against a model.
 - **Damage to one tune's saved work loses no other's.** Each character of five entries is dropped, changed and added to, drawn junk is written over them, and the save is cut at every point.
 - **Links.** One is written out in the tests. A few are cut at every point, and have each character changed, dropped or added to.
@@ -114,11 +114,11 @@ It's all in site/src, where each view has its style sheet beside it. The longer 
 | The rules | pitch, rack, tune, piece, division, planner, performance, part, round |
 | The puzzles | puzzle, songbook, composer, hints |
 | Tunes of your own | song, notation, draft, own_tune, address |
-| Casting their bells | search, casting, thirds, conditions, opening, solver, guesser, logic |
+| Casting their bells | search, stall, casting, thirds, conditions, opening, solver, guesser, logic |
 | From a performance to sound, movement and words | chime, speaker, motion, commentary |
 | The state | board, game, timekeeper, playback, attempt, progress, salvage |
 | The views | app, puzzle_screen, stage, rack_view, bell_picture, ringer_picture, controls, score, walks, tune_list, tune_form, sharing, help, keyboard |
 
-To cast bells, conditions.stet says what a rack has to do as clauses, and a small SAT solver satisfies them or shows that nothing can. That runs as Wasm in a worker, which is only downloaded when it's needed. Most melodies take under a second, but 64 beats of quick notes at random often use up all ten, and about 140 MB.
+To cast bells, conditions.stet says what a rack has to do as clauses, and a small SAT solver satisfies them or shows that nothing can. That runs as Wasm in a worker, which is only downloaded when it's needed. Most melodies take under a second, but 64 beats of quick notes at random often use up all ten, and about 140 MB. Serve the site's named.txt with the rest, since a retry finds the worker's script by it.
 
 It uses Stet's look, icons, dialog, shortcuts, extra/sortable and extra/undo. It leaves out tooltips and toasts, since an explanation, a hint, a link that couldn't be copied or the notice of a wrong address or a damaged save has to stay up while you play, and mustn't cover the rack or the buttons on a phone. Each notice is the look's alert. It leaves out tabs, since each tune is a link with an address of its own.

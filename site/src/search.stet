@@ -6,6 +6,7 @@ import ./conditions { Room }
 import ./own_tune { OwnTune }
 import ./rack { Rack }
 import ./song { Song, most_bells }
+import ./stall
 
 const download_limit = 10s
 const time_limit = 10s
@@ -17,8 +18,9 @@ pub table NoPuzzle | words: Str {
   not_loaded       | "The search couldn't be loaded. Check your connection, and try again."
 }
 
-pub fn puzzle_for(song: Song) -> OwnTune {
-  await download()
+// `is_retry` says that an earlier call may have left its download hanging.
+pub fn puzzle_for(song: Song, is_retry: Bool = false) -> OwnTune {
+  await download(is_retry)
   deadline = Clock.monotonic() + time_limit
   var best: OwnTune? = none
   {
@@ -42,9 +44,12 @@ pub fn puzzle_for(song: Song) -> OwnTune {
 }
 
 // The jobs that follow go to the same worker, so none of them has to wait for the network.
-fn download() {
+fn download(is_retry: Bool) {
   _ = await race(
-    () => await worker.run(() => casting.has_arrived()) else fail NoPuzzle.not_loaded,
+    () => {
+      if is_retry { await stall.clear() }
+      await worker.run(() => casting.has_arrived()) else fail NoPuzzle.not_loaded
+    },
     () => {
       await sleep(download_limit)
       fail NoPuzzle.not_loaded

@@ -1,5 +1,4 @@
 // The form in which a player writes a tune.
-import browser
 import icons { Icon }
 import router
 import unicode
@@ -43,14 +42,6 @@ pub fn fill_in(puzzle: Puzzle) -> Bool {
 // left alone until the next press, since it may only be slow.
 var may_have_stalled = false
 
-// Otherwise the page would wait for that download for ever, and never ask again.
-fn drop_the_download() {
-  window.stop()
-
-  // It takes the page a moment to hear that the download has ended.
-  await sleep(100ms)
-}
-
 pub view TuneForm(on.close) {
   var problem: Text? = none
 
@@ -87,9 +78,8 @@ pub view TuneForm(on.close) {
     restart on @wanted
 
     song = @wanted else return
-    if @may_have_stalled { await drop_the_download() }
-    @may_have_stalled = true
-    own = await search.puzzle_for(song) catch why {
+    is_retry = replace(edit @may_have_stalled, true)
+    own = await search.puzzle_for(song, is_retry: is_retry) catch why {
       (@problem, @wanted, @may_have_stalled) = (why.words, none, why is :not_loaded)
       return
     }
