@@ -1,6 +1,7 @@
 import random
 import test_tabs { css, open_blank_tab, open_tab, wait }
-import ./page_helpers { QuietSpeaker, ambers_notes, jades_notes, names_of, tally }
+import ./fake_speaker { FakeSpeaker, names_of }
+import ./page_helpers { ambers_notes, jades_notes, tally }
 import ./songbook
 
 with test_tabs
@@ -45,7 +46,7 @@ test "the score says who plays each note, and the chart shows their walks" {
 }
 
 test "a note's label sounds it, and a turned bell sounds both of its notes"
-    with Speaker = QuietSpeaker {} {
+    with Speaker = FakeSpeaker {} {
   tab = open_tab("/")
   tab.click("Hear Jade's A4")
   expect ambers_notes(tab) == "C4 F4 D4 G4"
@@ -137,8 +138,7 @@ test "the help opens and closes, and its keys don't reach the puzzle" {
   expect tab.count(css("dialog")) == 0 and tab.is_visible("Perform")
 }
 
-test "the longest rack fits a phone, and the score follows the tune"
-    with Speaker = QuietSpeaker {} {
+test "the longest rack fits a phone, and the score follows the tune" with Speaker = FakeSpeaker {} {
   tab = open_tab("/?tune=mountain-king")
   tab.resize(360, 740)
   tab.set_reduced_motion(true)

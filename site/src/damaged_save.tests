@@ -1,11 +1,12 @@
 // Saves that the page can read only in part, or not at all.
 import json
 import test_tabs { BrowserTab, css, open_blank_tab, open_tab, wait }
+import ./fake_speaker { FakeSpeaker }
 import ./helpers { rack_of }
-import ./page_helpers { QuietSpeaker, make, open_form, own_tunes_listed, tally }
+import ./page_helpers { make, open_form, own_tunes_listed, tally }
 import ./speaker { Speaker }
 
-with test_tabs, Speaker = QuietSpeaker {}
+with test_tabs, Speaker = FakeSpeaker {}
 
 const slot = "bells-with-two-voices"
 const notice = "Some saved work couldn't be read."

@@ -1,10 +1,11 @@
 import test_tabs { BrowserTab, css, open_tab }
 import ./address
+import ./fake_speaker { FakeSpeaker }
 import ./helpers { birthday_id, rack_of, song_of }
-import ./page_helpers { QuietSpeaker, ambers_notes, follow_hints, own_tunes_listed, tally }
+import ./page_helpers { ambers_notes, follow_hints, own_tunes_listed, tally }
 import ./speaker { Speaker }
 
-with test_tabs, Speaker = QuietSpeaker {}
+with test_tabs, Speaker = FakeSpeaker {}
 
 const birthday_link = "/?tune={birthday_id}"
 

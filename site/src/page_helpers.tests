@@ -1,29 +1,6 @@
 import test_tabs { BrowserTab, css, wait }
-import ./chime { Chime }
 import ./helpers { rack_of }
-import ./pitch
 import ./rack { Rack }
-import ./speaker { Speaker }
-
-// A test reads what was played from `Speaker.ring.calls`. Its clock stands still, as in a browser
-// that has no sound.
-pub data QuietSpeaker {}
-
-pub QuietSpeaker is Speaker {
-  fn ring(self, _chimes: [Chime]) {}
-
-  fn begin_rounds(self) -> F64 { 0.0 }
-
-  fn add_round(self, _start: F64, _chimes: [Chime], _first_silence: F64?) {}
-
-  fn drop_rounds(self, _after: F64) {}
-
-  fn hush(self) {}
-
-  fn time(self) -> F64 { 0.0 }
-}
-
-pub fn names_of(chimes: [Chime]) -> Text { chimes.map(chime => pitch.name(chime.pitch)).join(" ") }
 
 pub fn ambers_notes(tab: BrowserTab) -> Text { tab.texts(css(".voice.by-amber")).join(" ") }
 

@@ -1,14 +1,14 @@
 import random
 import test_tabs { BrowserTab, css, open_tab, wait }
-import ./chime { Chime }
-import ./page_helpers { QuietSpeaker, names_of, playhead_of, position_of, tally }
+import ./fake_speaker { FakeSpeaker, names_of }
+import ./page_helpers { playhead_of, position_of, tally }
 
-with test_tabs, Speaker = QuietSpeaker {}
+with test_tabs, Speaker = FakeSpeaker {}
 
 // The first tune has 104 beats a minute.
 const beat = 577ms
 
-// QuietSpeaker never starts, so the ringers wait two seconds for it, and then 0.4 s as always.
+// If the sound never starts, the ringers wait two seconds for it, and then 0.4 s as always.
 const lead_in = 2400ms
 
 test "a performance leaves out the silent notes, and the whole tune has them all" {
@@ -134,26 +134,8 @@ test "at one of Jade's notes, Jade is at its bell, and only Jade's mallet has sw
   expect walk.contains("9,2 10,2 11,1 12,0 13,0")
 }
 
-// This one's sound goes on only when a test moves its clock, however much time passes.
-shared type HaltingSpeaker { tenths: Int }
-
-HaltingSpeaker is Speaker {
-  fn ring(self, _chimes: [Chime]) {}
-
-  fn begin_rounds(self) -> F64 { @time() }
-
-  fn add_round(self, _start: F64, _chimes: [Chime], _first_silence: F64?) {}
-
-  fn drop_rounds(self, _after: F64) {}
-
-  fn hush(self) {}
-
-  fn time(self) -> F64 { F64(@tenths) / 10.0 }
-}
-
 // Each run takes Chromium a second or two, so there are only a few seeds.
-test "however the sound is held up, the picture keeps with it to the end"
-    with Speaker = HaltingSpeaker { tenths: 70 } {
+test "however the sound is held up, the picture keeps with it to the end" {
   set_time_limit(120s)
   var rng = random.new(each(0..4)), heard = 0
   tab = open_tab("/")
@@ -161,7 +143,7 @@ test "however the sound is held up, the picture keeps with it to the end"
   tab.click(each("Perform", "Hear the whole tune"))
   while heard <= 104 {
     (goes_on, held_up) = (rng.between(1, 30), rng.between(0, 60))
-    Speaker.tenths += goes_on
+    Speaker.clock += 100ms * goes_on
     heard += goes_on
     wait(100ms * (goes_on + held_up) + 500ms)
 

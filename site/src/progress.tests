@@ -1,12 +1,13 @@
 import random
 import test_tabs { BrowserTab, css, open_blank_tab, open_tab, role }
+import ./fake_speaker { FakeSpeaker }
 import ./helpers { rack_of }
-import ./page_helpers { QuietSpeaker, ambers_notes, tally }
+import ./page_helpers { ambers_notes, tally }
 import ./pitch
 import ./songbook
 import ./speaker { Speaker }
 
-with test_tabs, Speaker = QuietSpeaker {}
+with test_tabs, Speaker = FakeSpeaker {}
 
 // Amber is left with D, E, F and G in a row, and Jade with C and A.
 fn solve_twinkle(tab: BrowserTab) {

@@ -2,90 +2,34 @@
 import random
 import test_tabs { BrowserTab, css, open_blank_tab, open_tab, role, wait }
 import ./address
-import ./chime { Chime }
+import ./fake_speaker {
+  FakeSpeaker, beats_before, chimes_heard, has_more_to_come, in_reach, listen, names_of, whole_tune,
+}
 import ./helpers { rack_of, song_of }
 import ./own_tune { OwnTune }
-import ./page_helpers { hang, make, names_of, open_form, playhead_of, position_of, tally }
+import ./page_helpers { hang, make, open_form, playhead_of, position_of, tally }
 import ./song { Song }
 import ./speaker { Speaker }
 
-with test_tabs, Speaker = SteadySpeaker {}
-
-// A chime's times are by the speaker's clock here. `round` is when its round starts.
-data Stroke { chime: Chime, round: F64, silenced_at: F64? = none }
-
-// Its clock moves only in `listen`. `strokes` has all that has been heard, or is still to be.
-shared type SteadySpeaker { clock: Duration = 7s, strokes: List<Stroke> = [] }
-
-SteadySpeaker is Speaker {
-  fn ring(edit self, chimes: [Chime]) {
-    now = @time()
-    for chime in chimes {
-      @strokes.push(Stroke { chime: Chime { ..chime, start: now + chime.start }, round: now })
-    }
-  }
-
-  fn begin_rounds(self) -> F64 { @time() }
-
-  fn add_round(edit self, start: F64, chimes: [Chime], first_silence: F64?) {
-    expect chimes.all(chime => chime.start > @time() - 0.000001)
-    before = @strokes.last()?.round
-    for edit stroke in @strokes {
-      if stroke.round == before { stroke.silenced_at = first_silence }
-    }
-
-    for chime in chimes { @strokes.push(Stroke { chime, round: start }) }
-  }
-
-  fn drop_rounds(edit self, after: F64) {
-    now = @time()
-    @strokes.retain(stroke => stroke.round <= after or stroke.chime.start <= now)
-  }
-
-  fn hush(edit self) {
-    now = @time()
-    @strokes.retain(stroke => stroke.chime.start <= now)
-  }
-
-  fn time(self) -> F64 { @clock.float_seconds() }
-}
+with test_tabs, Speaker = FakeSpeaker {}
 
 const frame = 500ms
 const lead_in = 400ms
 const repeat = "Repeat"
 
-// Twinkle's notes, each with its beat. It has 16 beats, and 104 to the minute.
-const in_reach = "0:C4 1:C4 4:A4 5:A4 6:G4 8:F4 9:F4 10:E4 11:E4 12:D4 13:D4"
-const whole_tune = "0:C4 1:C4 2:G4 3:G4 4:A4 5:A4 6:G4 8:F4 9:F4 10:E4 11:E4 12:D4 13:D4 14:C4"
-
-// What Twinkle should sound like, with a round at each of these beats.
+// What Twinkle should sound like, with a round at each of these many beats after the first note.
 fn rounds_of(notes: Str, starts: [Int]) -> List<Text> {
   starts.flat_map(start => {
-    notes.words().list().map(word => {
-      (beat, some(name)) = word.cut(':') else panic("no name")
-      seconds = F64(start + (beat.to_int() else panic("no beat"))) * 60.0 / 104.0
-      "{seconds.to_fixed(3)}:{name}"
+    notes.words().list().map(note => {
+      seconds = F64(start + beats_before(note)) * 60.0 / 104.0
+      "{seconds.to_fixed(3)}:{note.cut(':').1 else panic("no name")}"
     })
   })
 }
 
 fn heard() -> List<Text> {
   first = Speaker.strokes.first()?.chime.start else 0.0
-  now = Speaker.time()
-  Speaker.strokes
-    .filter(stroke => stroke.chime.start <= now)
-    .map(stroke => "{(stroke.chime.start - first).to_fixed(3)}:{names_of([stroke.chime])}")
-}
-
-// Lets time pass, with the sound running.
-fn listen(time: Duration) {
-  var left = time
-  while left > 0s {
-    step = min(left, frame)
-    Speaker.clock += step
-    wait(step)
-    left -= step
-  }
+  chimes_heard().map(chime => "{(chime.start - first).to_fixed(3)}:{names_of([chime])}")
 }
 
 fn open_slowly(address: Str = "/") -> BrowserTab {
@@ -103,10 +47,7 @@ fn perform(tab: BrowserTab, button: Str = "Perform") {
 }
 
 fn has_ended(tab: BrowserTab) -> Bool {
-  now = Speaker.time()
-  tab.is_visible("Perform")
-    and tab.count(css(".playhead")) == 0
-    and Speaker.strokes.all(stroke => stroke.chime.start <= now)
+  tab.is_visible("Perform") and tab.count(css(".playhead")) == 0 and not has_more_to_come()
 }
 
 test "Repeat is off at first, and R switches it on without starting anything" {

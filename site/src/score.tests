@@ -1,9 +1,10 @@
 import test_tabs { BrowserTab, css, open_tab }
+import ./fake_speaker { FakeSpeaker }
 import ./helpers { scales }
-import ./page_helpers { QuietSpeaker, make, open_form, rack_shown }
+import ./page_helpers { make, open_form, rack_shown }
 import ./speaker { Speaker }
 
-with test_tabs, Speaker = QuietSpeaker {}
+with test_tabs, Speaker = FakeSpeaker {}
 
 test "the beats are numbered from 1, each above the note that explanations say is on it" {
   tab = open_tab("/")

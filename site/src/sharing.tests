@@ -1,15 +1,16 @@
 import random
 import test_tabs { css, open_tab, wait }
 import ./address
+import ./fake_speaker { FakeSpeaker }
 import ./helpers { birthday, birthday_id }
 import ./notation
 import ./page_helpers {
-  QuietSpeaker, ambers_notes, bells_of, field_labels, fields_of, follow_hints, hang, make,
-  open_form, own_tunes_listed,
+  ambers_notes, bells_of, field_labels, fields_of, follow_hints, hang, make, open_form,
+  own_tunes_listed,
 }
 import ./speaker { Speaker }
 
-with test_tabs, Speaker = QuietSpeaker {}
+with test_tabs, Speaker = FakeSpeaker {}
 
 const birthday_link = "/?tune={birthday_id}"
 

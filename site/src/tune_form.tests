@@ -1,11 +1,11 @@
 import test_tabs { BrowserTab, css, open_tab, role, wait }
+import ./fake_speaker { FakeSpeaker, names_of }
 import ./helpers { birthday, fur_elise, scales }
 import ./page_helpers {
-  QuietSpeaker, ambers_notes, bells_of, fields_of, follow_hints, hang, make, names_of, open_form,
-  own_tunes_listed, tally,
+  ambers_notes, bells_of, fields_of, follow_hints, hang, make, open_form, own_tunes_listed, tally,
 }
 
-with test_tabs, Speaker = QuietSpeaker {}
+with test_tabs, Speaker = FakeSpeaker {}
 
 fn complaint(tab: BrowserTab) -> Text { tab.texts(role(:alert)).join("") }
 

@@ -1,10 +1,11 @@
 import json
 import random
 import test_tabs { BrowserTab, css, open_blank_tab, open_tab }
-import ./page_helpers { QuietSpeaker, tally }
+import ./fake_speaker { FakeSpeaker }
+import ./page_helpers { tally }
 import ./speaker { Speaker }
 
-with test_tabs, Speaker = QuietSpeaker {}
+with test_tabs, Speaker = FakeSpeaker {}
 
 fn airs_listed(tab: BrowserTab) -> List<Text> {
   tab.click("Tunes 0/12")
