@@ -1,7 +1,7 @@
 import random
 import test_tabs { css, open_blank_tab, open_tab, wait }
 import ./fake_speaker { FakeSpeaker, names_of }
-import ./page_helpers { ambers_notes, jades_notes, tally }
+import ./page_helpers { ambers_notes, choose_tune, jades_notes, open_tunes, tally }
 import ./songbook
 
 with test_tabs
@@ -112,7 +112,7 @@ test "a hint names a bell and lights it, and goes when the rack changes" {
 
 test "a new air's address gives a friend the same puzzle" {
   tab = open_tab("/")
-  tab.click("Tunes 0/12")
+  open_tunes(tab)
   tab.click("A new air")
   expect tab.has_text(css("h2"), "Air No.") and not tab.is_visible("Choose a tune")
   friend = open_tab(tab.address(), browser: "friend")
@@ -220,7 +220,7 @@ test "a bell is dropped in the place that's under the pointer" {
 
 test "a tune's outline rises where the tune does" {
   tab = open_tab("/")
-  tab.click("Tunes 0/12")
+  open_tunes(tab)
 
   // Twinkle's C and G are four semitones below its middle, and three above.
   expect tab.attribute(css("a[aria-current] rect:nth-child(2)"), "y") == "3"
@@ -237,8 +237,7 @@ test "an address that names no tune opens another, and says so until a tune is c
   wait(1m)
   expect tab.is_visible(no_such_tune)
   title = each("London Bridge", "Twinkle, Twinkle")
-  tab.click("Tunes 0/12")
-  tab.click(css("a", showing: title))
+  choose_tune(tab, title)
   expect tab.texts(css("h2")) == [title] and not tab.is_visible(no_such_tune)
 }
 
@@ -262,8 +261,7 @@ test "the notice fits a phone, and once it's dismissed it stays away until the n
   tab.click("Dismiss")
   tab.click("Turn the C4–E4 bell")
   expect not tab.is_visible(no_such_tune) and ambers_notes(tab) == "E4 F4 D4 G4"
-  tab.click("Tunes 0/12")
-  tab.click(css("a", showing: "Twinkle, Twinkle"))
+  choose_tune(tab, "Twinkle, Twinkle")
   tab.back()
   expect tab.is_visible(no_such_tune)
 }

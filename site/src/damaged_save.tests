@@ -1,33 +1,19 @@
 // Saves that the page can read only in part, or not at all.
 import json
-import test_tabs { BrowserTab, css, open_blank_tab, open_tab, wait }
+import test_tabs { BrowserTab, css, open_tab, wait }
 import ./fake_speaker { FakeSpeaker }
-import ./helpers { rack_of }
-import ./page_helpers { make, open_form, own_tunes_listed, tally }
+import ./page_helpers {
+  choose_tune, make, older_save, open_form, open_save, own_tunes_listed, save_key, save_of, tally,
+}
 import ./speaker { Speaker }
 
 with test_tabs, Speaker = FakeSpeaker {}
 
-const slot = "bells-with-two-voices"
 const notice = "Some saved work couldn't be read."
-
-fn save_of(tab: BrowserTab) -> Text { tab.stored(:local, slot) else panic("nothing is saved") }
-
-fn open_save(text: Str, tune: Str) -> BrowserTab {
-  tab = open_blank_tab(browser: "later")
-  tab.store(:local, slot, text)
-  tab.visit("/?tune={tune}")
-  tab
-}
 
 fn tally_at(tab: BrowserTab, tune: Str) -> Text {
   tab.visit("/?tune={tune}")
   tally(tab)
-}
-
-fn go_to(tab: BrowserTab, title: Str) {
-  tab.click("Tunes 0/12")
-  tab.click(css("a", showing: title))
 }
 
 test "a bell that's damaged in the save costs only its own tune, and the page says so" {
@@ -43,28 +29,28 @@ test "a bell that's damaged in the save costs only its own tune, and the page sa
   (others, some(twinkle)) = save_of(before).cut_text(`"twinkle"`) else panic("it was saved")
   damaged = others + `"twinkle"` + twinkle.replace(`"center":60,"edge":64`, `"center":60,"edge":66`)
 
-  tab = open_save(damaged, "sakura")
+  tab = open_save(damaged, address: "/?tune=sakura")
   expect tally(tab) == "4 silent of 22 notes" and tab.is_visible(notice)
   expect own_tunes_listed(tab) == ["My tune 2 bells"]
   expect tally_at(tab, "twinkle") == "3 silent of 14 notes"
   tab.click("Turn the C4–E4 bell")
   tab.reload()
-  expect tab.stored(:local, "{slot}.unread") == damaged
+  expect tab.stored(:local, "{save_key}.unread") == damaged
   expect tally(tab) == "1 silent of 14 notes" and not tab.is_visible(notice)
   expect tally_at(tab, "sakura") == "4 silent of 22 notes"
   expect own_tunes_listed(tab) == ["My tune 2 bells"]
 }
 
 test "a save that can't be read at all leaves a page that works, and a notice until it's dismissed" {
-  tab = open_save(each(`{"attempts":`, `{"attempts":[]}`, "null", ""), "twinkle")
+  tab = open_save(each(`{"attempts":`, `{"attempts":[]}`, "null", ""), address: "/?tune=twinkle")
   expect tally(tab) == "3 silent of 14 notes" and tab.is_visible(notice)
   tab.click("Turn the C4–E4 bell")
   expect tally(tab) == "1 silent of 14 notes" and tab.is_visible(notice)
-  go_to(tab, "Sakura")
+  choose_tune(tab, "Sakura")
   wait(1m)
   expect tab.is_visible(notice)
   tab.click("Dismiss")
-  go_to(tab, "Twinkle, Twinkle")
+  choose_tune(tab, "Twinkle, Twinkle")
   expect tally(tab) == "1 silent of 14 notes" and not tab.is_visible(notice)
 }
 
@@ -73,7 +59,7 @@ test "damage that comes while the page is open is reported each time, but only o
   tab.click("Turn the B4–D5 bell")
   for tune in ["minuet", "air-3"] {
     expect not tab.is_visible(notice)
-    tab.store(:local, slot, save_of(tab).replace(`"sakura"`, json.quote(tune) + `:7,"sakura"`))
+    tab.store(:local, save_key, save_of(tab).replace(`"sakura"`, json.quote(tune) + `:7,"sakura"`))
     tab.click("Dismiss")
     tab.hide()
     tab.show()
@@ -85,9 +71,8 @@ test "damage that comes while the page is open is reported each time, but only o
 
 test "with nothing saved, or a save from an earlier version, there's no notice" {
   expect not open_tab("/").is_visible(notice)
-  entry =
-    `{"places":` + json.encode(rack_of("E4/C4 F4/A4 D4/B3 G4/B4").places) + `,"was_solved":true}`
-  tab = open_save(`{"attempts":{"air--5":` + entry + `,"twinkle":` + entry + `}}`, "twinkle")
+  save = older_save(["air--5", "twinkle"], bells: "E4/C4 F4/A4 D4/B3 G4/B4", was_solved: true)
+  tab = open_save(save, address: "/?tune=twinkle")
   expect tally(tab) == "1 silent of 14 notes" and tab.is_visible("Tunes 1/12")
   expect not tab.is_visible(notice)
 }
@@ -96,7 +81,7 @@ test "a tune of one's own whose entry is damaged stays listed, as one with no wo
   before = open_tab("/")
   open_form(before)
   make(before, "C4:0.5 D4")
-  tab = open_save(save_of(before).replace(`"edge":`, `"edge":9`), "twinkle")
+  tab = open_save(save_of(before).replace(`"edge":`, `"edge":9`), address: "/?tune=twinkle")
   expect tab.is_visible(notice) and own_tunes_listed(tab) == ["My tune 2 bells"]
   open_form(tab)
   make(tab, "C4:0.5 D4")
@@ -104,7 +89,7 @@ test "a tune of one's own whose entry is damaged stays listed, as one with no wo
 }
 
 test "on a phone, the notice covers no bell or button" {
-  tab = open_save(`{"attempts":`, "twinkle")
+  tab = open_save(`{"attempts":`, address: "/?tune=twinkle")
   tab.resize(360, 740)
   alert = tab.bounding_box(css(".alert"))
   expect not tab.overflows_horizontally(css("html, .alert"))

@@ -2,7 +2,7 @@ import test_tabs { BrowserTab, css, open_tab }
 import ./address
 import ./fake_speaker { FakeSpeaker }
 import ./helpers { birthday_id, rack_of, song_of }
-import ./page_helpers { ambers_notes, follow_hints, own_tunes_listed, tally }
+import ./page_helpers { ambers_notes, follow_hints, open_tunes, own_tunes_listed, tally }
 import ./speaker { Speaker }
 
 with test_tabs, Speaker = FakeSpeaker {}
@@ -20,7 +20,7 @@ fn short_link(title: Str, spare: Str = "") -> Text {
 }
 
 fn remove(tab: BrowserTab, title: Str, answer: Str = "Remove") {
-  tab.click("Tunes 0/12")
+  open_tunes(tab)
   tab.click("Remove {title}")
   tab.click(css(".confirm button", text: answer))
   tab.click("Close")
@@ -38,6 +38,7 @@ test "a link opens its puzzle, which is listed once its rack is changed, and has
   expect own_tunes_listed(tab) == ["Happy Birthday 4 bells"]
   follow_hints(tab)
   expect own_tunes_listed(tab) == ["Happy Birthday 4 bells · Solved"]
+  expect tab.is_visible("Tunes 0/12")
 }
 
 test "a damaged link gets the usual notice" {
@@ -62,7 +63,7 @@ test "they're listed above the airs, with the latest change first" {
     tab.click("Turn the C4–E4 bell")
   }
 
-  tab.click("Tunes 0/12")
+  open_tunes(tab)
   expect tab.texts(css("h3")) == ["Tunes of your own", "Airs that you've begun"]
   expect tab.texts(css(".own b")) == ["Two", "One"] and tab.texts(css(".airs a")) == ["Air No. 7"]
   tab.click(css("a", showing: "One"))
@@ -124,7 +125,7 @@ test "the widest title fits beside the widest rack, in the list and in the quest
   }
 
   tab.click("Turn the C4–E4 bell")
-  tab.click("Tunes 0/12")
+  open_tunes(tab)
   tab.click("Remove {title}")
   expect not tab.overflows_horizontally(css("html, h2, dialog, .own a"))
 }

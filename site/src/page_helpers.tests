@@ -1,4 +1,5 @@
-import test_tabs { BrowserTab, css, wait }
+import json
+import test_tabs { BrowserTab, css, open_blank_tab, wait }
 import ./helpers { rack_of }
 import ./rack { Rack }
 
@@ -8,8 +9,37 @@ pub fn jades_notes(tab: BrowserTab) -> Text { tab.texts(css(".voice.by-jade")).j
 
 pub fn tally(tab: BrowserTab) -> Text { tab.texts(css(".tally")).join("") }
 
+pub const save_key = "bells-with-two-voices"
+
+pub fn save_of(tab: BrowserTab) -> Text {
+  tab.stored(:local, save_key) else panic("nothing is saved")
+}
+
+// Opens the page in a browser of its own, which has that text as its save.
+pub fn open_save(text: Str, address: Str = "/") -> BrowserTab {
+  tab = open_blank_tab(browser: "with a save")
+  tab.store(:local, save_key, text)
+  tab.visit(address)
+  tab
+}
+
+// A save as the page wrote it before it kept answers or listed airs. Each tune has the same work.
+pub fn older_save(ids: [Text], bells: Str = "", was_solved: Bool = false) -> Text {
+  places = if bells.is_empty() { "[]" } else { json.encode(rack_of(bells).places) }
+  entry = `{"places":` + places + `,"was_solved":` + "{was_solved}}"
+  `{"attempts":{` + ids.map(id => "{json.quote(id)}:{entry}").join(",") + "}}"
+}
+
+// The button's label has a count, which depends on what's been solved.
+pub fn open_tunes(tab: BrowserTab) { tab.click(css("header button", showing: "Tunes")) }
+
+pub fn choose_tune(tab: BrowserTab, title: Str) {
+  open_tunes(tab)
+  tab.click(css("a", showing: title))
+}
+
 pub fn open_form(tab: BrowserTab) {
-  tab.click("Tunes 0/12")
+  open_tunes(tab)
   tab.click("Write a tune")
 }
 
@@ -27,7 +57,7 @@ pub fn make(tab: BrowserTab, notes: Str, amber: Int = 1, jade: Int = 1) {
 }
 
 pub fn own_tunes_listed(tab: BrowserTab) -> List<Text> {
-  tab.click("Tunes 0/12")
+  open_tunes(tab)
   tunes = tab.texts(css(".own a"))
   expect tab.is_visible("Tunes of your own") == not tunes.is_empty()
   tab.click("Close")

@@ -1,8 +1,8 @@
 import random
-import test_tabs { BrowserTab, css, open_blank_tab, open_tab, role }
+import test_tabs { BrowserTab, css, open_tab, role }
 import ./fake_speaker { FakeSpeaker }
 import ./helpers { rack_of }
-import ./page_helpers { ambers_notes, tally }
+import ./page_helpers { ambers_notes, choose_tune, older_save, open_save, save_key, tally }
 import ./pitch
 import ./songbook
 import ./speaker { Speaker }
@@ -101,7 +101,7 @@ test "a tab that slept through a change catches up when it's shown" {
   attempts["twinkle"] = Attempt { places: songbook.puzzles[0].solution.places, was_solved: true }
   tab = open_tab("/")
   tab.hide()
-  tab.store(:local, "bells-with-two-voices", json.encode(Progress { attempts }), is_heard: false)
+  tab.store(:local, save_key, json.encode(Progress { attempts }), is_heard: false)
   tab.show()
   expect ambers_notes(tab) == "B4 A4 C4 B3" and tab.is_visible("Tunes 1/12")
 }
@@ -140,9 +140,7 @@ test "with every tune solved, the page opens at the first, and the last leads on
     (puzzle.id, Attempt { places: puzzle.solution.places, was_solved: true })
   })
 
-  tab = open_blank_tab()
-  tab.store(:local, "bells-with-two-voices", json.encode(Progress { attempts }))
-  tab.visit("/")
+  tab = open_save(json.encode(Progress { attempts }))
   expect tab.texts(css("h2")) == ["Twinkle, Twinkle"] and tab.is_visible("Tunes 12/12")
   tab.visit("/?tune=minuet")
   tab.click("A new air")
@@ -156,19 +154,16 @@ test "choosing another tune silences the one that's playing" {
   tab = open_tab("/")
   tab.click("Perform")
   hushes = Speaker.hush.calls.size
-  tab.click("Tunes 0/12")
-  tab.click(css("a", showing: "Frère Jacques"))
+  choose_tune(tab, "Frère Jacques")
   expect Speaker.hush.calls.size == hushes + 1
   expect tab.is_visible("Perform") and not tab.is_visible(role(:dialog))
   expect tab.texts(css(".pace")) == ["Jade walks 1 place a beat", "Amber walks 2 places a beat"]
 }
 
-test "a save that's damaged or has other bells is ignored, and so is an unknown tune" {
+test "a wrong address opens Twinkle's first rack, if its saved one has other bells or can't be read" {
   var attempts = Map<Text, Attempt>()
   attempts["twinkle"] = Attempt { places: rack_of("C4/E4 C4/E4").places }
-  tab = open_blank_tab()
-  tab.store(:local, "bells-with-two-voices", each(json.encode(Progress { attempts }), "[1,"))
-  tab.visit("/?tune=nonsense")
+  tab = open_save(each(json.encode(Progress { attempts }), "[1,"), address: "/?tune=nonsense")
   expect ambers_notes(tab) == "C4 F4 D4 G4"
 }
 
@@ -220,21 +215,13 @@ test "an answer is on offer even when nothing can be saved" {
   expect tally(tab) == "Every note is in reach"
 }
 
-// As the page wrote it before it kept answers, with Twinkle solved and then left that way.
-fn open_older_save(bells: Str) -> BrowserTab {
-  places = json.encode(rack_of(bells).places)
-  tab = open_blank_tab()
-  tab.store(
-    :local,
-    "bells-with-two-voices",
-    `{"attempts":{"twinkle":{"places":` + places + `,"was_solved":true}}}`,
-  )
-  tab.visit("/?tune=twinkle")
-  tab
+// Twinkle was solved, and then left with these bells.
+fn open_solved_twinkle(bells: Str) -> BrowserTab {
+  open_save(older_save(["twinkle"], bells: bells, was_solved: true), address: "/?tune=twinkle")
 }
 
 test "an older save's rack is its answer if it misses no note" {
-  tab = open_older_save("D4/B3 E4/C4 F4/A4 G4/B4")
+  tab = open_solved_twinkle("D4/B3 E4/C4 F4/A4 G4/B4")
   tab.click("Start over")
   tab.reload()
   tab.click("My answer")
@@ -242,7 +229,7 @@ test "an older save's rack is its answer if it misses no note" {
 }
 
 test "otherwise it has no answer, and is still marked as solved" {
-  tab = open_older_save("C4/E4 F4/A4 D4/B3 G4/B4")
+  tab = open_solved_twinkle("C4/E4 F4/A4 D4/B3 G4/B4")
   expect tab.is_visible("Tunes 1/12") and not tab.is_visible("My answer")
   tab.click("Turn the C4–E4 bell")
   expect tab.is_visible("Tunes 1/12") and not tab.is_visible("My answer")
@@ -250,7 +237,7 @@ test "otherwise it has no answer, and is still marked as solved" {
 
 test "My answer fits any screen, and doesn't push Undo or Start over aside" {
   set_time_limit(120s)
-  tab = open_older_save("D4/B3 E4/C4 F4/A4 G4/B4")
+  tab = open_solved_twinkle("D4/B3 E4/C4 F4/A4 G4/B4")
   tab.resize(each(360, 520, 700, 780, 870, 970, 1130, 1220, 1280), 900)
   (undo, start_over) = (tab.bounding_box("Undo"), tab.bounding_box("Start over"))
   tab.click("Start over")

@@ -7,7 +7,7 @@ import ./fake_speaker {
 }
 import ./helpers { rack_of, song_of }
 import ./own_tune { OwnTune }
-import ./page_helpers { hang, make, open_form, playhead_of, position_of, tally }
+import ./page_helpers { choose_tune, hang, make, open_form, playhead_of, position_of, tally }
 import ./song { Song }
 import ./speaker { Speaker }
 
@@ -216,8 +216,7 @@ test "it stays on from tune to tune until a reload, and the whole tune still pla
   tab = open_slowly()
   tab.click(repeat)
   perform(tab)
-  tab.click("Tunes 0/12")
-  tab.click(css("a", showing: "London Bridge"))
+  choose_tune(tab, "London Bridge")
   expect tab.is_checked(repeat) and has_ended(tab)
   perform(tab)
   listen(34s)

@@ -5,7 +5,7 @@ import ./fake_speaker { FakeSpeaker }
 import ./helpers { birthday, birthday_id }
 import ./notation
 import ./page_helpers {
-  ambers_notes, bells_of, field_labels, fields_of, follow_hints, hang, make, open_form,
+  ambers_notes, bells_of, field_labels, fields_of, follow_hints, hang, make, open_form, open_tunes,
   own_tunes_listed,
 }
 import ./speaker { Speaker }
@@ -50,7 +50,7 @@ test "a copy begins the same, and then has its own bells and its own work" {
   expect ambers_notes(tab) == "G4 A4 D5 E5" and bells_of(tab) == "G4–B4 A4–C5 D5–F5 E5–G5"
 
   tab.visit(copied)
-  tab.click("Tunes 0/12")
+  open_tunes(tab)
   tab.click(css(".own li:last-child button"))
   tab.click(css(".confirm .danger"))
   tab.reload()

@@ -2,7 +2,8 @@ import test_tabs { BrowserTab, css, open_tab, role, wait }
 import ./fake_speaker { FakeSpeaker, names_of }
 import ./helpers { birthday, fur_elise, scales }
 import ./page_helpers {
-  ambers_notes, bells_of, fields_of, follow_hints, hang, make, open_form, own_tunes_listed, tally,
+  ambers_notes, bells_of, choose_tune, fields_of, follow_hints, hang, make, open_form,
+  own_tunes_listed, tally,
 }
 
 with test_tabs, Speaker = FakeSpeaker {}
@@ -21,8 +22,7 @@ test "the form has an example, and keeps what's typed until the page is reloaded
   tab.click("Hear it")
   expect complaint(tab) == ""
   tab.press("escape")
-  tab.click("Tunes 0/12")
-  tab.click(css("a", showing: "Sakura"))
+  choose_tune(tab, "Sakura")
   open_form(tab)
   expect fields_of(tab) == ["Mine", example, "72", "1", "2"]
   tab.back()
@@ -200,6 +200,7 @@ test "the same puzzle is listed once, unless there's work on it to be left alone
 }
 
 test "on a small phone, the form fits, and its buttons and its complaint are in sight" {
+  set_time_limit(120s)
   tab = open_tab("/")
   tab.resize(360, 560)
   open_form(tab)

@@ -1,27 +1,17 @@
-import json
 import random
-import test_tabs { BrowserTab, css, open_blank_tab, open_tab }
+import test_tabs { BrowserTab, css, open_tab }
 import ./fake_speaker { FakeSpeaker }
-import ./page_helpers { tally }
+import ./page_helpers { older_save, open_save, open_tunes, save_key, save_of, tally }
 import ./speaker { Speaker }
 
 with test_tabs, Speaker = FakeSpeaker {}
 
 fn airs_listed(tab: BrowserTab) -> List<Text> {
-  tab.click("Tunes 0/12")
+  open_tunes(tab)
   airs = tab.texts(css(".airs a"))
   expect tab.is_visible("Airs that you've begun") == not airs.is_empty()
   tab.click("Close")
   airs
-}
-
-// As the page wrote it before it listed airs, with each of these begun.
-fn open_older_save(ids: [Text]) -> BrowserTab {
-  attempts = ids.map(id => json.encode(id) + `:{"places":[],"was_solved":false}`)
-  tab = open_blank_tab()
-  tab.store(:local, "bells-with-two-voices", `{"attempts":{` + attempts.join(",") + "}}")
-  tab.visit("/")
-  tab
 }
 
 test "the airs that have been changed are listed, the latest first" {
@@ -32,12 +22,12 @@ test "the airs that have been changed are listed, the latest first" {
   tab.click("Turn the A3–C4 bell")
   tab.visit("/?tune=air-0")
   expect airs_listed(tab) == ["Air No. 12 Solved", "Air No. 7"]
-  tab.click("Tunes 0/12")
+  open_tunes(tab)
   tab.click("Air No. 7")
   expect tally(tab) == "2 silent of 24 notes"
   expect airs_listed(tab) == ["Air No. 12 Solved", "Air No. 7"]
   tab.click("Start over")
-  expect airs_listed(tab) == ["Air No. 7", "Air No. 12 Solved"]
+  expect airs_listed(tab) == ["Air No. 7", "Air No. 12 Solved"] and tab.is_visible("Tunes 0/12")
 }
 
 test "neither a hint, a performance nor a bell that's put back where it was begins an air" {
@@ -53,7 +43,7 @@ test "neither a hint, a performance nor a bell that's put back where it was begi
 }
 
 test "airs from an older save come last until they're changed, and other tunes aren't listed" {
-  tab = open_older_save(["air-7", "air--5", "twinkle", "air-3"])
+  tab = open_save(older_save(["air-7", "air--5", "twinkle", "air-3"]))
   tab.visit("/?tune=air-012")
   tab.click("Turn the A3–C4 bell")
   expect airs_listed(tab) == ["Air No. 12 Solved", "Air No. 3", "Air No. 7"]
@@ -63,12 +53,12 @@ test "airs from an older save come last until they're changed, and other tunes a
 }
 
 test "a tab that slept through a change and its undoing still learns the new order" {
-  tab = open_older_save(["air-7", "air-3"])
+  tab = open_save(older_save(["air-7", "air-3"]))
   expect airs_listed(tab) == ["Air No. 3", "Air No. 7"]
   tab.hide()
-  saved = tab.stored(:local, "bells-with-two-voices") else ""
+  saved = save_of(tab)
   swapped = saved.replace("air-7", "air-x").replace("air-3", "air-7").replace("air-x", "air-3")
-  tab.store(:local, "bells-with-two-voices", swapped, is_heard: false)
+  tab.store(:local, save_key, swapped, is_heard: false)
   tab.show()
   expect airs_listed(tab) == ["Air No. 7", "Air No. 3"]
 }
@@ -93,10 +83,12 @@ test "however tabs take turns at airs, each lists them by their latest change" {
 
 test "with 200 airs, the list fits the screen, and A new air is in sight" {
   set_time_limit(120s)
-  tab = open_older_save(List.filled_by(199, at => "air-{99_999 - at}") + ["air-{Int.max_value()}"])
+  tab = open_save(
+    older_save(List.filled_by(199, at => "air-{99_999 - at}") + ["air-{Int.max_value()}"])
+  )
   (width, height) = each((360, 640), (1280, 800))
   tab.resize(width, height)
-  tab.click("Tunes 0/12")
+  open_tunes(tab)
   expect tab.count(css(".airs a")) == 200
   expect not tab.overflows_horizontally(css("html, dialog, .airs a"))
   (button, dialog) = (tab.bounding_box("A new air"), tab.bounding_box(css("dialog")))
