@@ -3,7 +3,7 @@
 import assert from "node:assert/strict"
 import { readdirSync } from "node:fs"
 import { describe, test } from "node:test"
-import { openRecorder } from "./recorder.mjs"
+import { openBrowser } from "./browser.mjs"
 import { hardTune, writeInPage } from "./writer.mjs"
 
 const easyTune = "C4:0.5 D4 E4 F4 C4:2"
@@ -15,7 +15,7 @@ assert(parts.length > 0)
 
 // Opens the page in a new browser, where `send` writes each of the search's files.
 async function openWith(t, send) {
-  const browser = await openRecorder(process.env.SITE, (path, body, response) =>
+  const browser = await openBrowser(process.env.SITE, (path, body, response) =>
     parts.some(part => path.endsWith(part)) ? send(path, body, response) : response.end(body))
   t.after(() => browser.close())
   return browser.open("twinkle")

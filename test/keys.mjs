@@ -2,20 +2,15 @@
 // Presses real keys in the built page, on keyboard layouts that a page test doesn't have.
 import assert from "node:assert/strict"
 import { after, test } from "node:test"
-import { openRecorder } from "./recorder.mjs"
+import { openBrowser } from "./browser.mjs"
+import { press, sleep } from "./in_page.mjs"
 
-const browser = await openRecorder(process.env.SITE)
+const browser = await openBrowser(process.env.SITE)
 after(() => browser.close())
 
 // This runs in the page. It presses any buttons, and says what the button and the switch then show.
 async function lookInPage(...labels) {
-  const sleep = ms => new Promise(done => setTimeout(done, ms))
-  while (!document.querySelector(".play")) await sleep(20)
-  for (const label of labels) {
-    [...document.querySelectorAll("button")].find(it => it.textContent.startsWith(label)).click()
-    await sleep(100)
-  }
-
+  for (const label of labels) await press(label, 100)
   await sleep(100)
   const isOn = document.querySelector("[role=switch]").checked
   return `${document.querySelector(".play").textContent}, ${isOn ? "on" : "off"}`
@@ -24,12 +19,11 @@ async function lookInPage(...labels) {
 async function openTab(t) {
   const tab = await browser.open("twinkle")
   t.after(() => tab.close())
-  await tab.run(lookInPage)
   return tab
 }
 
 async function shownAfter(tab, ...keypress) {
-  await tab.press(...keypress)
+  await tab.pressKey(...keypress)
   return tab.run(lookInPage)
 }
 
@@ -75,7 +69,7 @@ test("held down, or with Alt, Ctrl, Meta or Shift, they do just what P and R do"
 test("Ctrl+Z undoes on a Russian layout, and with Shift it redoes", async t => {
   const tab = await openTab(t)
   const tally = () => tab.run(() => document.querySelector(".tally b").textContent)
-  await tab.run(() => document.querySelector(".turn").click())
+  await tab.run(lookInPage, "Turn the C4–E4 bell")
   await shownAfter(tab, "я", "KeyZ", { modifiers: 2 })
   assert.equal(await tally(), "3 silent")
   await shownAfter(tab, "Я", "KeyZ", { modifiers: 2 + 8 })

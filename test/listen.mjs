@@ -2,15 +2,17 @@
 // Presses the built page's buttons, and measures the sound that comes out of speaker.stet.
 import assert from "node:assert/strict"
 import { after, test } from "node:test"
-import { openRecorder, sampleRate } from "./recorder.mjs"
+import { openBrowser } from "./browser.mjs"
+import { record, sampleRate } from "./recorder.mjs"
 
-const recorder = await openRecorder(process.env.SITE)
-after(() => recorder.close())
+const browser = await openBrowser(process.env.SITE)
+after(() => browser.close())
 
 // From a table of equal temperament, so that a slip in pitch.stet isn't repeated here.
 const hertz = { C4: 261.63, D4: 293.66, E4: 329.63, F4: 349.23, G4: 392, A4: 440, B4: 493.88 }
 
-// Twinkle has 104 beats a minute, and a performance begins 0.4 s after its button is pressed.
+// Twinkle has 104 beats a minute, and a performance begins 0.4 s after its button is pressed. Each
+// note is given with how many beats after the first it comes.
 const beat = 60 / 104
 const timeOf = (beats, pressedAt) => pressedAt + 0.4 + beats * beat
 const twinkle = [
@@ -70,7 +72,7 @@ function expectStrokes({ both }, expected) {
 }
 
 test("a label sounds its note at once, from its bell's side of the rack", async () => {
-  const sound = await recorder.record("twinkle", 6, [[0.5, "Hear Amber's C4"], [4, "Hear Jade's B4"]])
+  const sound = await record(browser, "twinkle", 6, [[0.5, "Hear Amber's C4"], [4, "Hear Jade's B4"]])
   expectStrokes(sound, [[0.5, "C4"], [4, "B4"]])
   assert(level(sound.left, 0.5, 0.55) > 1.3 * level(sound.right, 0.5, 0.55))
   assert(level(sound.right, 4, 4.05) > 1.3 * level(sound.left, 4, 4.05))
@@ -78,7 +80,7 @@ test("a label sounds its note at once, from its bell's side of the rack", async 
 
 test("a bell's edge is brighter than another's center, at the same pitch", async () => {
   const presses = [[0.5, "Hear Amber's E4"], [4, "Hear Jade's E4"]]
-  const sound = await recorder.record("auld-lang-syne", 5, presses)
+  const sound = await record(browser, "auld-lang-syne", 5, presses)
   expectStrokes(sound, [[0.5, "E4"], [4, "E4"]])
   const brightness = time =>
     level(highsOf(sound.both), time, time + 0.1) / level(sound.both, time, time + 0.1)
@@ -86,13 +88,13 @@ test("a bell's edge is brighter than another's center, at the same pitch", async
 })
 
 test("a turned bell sounds Amber's new note, and then Jade's", async () => {
-  const sound = await recorder.record("twinkle", 2, [[0.5, "Turn the C4–E4 bell"]])
+  const sound = await record(browser, "twinkle", 2, [[0.5, "Turn the C4–E4 bell"]])
   expectStrokes(sound, [[0.5, "E4"], [0.68, "C4"]])
 })
 
 test("a performance has the struck notes, and silence at each missed one", async () => {
   // The label starts the speaker's clock, so that the performance's times aren't counted from zero.
-  const sound = await recorder.record("twinkle", 13, [[0.5, "Hear Jade's A4"], [2, "Perform"]])
+  const sound = await record(browser, "twinkle", 13, [[0.5, "Hear Jade's A4"], [2, "Perform"]])
   const missed = [2, 3, 14]
   const struck = twinkle.filter(([beats]) => !missed.includes(beats))
   expectStrokes(sound, [[0.5, "A4"], ...struck.map(([beats, note]) => [timeOf(beats, 2), note])])
@@ -106,13 +108,13 @@ test("a performance has the struck notes, and silence at each missed one", async
 })
 
 test("the whole tune has every note", async () => {
-  const sound = await recorder.record("twinkle", 11, [[0.5, "Hear the whole tune"]])
+  const sound = await record(browser, "twinkle", 11, [[0.5, "Hear the whole tune"]])
   expectStrokes(sound, twinkle.map(([beats, note]) => [timeOf(beats, 0.5), note]))
 })
 
 test("Stop fades the bells and drops the rest, but not the next performance", async () => {
   const presses = [[0.5, "Perform"], [1.1, "Stop"], [4, "Perform", 1.5]]
-  const sound = await recorder.record("twinkle", 5.5, presses)
+  const sound = await record(browser, "twinkle", 5.5, presses)
   expectStrokes(sound, [[timeOf(0, 0.5), "C4"], [timeOf(0, 4), "C4"], [timeOf(1, 4), "C4"]])
   assert(level(sound.both, 1.4, 1.7) < 0.002 && level(sound.both, 2.5, 4.4) < 0.0001)
 })
@@ -120,13 +122,13 @@ test("Stop fades the bells and drops the rest, but not the next performance", as
 // The sound stands still while a press lingers, as it does while the person is on another site.
 test("a performance that's held up for longer than it lasts can still be stopped", async () => {
   const presses = [[0.5, "Perform"], [2.4, "Hear Jade's B4", 11], [3.5, "Stop"]]
-  const sound = await recorder.record("twinkle", 6, presses)
+  const sound = await record(browser, "twinkle", 6, presses)
   expectStrokes(sound,
     [[timeOf(0, 0.5), "C4"], [timeOf(1, 0.5), "C4"], [2.4, "B4"], [timeOf(4, 0.5), "A4"]])
 })
 
 test("sound that starts late has just the rest of the tune", async () => {
-  const sound = await recorder.record("twinkle", 11, [[0.5, "Perform", 4], [0.52, null, 0.5]])
+  const sound = await record(browser, "twinkle", 11, [[0.5, "Perform", 4], [0.52, null, 0.5]])
 
   // The ringers have passed the opening Cs. How much further they are depends on the machine.
   const times = strokeTimes(sound.both)
@@ -137,20 +139,20 @@ test("sound that starts late has just the rest of the tune", async () => {
 
 test("a bell that was turned before the sound started isn't heard after Stop", async () => {
   const presses = [[0.5, "Turn the C4–E4 bell"], [0.5, "Perform", 0.2], [0.5, "Stop"]]
-  expectStrokes(await recorder.record("twinkle", 2, presses), [])
+  expectStrokes(await record(browser, "twinkle", 2, presses), [])
 })
 
 test("whatever was pressed while the sound stood still, a performance has only its own notes", async () => {
   const labels = ["Hear Jade's A4", "Turn the G4–B4 bell", "A4 on beat 5, Jade", "Hear the whole tune"]
   for (const label of labels) {
-    const sound = await recorder.record("twinkle", 1.8, [[0.5, label], [0.5, "Perform"]])
+    const sound = await record(browser, "twinkle", 1.8, [[0.5, label], [0.5, "Perform"]])
     expectStrokes(sound, [[timeOf(0, 0.5), "C4"], [timeOf(1, 0.5), "C4"]])
   }
 })
 
 test("the busiest tunes are loud enough, and don't clip", async () => {
   for (const tune of ["minuet", "jesu-joy"]) {
-    const { left, right } = await recorder.record(tune, 18, [[0.5, "Hear the whole tune"]])
+    const { left, right } = await record(browser, tune, 18, [[0.5, "Hear the whole tune"]])
     for (const channel of [left, right]) {
       const peak = channel.reduce((most, sample) => Math.max(most, Math.abs(sample)), 0)
       assert(0.2 < peak && peak < 1, `${tune} peaks at ${peak}`)
@@ -164,18 +166,18 @@ const struckInRounds = (starts, pressedAt) => starts.flatMap(start => twinkle
 
 test("rounds keep the beat however Repeat is switched, and none follows once it's off", async () => {
   const presses = [[0.5, "Perform"], [3, "Repeat"], [12, "Repeat"], [12, "Repeat"], [28, "Repeat"]]
-  expectStrokes(await recorder.record("twinkle", 31, presses), struckInRounds([0, 16, 32], 0.5))
+  expectStrokes(await record(browser, "twinkle", 31, presses), struckInRounds([0, 16, 32], 0.5))
 })
 
 test("switched on after the last note has had its length, it waits for Amber and goes on", async () => {
   const presses = [[0.5, "Perform"], [timeOf(0, 0.5) + 9.5, "Repeat"], [26, "Repeat"]]
-  expectStrokes(await recorder.record("twinkle", 32, presses), struckInRounds([0, 19, 35], 0.5))
+  expectStrokes(await record(browser, "twinkle", 32, presses), struckInRounds([0, 19, 35], 0.5))
 })
 
 test("Stop drops the rounds that are still to come", async () => {
   const presses = [[0.5, "Repeat"], [0.5, "Perform"], [11, "Stop"]]
   const heard = struckInRounds([0, 16], 0.5).slice(0, 13)
-  expectStrokes(await recorder.record("twinkle", 21, presses), heard)
+  expectStrokes(await record(browser, "twinkle", 21, presses), heard)
 })
 
 // It's C4:0.5 G4:1.5 G4:0.5 G4:0.5 at 100 beats a minute, on a rack that misses the long G.
@@ -183,12 +185,12 @@ const earlyMiss = "own-a5gxsiduovxgka3eaeaqmpcdaaaegqyehraegryehraeoqybgb3ctp54"
 
 test("a round is damped at the next one's missed note, but only if that's played", async () => {
   const presses = [[0.5, "Repeat"], [0.5, "Perform"], [5.6, "Repeat"]]
-  const { both } = await recorder.record(earlyMiss, 7, presses)
+  const { both } = await record(browser, earlyMiss, 7, presses)
 
   // Amber needs a fourth beat to walk back, so rounds begin at 0.9 s and 3.3 s, and a third would
   // have at 5.7 s. The missed note is 0.3 s into each.
   const [silence, ending] = [level(both, 3.9, 4.2), level(both, 6.3, 6.6)]
-  const undamped = level((await recorder.record(earlyMiss, 5, [[0.5, "Perform"]])).both, 3.9, 4.2)
+  const undamped = level((await record(browser, earlyMiss, 5, [[0.5, "Perform"]])).both, 3.9, 4.2)
   assert(silence < undamped / 4, `the silence was ${silence}, against ${undamped}`)
   assert(Math.abs(ending / undamped - 1) < 0.05, `the ending was ${ending}, against ${undamped}`)
 })

@@ -2,10 +2,10 @@
 // Writes tunes in the built page, which has a real worker, a real clock and a real clipboard.
 import assert from "node:assert/strict"
 import { after, test } from "node:test"
-import { openRecorder } from "./recorder.mjs"
+import { openBrowser } from "./browser.mjs"
 import { hardTune, writeInPage } from "./writer.mjs"
 
-const browser = await openRecorder(process.env.SITE)
+const browser = await openBrowser(process.env.SITE)
 after(() => browser.close())
 
 const write = (...values) => browser.run("twinkle", writeInPage, ...values)

@@ -1,18 +1,11 @@
 // What the scripts that write tunes share.
+import { press, sleep } from "./in_page.mjs"
 
 // This runs in the page. It makes a puzzle, and reports what came of it. `longestPause` is how long
 // the page ever took to answer a timer during the search. With null for the notes, it goes by what's
 // in the form already.
 export async function writeInPage(notes, paces, options = {}) {
-  const sleep = ms => new Promise(done => setTimeout(done, ms))
   const all = selector => [...document.querySelectorAll(selector)]
-  async function press(label) {
-    const find = () => all("button").find(it => (it.ariaLabel ?? it.textContent).startsWith(label))
-    while (!find()) await sleep(20)
-    find().click()
-    await sleep(50)
-  }
-
   let workers = 0
   window.Worker = class extends Worker {
     constructor(url, settings) { super(options.isOffline ? "missing.js" : url, settings); workers++ }
