@@ -3,73 +3,11 @@
 import assert from "node:assert/strict"
 import { after, test } from "node:test"
 import { openBrowser } from "./browser.mjs"
-import { record, sampleRate } from "./recorder.mjs"
+import { beat, expectStrokes, highsOf, level, strokeTimes, timeOf, twinkle } from "./measures.mjs"
+import { record } from "./recorder.mjs"
 
 const browser = await openBrowser(process.env.SITE)
 after(() => browser.close())
-
-// From a table of equal temperament, so that a slip in pitch.stet isn't repeated here.
-const hertz = { C4: 261.63, D4: 293.66, E4: 329.63, F4: 349.23, G4: 392, A4: 440, B4: 493.88 }
-
-// Twinkle has 104 beats a minute, and a performance begins 0.4 s after its button is pressed. Each
-// note is given with how many beats after the first it comes.
-const beat = 60 / 104
-const timeOf = (beats, pressedAt) => pressedAt + 0.4 + beats * beat
-const twinkle = [
-  [0, "C4"], [1, "C4"], [2, "G4"], [3, "G4"], [4, "A4"], [5, "A4"], [6, "G4"],
-  [8, "F4"], [9, "F4"], [10, "E4"], [11, "E4"], [12, "D4"], [13, "D4"], [14, "C4"],
-]
-
-const between = (samples, from, to) => samples.subarray(from * sampleRate, to * sampleRate)
-
-function level(samples, from, to) {
-  const part = between(samples, from, to)
-  return Math.sqrt(part.reduce((sum, sample) => sum + sample * sample, 0) / part.length)
-}
-
-// The strongest frequency in the quarter of a second after a time, to the nearest five cents.
-function frequencyAt(samples, time) {
-  const part = between(samples, time, time + 0.25)
-    .map((sample, at, all) => sample * Math.sin(Math.PI * at / all.length) ** 2)
-  let best = { power: 0 }
-  for (let frequency = 100; frequency < 2000; frequency *= 2 ** (5 / 1200)) {
-    // This is Goertzel's algorithm.
-    const factor = 2 * Math.cos(2 * Math.PI * frequency / sampleRate)
-    let last = 0, older = 0
-    for (const sample of part) [last, older] = [sample + factor * last - older, last]
-    const power = last * last + older * older - factor * last * older
-    if (power > best.power) best = { power, frequency }
-  }
-
-  return best.frequency
-}
-
-// Taking the slope twice leaves little but the high frequencies.
-const slope = values => values.map((value, at) => value - (values[at - 1] ?? 0))
-const highsOf = samples => slope(slope(samples))
-
-// The mallet's knock is brief and high, so a stroke is where the high frequencies leap.
-function strokeTimes(samples) {
-  const highs = highsOf(samples), frame = 0.01, times = []
-  for (let time = 0; time + frame < samples.length / sampleRate; time += frame) {
-    const before = time < 5 * frame ? 0 : level(highs, time - 5 * frame, time - frame)
-    const isLeap = level(highs, time, time + frame) > Math.max(1.5 * before, 1e-4)
-    if (isLeap && time - (times.at(-1) ?? -1) > 0.1) times.push(time)
-  }
-
-  return times
-}
-
-// There are just these strokes, each within 25 ms of its time and 15 cents of its note.
-function expectStrokes({ both }, expected) {
-  const times = strokeTimes(both)
-  assert.equal(times.length, expected.length, `there were strokes at ${times}`)
-  for (const [index, [time, note]] of expected.entries()) {
-    assert(Math.abs(times[index] - time) < 0.025, `${note} came at ${times[index]} s, not ${time} s`)
-    const heard = frequencyAt(both, time)
-    assert(Math.abs(1200 * Math.log2(heard / hertz[note])) < 15, `${note} was ${heard} Hz`)
-  }
-}
 
 test("a label sounds its note at once, from its bell's side of the rack", async () => {
   const sound = await record(browser, "twinkle", 6, [[0.5, "Hear Amber's C4"], [4, "Hear Jade's B4"]])
@@ -158,39 +96,4 @@ test("the busiest tunes are loud enough, and don't clip", async () => {
       assert(0.2 < peak && peak < 1, `${tune} peaks at ${peak}`)
     }
   }
-})
-
-const struckInRounds = (starts, pressedAt) => starts.flatMap(start => twinkle
-  .filter(([beats]) => ![2, 3, 14].includes(beats))
-  .map(([beats, note]) => [timeOf(start + beats, pressedAt), note]))
-
-test("rounds keep the beat however Repeat is switched, and none follows once it's off", async () => {
-  const presses = [[0.5, "Perform"], [3, "Repeat"], [12, "Repeat"], [12, "Repeat"], [28, "Repeat"]]
-  expectStrokes(await record(browser, "twinkle", 31, presses), struckInRounds([0, 16, 32], 0.5))
-})
-
-test("switched on after the last note has had its length, it waits for Amber and goes on", async () => {
-  const presses = [[0.5, "Perform"], [timeOf(0, 0.5) + 9.5, "Repeat"], [26, "Repeat"]]
-  expectStrokes(await record(browser, "twinkle", 32, presses), struckInRounds([0, 19, 35], 0.5))
-})
-
-test("Stop drops the rounds that are still to come", async () => {
-  const presses = [[0.5, "Repeat"], [0.5, "Perform"], [11, "Stop"]]
-  const heard = struckInRounds([0, 16], 0.5).slice(0, 13)
-  expectStrokes(await record(browser, "twinkle", 21, presses), heard)
-})
-
-// It's C4:0.5 G4:1.5 G4:0.5 G4:0.5 at 100 beats a minute, on a rack that misses the long G.
-const earlyMiss = "own-a5gxsiduovxgka3eaeaqmpcdaaaegqyehraegryehraeoqybgb3ctp54"
-
-test("a round is damped at the next one's missed note, but only if that's played", async () => {
-  const presses = [[0.5, "Repeat"], [0.5, "Perform"], [5.6, "Repeat"]]
-  const { both } = await record(browser, earlyMiss, 7, presses)
-
-  // Amber needs a fourth beat to walk back, so rounds begin at 0.9 s and 3.3 s, and a third would
-  // have at 5.7 s. The missed note is 0.3 s into each.
-  const [silence, ending] = [level(both, 3.9, 4.2), level(both, 6.3, 6.6)]
-  const undamped = level((await record(browser, earlyMiss, 5, [[0.5, "Perform"]])).both, 3.9, 4.2)
-  assert(silence < undamped / 4, `the silence was ${silence}, against ${undamped}`)
-  assert(Math.abs(ending / undamped - 1) < 0.05, `the ending was ${ending}, against ${undamped}`)
 })
