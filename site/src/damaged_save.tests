@@ -3,7 +3,8 @@ import json
 import test_tabs { BrowserTab, css, open_tab, wait }
 import ./fake_speaker { FakeSpeaker }
 import ./page_helpers {
-  choose_tune, make, older_save, open_form, open_save, own_tunes_listed, save_key, save_of, tally,
+  ambers_notes, choose_tune, hang, make, older_save, open_form, open_save, open_tunes,
+  own_tunes_listed, save_key, save_of, tally,
 }
 import ./speaker { Speaker }
 
@@ -39,6 +40,47 @@ test "a bell that's damaged in the save costs only its own tune, and the page sa
   expect tally(tab) == "1 silent of 14 notes" and not tab.is_visible(notice)
   expect tally_at(tab, "sakura") == "4 silent of 22 notes"
   expect own_tunes_listed(tab) == ["My tune 2 bells"]
+}
+
+test "a rack that has other bells is ignored with no notice, and its tune keeps its answer" {
+  set_time_limit(120s)
+  before = open_tab("/")
+  hang(before, "D4/B3 E4/C4 F4/A4 G4/B4")
+  before.click("Start over")
+  before.click("Turn the C4–E4 bell")
+  expect tally(before) == "1 silent of 14 notes"
+  (in_play, some(answer)) = save_of(before).cut_text("earlier_answer") else panic("it was saved")
+  retuned = in_play.replace(`"center":60,"edge":64`, `"center":60,"edge":63`)
+
+  tab = open_save("{retuned}earlier_answer{answer}", address: "/?tune=twinkle")
+  expect tally(tab) == "3 silent of 14 notes" and not tab.is_visible(notice)
+  expect tab.is_visible("Tunes 1/12")
+  tab.click("My answer")
+  expect ambers_notes(tab) == "D4 E4 F4 G4"
+}
+
+test "a save that's cut short has its notice below a wrong address's, and Remove mends it" {
+  set_time_limit(120s)
+  before = open_tab("/?tune=sakura")
+  before.click("Turn the B4–D5 bell")
+  open_form(before)
+  make(before, "C4:0.5 D4 E4 F4 C4:2")
+  save = save_of(before)
+
+  tab = open_save(save[..save.size - 1], address: "/?tune=Minuet")
+  notices: List<Text> = ["There's no tune at that address, so here's another.", notice]
+  expect tab.texts(css("h2")) == ["Twinkle, Twinkle"] and tab.texts(css(".alert p")) == notices
+  (dismissed, left) = each((".alert:has(+ .alert)", 1), (".alert + .alert", 0))
+  tab.click(css("{dismissed} button"))
+  expect tab.texts(css(".alert p")) == [notices[left]]
+
+  expect tally_at(tab, "sakura") == "4 silent of 22 notes" and tab.is_visible(notice)
+  open_tunes(tab)
+  tab.click("Remove My tune")
+  tab.click(css(".confirm .danger"))
+  tab.reload()
+  expect tally(tab) == "4 silent of 22 notes" and not tab.is_visible(notice)
+  expect own_tunes_listed(tab) == []
 }
 
 test "a save that can't be read at all leaves a page that works, and a notice until it's dismissed" {

@@ -162,6 +162,40 @@ test "switched off and on again in the pause between rounds, it goes on" {
   }
 }
 
+test "a label that's pressed during a round sounds at once, and disturbs nothing" {
+  set_time_limit(120s)
+  tab = open_slowly()
+  tab.click(repeat)
+  perform(tab)
+  listen(4s)
+  tab.click("Hear Jade's B4")
+  listen(8s)
+  tab.click(repeat)
+  listen(11s)
+  expect heard().filter(note => note != "4.000:B4") == rounds_of(in_reach, [0, 16])
+  expect heard().size == 23 and has_ended(tab)
+}
+
+// The Minuet's last note has had its length at 14.4 s, and its next round is due at 15.6 s.
+test "switched off in a long pause, it ends once the bells have rung out, or at once if they have" {
+  set_time_limit(120s)
+  tab = open_slowly("/?tune=minuet")
+  tab.click(repeat)
+  perform(tab)
+  (switched_at, ends_at) = each((14.6s, 15.2s), (15.4s, 15.4s))
+  listen(14s)
+  tab.set_frame_rate(50)
+  listen(switched_at - 14s)
+  tab.click(repeat)
+  if switched_at < ends_at {
+    listen(ends_at - switched_at - 10ms)
+    expect tab.is_visible("Stop")
+  }
+
+  listen(40ms)
+  expect has_ended(tab) and heard().size == 21
+}
+
 // A page that's held up draws no frame, so its button still says Stop after the sound has died
 // away.
 test "whenever it's switched on while the button says Stop, whole rounds follow on the beat" {

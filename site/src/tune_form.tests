@@ -69,6 +69,18 @@ test "the tune can be stopped while it lasts, and never sounds over itself or a 
   expect not tab.is_visible("Stop")
 }
 
+test "Hear it's Stop button stays for two seconds longer than the tune lasts" {
+  tab = open_tab("/")
+  open_form(tab)
+  tab.type("Notes", "C4 D4:2")
+  tab.type("Tempo", "60")
+  tab.click("Hear it")
+  wait(4.8s)
+  expect tab.is_visible("Stop")
+  wait(400ms)
+  expect not tab.is_visible("Stop")
+}
+
 test "Hear it says what's wrong, and plays nothing" {
   tab = open_tab("/")
   open_form(tab)
@@ -181,6 +193,21 @@ test "closing the form cancels the search" {
   expect not tab.is_visible("Casting the bells…") and complaint(tab) == ""
   tab.press("escape")
   expect tab.address() == "/" and own_tunes_listed(tab) == []
+}
+
+test "pressing again for the same song leaves the search running, and it's the later text that's made" {
+  tab = open_tab("/")
+  open_form(tab)
+  for notes in ["C4:0.5 D4", "C4:0.5 | D4"] {
+    tab.type("Notes", notes)
+    tab.click("Make the puzzle")
+    wait(5ms)
+  }
+
+  // A search that began again would first spend 100 ms on dropping the download.
+  wait(80ms)
+  tab.click("Edit a copy")
+  expect tab.value("Notes") == "C4:0.5 D4"
 }
 
 test "the same puzzle is listed once, unless there's work on it to be left alone" {

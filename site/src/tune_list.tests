@@ -1,7 +1,9 @@
 import random
 import test_tabs { BrowserTab, css, open_tab }
 import ./fake_speaker { FakeSpeaker }
-import ./page_helpers { older_save, open_save, open_tunes, save_key, save_of, tally }
+import ./page_helpers {
+  hang, make, older_save, open_form, open_save, open_tunes, save_key, save_of, tally,
+}
 import ./speaker { Speaker }
 
 with test_tabs, Speaker = FakeSpeaker {}
@@ -12,6 +14,28 @@ fn airs_listed(tab: BrowserTab) -> List<Text> {
   expect tab.is_visible("Airs that you've begun") == not airs.is_empty()
   tab.click("Close")
   airs
+}
+
+test "each kind of tune has its own details, and only the open one is marked as current" {
+  set_time_limit(120s)
+  tab = open_tab("/")
+  open_form(tab)
+  make(tab, "C4:0.5 D4 E4 F4 C4:2")
+  own = tab.address()
+  tab.visit("/?tune=air-7")
+  tab.click("Turn the D4–F4 bell")
+  tab.visit("/?tune=twinkle")
+  hang(tab, "D4/B3 E4/C4 F4/A4 G4/B4")
+  for (address, words) in [
+    ("/?tune=twinkle", "1. Twinkle, Twinkle 4 bells · Solved"),
+    (own[..], "My tune 2 bells"),
+    ("/?tune=air-7", "Air No. 7"),
+  ] {
+    tab.visit(address)
+    open_tunes(tab)
+    expect tab.texts(css("a[aria-current]")) == [words]
+    expect tab.name_of(css("dialog li button")) == "Remove My tune"
+  }
 }
 
 test "the airs that have been changed are listed, the latest first" {
