@@ -5,10 +5,11 @@ import ./pitch { Pitch }
 import ./rack { Rack }
 import ./tune { Tune }
 
-// One stroke of a bell. Times are in seconds from now, and `pan` goes from -1 on the left to 1.
+// One stroke of a bell. Times are in seconds by the speaker's clock, and `pan` goes from -1 on the
+// left to 1.
 pub data Chime {
   pitch: Pitch,
-  start: F64 = 0.0,
+  start: F64,
   damped_at: F64? = none,
   is_center: Bool = true,
   pan: F64 = 0.0,
@@ -16,7 +17,7 @@ pub data Chime {
 
 const stereo_width = 0.9
 
-pub fn of_strike(rack: Rack, strike: Strike, start: F64 = 0.0) -> Chime {
+pub fn of_strike(rack: Rack, strike: Strike, start: F64) -> Chime {
   claim result.pitch == rack.places[strike.place].facing(strike.ringer)
   claim result.is_center == (result.pitch == rack.places[strike.place].bell.center)
   claim identical(result.start, start) and result.damped_at is none
@@ -75,7 +76,7 @@ pub fn of_performance(performance: Performance, seconds_per_tick: F64, start: F6
 
     time = start + F64(cue.tick) * seconds_per_tick
     if cue.strike is some(strike) {
-      chime = of_strike(performance.piece.rack, strike, start: time)
+      chime = of_strike(performance.piece.rack, strike, time)
       chimes.push(Chime { ..chime, damped_at: next_silence })
       prove identical(cues.filter(other => other.tick > cue.tick), cues[index + 1..])
     } else {

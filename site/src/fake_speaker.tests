@@ -6,28 +6,27 @@ import ./speaker { Speaker }
 
 with Speaker = FakeSpeaker {}
 
-// A chime's times are by the speaker's clock here. `round` is when its round starts.
-pub data Stroke { chime: Chime, round: F64, silenced_at: F64? = none }
+// `round` is when its round starts, if it's part of a performance.
+pub data Stroke { chime: Chime, round: F64? = none, silenced_at: F64? = none }
 
 // Its clock stands still until a test moves it, as in a browser that has no sound. `strokes` has
 // all that has been heard, or is still to be.
 pub shared type FakeSpeaker { pub clock: Duration = 7s, pub strokes: List<Stroke> = [] }
 
 pub FakeSpeaker is Speaker {
-  fn ring(edit self, chimes: [Chime]) {
-    now = @time()
-    for chime in chimes {
-      @strokes.push(Stroke { chime: Chime { ..chime, start: now + chime.start }, round: now })
-    }
-  }
+  fn wake(self) -> F64 { @time() }
 
-  fn begin_rounds(self) -> F64 { @time() }
+  fn ring(edit self, chimes: [Chime]) {
+    expect chimes.all(chime => chime.start >= @time())
+    for chime in chimes { @strokes.push(Stroke { chime }) }
+  }
 
   fn add_round(edit self, start: F64, chimes: [Chime], first_silence: F64?) {
     expect chimes.all(chime => chime.start > @time() - 0.000001)
-    before = @strokes.last()?.round
-    for edit stroke in @strokes {
-      if stroke.round == before { stroke.silenced_at = first_silence }
+    if @strokes.filter_map(stroke => stroke.round).last() is some(before) {
+      for edit stroke in @strokes {
+        if stroke.round == before { stroke.silenced_at = first_silence }
+      }
     }
 
     for chime in chimes { @strokes.push(Stroke { chime, round: start }) }
@@ -35,7 +34,9 @@ pub FakeSpeaker is Speaker {
 
   fn drop_rounds(edit self, after: F64) {
     now = @time()
-    @strokes.retain(stroke => stroke.round <= after or stroke.chime.start <= now)
+    @strokes.retain(stroke => {
+      stroke.round is not some(start) or start <= after or stroke.chime.start <= now
+    })
   }
 
   fn hush(edit self) {

@@ -47,7 +47,7 @@ pub helper game(puzzle: Puzzle, on.change) {
     @board.turn(place_of(bell))
     changed()
     sound(bell, :amber)
-    sound(bell, :jade, start: seconds_between_voices)
+    sound(bell, :jade, delay: seconds_between_voices)
   }
 
   pub fn move(from: Int, to: Int) {
@@ -76,8 +76,9 @@ pub helper game(puzzle: Puzzle, on.change) {
 
   pub fn ask_for_hint() { @hint = hints.next(puzzle, @rack) }
 
-  pub fn sound(bell: Bell, ringer: Ringer, start: F64 = 0.0) {
-    Speaker.ring([chime.of_strike(@rack, Strike { ringer, place: place_of(bell) }, start: start)])
+  pub fn sound(bell: Bell, ringer: Ringer, delay: F64 = 0.0) {
+    strike = Strike { ringer, place: place_of(bell) }
+    Speaker.ring([chime.of_strike(@rack, strike, Speaker.wake() + delay)])
   }
 
   fn changed() {

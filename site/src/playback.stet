@@ -56,15 +56,17 @@ pub helper playback(performance: Performance, seconds_per_tick: F64) {
     stop()
     if was_playing { return }
 
-    Speaker.ring(chimes_of(chosen, lead_in_seconds))
+    speaker_since = Speaker.wake()
     @playing = Playing {
       program: chosen,
       since: Clock.monotonic(),
-      speaker_since: Speaker.begin_rounds(),
+      speaker_since,
       keeper: Timekeeper(),
     }
 
     @under_way = Round(performance)
+    @unrung = @under_way
+    ring_ahead()
     follow_the_switch()
   }
 
@@ -110,7 +112,7 @@ pub helper playback(performance: Performance, seconds_per_tick: F64) {
     stop()
     @playhead = F64(cue.tick)
     if cue.strike is some(strike) {
-      Speaker.ring([chime.of_strike(performance.piece.rack, strike)])
+      Speaker.ring([chime.of_strike(performance.piece.rack, strike, Speaker.wake())])
     }
   }
 

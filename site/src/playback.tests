@@ -15,10 +15,10 @@ test "a performance leaves out the silent notes, and the whole tune has them all
   tab = open_tab("/")
   tab.click("Perform")
   tab.click("Hear the whole tune")
-  expect Speaker.ring.calls.map(call => names_of(call.args.chimes))
+  expect Speaker.add_round.calls.map(call => names_of(call.args.chimes))
     == ["C4 C4 A4 A4 G4 F4 F4 E4 E4 D4 D4", "C4 C4 G4 G4 A4 A4 G4 F4 F4 E4 E4 D4 D4 C4"]
 
-  expect Speaker.ring.calls[0].args.chimes[2].start.to_fixed(2) == "2.71"
+  expect (Speaker.add_round.calls[0].args.chimes[2].start - Speaker.time()).to_fixed(2) == "2.71"
   wait(lead_in + beat * 4 + 100ms)
   expect tab.name_of(css(".note.current")) == "A4 on beat 5, Jade"
   expect position_of(tab, "amber") == 0.0 and tab.count(css(".glow")) == 0
@@ -81,7 +81,7 @@ test "the tally, the score and the sound agree, whichever ringer is the quicker"
   tab.click("Perform")
   (notes, silent) = (tab.count(css(".note")), tab.count(css(".note.silent")))
   expect tally(tab) == "{silent} silent of {notes} notes"
-  expect names_of(Speaker.ring.calls[0].args.chimes)
+  expect names_of(Speaker.add_round.calls[0].args.chimes)
     == tab.texts(css(".note:not(.silent)")).join(" ")
 }
 
@@ -105,9 +105,9 @@ test "pressing a note shows that moment and explains it, until the rack changes"
   ]
 
   expect position_of(tab, "amber") == 1.0 and tab.texts(css(".voice.missed")) == ["G4"]
-  expect Speaker.ring.calls.size == 1
+  expect Speaker.ring.calls.is_empty() and Speaker.add_round.calls.size == 1
   tab.click("A4 on beat 5, Jade")
-  expect names_of(Speaker.ring.calls[1].args.chimes) == "A4"
+  expect names_of(Speaker.ring.calls[0].args.chimes) == "A4"
   expect tab.count(css(".voice.missed")) == 0
   tab.click("Turn the F4–A4 bell")
   expect tab.has_text(css(".caption"), "Hang the bells so that no note is missed.")
@@ -118,7 +118,7 @@ test "holding P down doesn't stop the performance that it began" {
   tab.key_down("p")
   tab.key_repeat("p")
   tab.key_up("p")
-  expect tab.is_visible("Stop") and Speaker.ring.calls.size == 1
+  expect tab.is_visible("Stop") and Speaker.add_round.calls.size == 1
 }
 
 test "at one of Jade's notes, Jade is at its bell, and only Jade's mallet has swung" {
@@ -169,7 +169,7 @@ test "if the sound never starts, the picture plays without it, and it can't star
   wait(9s)
   expect tab.is_visible("Stop") and playhead_of(tab) == 32.0
   wait(1s)
-  expect tab.is_visible("Perform") and Speaker.ring.calls.size == 1
+  expect tab.is_visible("Perform") and Speaker.add_round.calls.size == 1
 }
 
 test "a ringer isn't shown striking a bell that has slid into another's place" {

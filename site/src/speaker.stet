@@ -4,15 +4,16 @@ import random
 import ./chime { Chime }
 import ./pitch
 
+// Every time is in seconds, by the speaker's own clock.
 pub port Speaker {
+  // Gets ready to sound, as each press that plays something has to. Returns the time.
+  wake() -> F64
+
+  // Sounds chimes that are no part of a performance.
   ring(chimes: [Chime])
 
-  // Makes the chimes that were just rung the first round of a performance. Returns the time that
-  // theirs were counted from.
-  begin_rounds() -> F64
-
-  // Adds a round, whose times are all by the speaker's clock, so that it's exactly in time. What's
-  // still ringing from the round before is damped at `first_silence`.
+  // Adds a round to the performance. What's still ringing from the round before is damped at
+  // `first_silence`.
   add_round(start: F64, chimes: [Chime], first_silence: F64?)
 
   // Takes back each round that would start after that time, and its damping too.
@@ -21,8 +22,7 @@ pub port Speaker {
   // Fades out whatever is sounding, and drops whatever is still to come.
   hush()
 
-  // The speaker's own clock, in seconds. It stands still while the browser holds the sound up, and
-  // for good if there's no sound.
+  // The clock stands still while the browser holds the sound up, and for good if there's no sound.
   time() -> F64
 }
 
@@ -62,108 +62,91 @@ const fades_until_silent = 7.0
 // No partial rings for this long.
 const longest_ring_seconds = 5.0
 
-// A browser allows sound only after a click or a key press, so the hall is made for the first note.
-data Hall { context: AudioContext, entrance: GainNode }
-
-var hall: Hall? = none
-
-// Everything since the last hush goes through this, so that the next one can fade it all.
-var fader: GainNode? = none
-
-// Chimes that were handed over together, and can be damped or dropped together.
+// A round's chimes share a volume, so that they can be damped or dropped together.
 data Peal { start: F64, volume: GainNode }
 
-var last_rung: Peal? = none
+data Hall {
+  context: AudioContext,
+  entrance: GainNode,
+  woken_at: F64 = 0.0,
+  // Everything since the last hush goes through this, so that the next one can fade it all.
+  fader: GainNode? = none,
+  // The rounds that are sounding or still to come, in order.
+  rounds: List<Peal> = [],
+}
 
-// The rounds that are sounding or still to come, in order.
-var rounds: List<Peal> = []
+// A browser allows sound only after a click or a key press, so this is made for the first note.
+var hall: Hall? = none
 
 pub data WebAudio {}
 
 pub WebAudio is Speaker {
-  fn ring(self, chimes: [Chime]) { play(chimes) }
+  fn wake(self) -> F64 {
+    if speaker.hall is none and window.supports("AudioContext") { speaker.hall = build_hall() }
+    edit room = speaker.hall else return 0.0
+    resume(room.context)
+    room.woken_at = room.context.current_time
+    room.woken_at
+  }
 
-  fn begin_rounds(self) -> F64 { keep_as_first_round() }
+  fn ring(self, chimes: [Chime]) {
+    edit room = speaker.hall else return
+    _ = room.play(chimes)
+  }
 
   fn add_round(self, start: F64, chimes: [Chime], first_silence: F64?) {
-    play_round(start, chimes, first_silence)
+    edit room = speaker.hall else return
+    if room.rounds.last() is some(before) and first_silence is some(time) {
+      before.volume.gain.set_target_at_time(0, time, damping_fade)
+    }
+
+    volume = room.play(chimes)
+    room.rounds.push(Peal { start, volume })
+
+    // A performance may go on for hours, so the rounds that have died away are let go.
+    now = room.context.current_time
+    while room.rounds.size > 1 and room.rounds[1].start + longest_ring_seconds < now {
+      room.rounds.remove(0).volume.disconnect()
+    }
   }
 
-  fn drop_rounds(self, after: F64) { unplug_rounds(after) }
+  fn drop_rounds(self, after: F64) {
+    edit room = speaker.hall else return
+    for round in room.rounds {
+      if round.start > after { round.volume.disconnect() }
+    }
 
-  fn hush(self) { fade_out() }
+    room.rounds.retain(round => round.start <= after)
+    if room.rounds.last() is some(last) { last.volume.gain.cancel_scheduled_values(0) }
+  }
 
-  fn time(self) -> F64 { current_time() }
+  fn hush(self) {
+    edit room = speaker.hall else return
+    output = room.fader.take() else return
+    room.rounds.clear()
+
+    // If the sound is standing still, a fade would wait for it, and let the first strokes through.
+    now = room.context.current_time
+    if now == room.woken_at {
+      output.disconnect()
+    } else {
+      output.gain.set_target_at_time(0, now, damping_fade)
+      unplug(output)
+    }
+  }
+
+  fn time(self) -> F64 { speaker.hall?.context.current_time else 0.0 }
 }
 
-fn current_time() -> F64 {
-  room = @hall else return 0.0
-  room.context.current_time
-}
-
-fn play(chimes: [Chime]) {
-  if not window.supports("AudioContext") { return }
-  room = @hall else build_hall()
-  @hall = room
-  wake(room.context)
-
-  peal = Peal { start: room.context.current_time, volume: new_volume(room) }
-  @last_rung = peal
-  for chime in chimes { strike(room.context, peal.volume, chime, peal.start) }
-}
-
-fn new_volume(room: Hall) -> GainNode {
-  output = @fader else GainNode(room.context)
-  output.connect(room.entrance)
+// Returns the volume that these chimes share.
+fn Hall.play(edit self, chimes: [Chime]) -> GainNode {
+  output = @fader else GainNode(@context)
+  output.connect(@entrance)
   @fader = output
-  volume = GainNode(room.context)
+  volume = GainNode(@context)
   volume.connect(output)
+  for chime in chimes { strike(@context, volume, chime) }
   volume
-}
-
-fn keep_as_first_round() -> F64 {
-  peal = @last_rung else return current_time()
-  @rounds = [peal]
-  peal.start
-}
-
-fn play_round(start: F64, chimes: [Chime], first_silence: F64?) {
-  room = @hall else return
-  if @rounds.last() is some(before) and first_silence is some(time) {
-    before.volume.gain.set_target_at_time(0, time, damping_fade)
-  }
-
-  volume = new_volume(room)
-  for chime in chimes { strike(room.context, volume, chime, 0.0) }
-  @rounds.push(Peal { start, volume })
-
-  // A performance may go on for hours, so the rounds that have died away are let go.
-  while @rounds.size > 1 and @rounds[1].start + longest_ring_seconds < room.context.current_time {
-    @rounds.remove(0).volume.disconnect()
-  }
-}
-
-fn unplug_rounds(after: F64) {
-  for round in @rounds {
-    if round.start > after { round.volume.disconnect() }
-  }
-
-  @rounds.retain(round => round.start <= after)
-  if @rounds.last() is some(last) { last.volume.gain.cancel_scheduled_values(0) }
-}
-
-fn fade_out() {
-  output = @fader else return
-  (@fader, @rounds) = (none, [])
-
-  // If the sound is standing still, a fade would wait for it, and let the first strokes through.
-  now = output.context.current_time
-  if @last_rung?.start == now {
-    output.disconnect()
-  } else {
-    output.gain.set_target_at_time(0, now, damping_fade)
-    unplug(output)
-  }
 }
 
 // Otherwise the browser would go on working out the rest of a tune that nobody can hear.
@@ -175,7 +158,7 @@ action unplug(output: GainNode) {
 }
 
 // A phone suspends a page's sound when it's locked, or takes a call.
-action wake(context: AudioContext) {
+action resume(context: AudioContext) {
   overlap if running
 
   await context.resume()
@@ -212,14 +195,14 @@ fn echo_of_a_clap(context: AudioContext) -> AudioBuffer {
   buffer
 }
 
-fn strike(context: AudioContext, output: GainNode, chime: Chime, now: F64) {
+fn strike(context: AudioContext, output: GainNode, chime: Chime) {
   damper = GainNode(context)
-  if chime.damped_at is some(time) { damper.gain.set_target_at_time(0, now + time, damping_fade) }
+  if chime.damped_at is some(time) { damper.gain.set_target_at_time(0, time, damping_fade) }
   panner = StereoPannerNode(context, pan: chime.pan)
   damper.connect(panner)
   panner.connect(output)
 
-  start = now + chime.start
+  start = chime.start
   for partial in if chime.is_center { center_partials } else { edge_partials } {
     tone = OscillatorNode(context, frequency: pitch.hertz(chime.pitch) * partial.ratio)
     envelope = GainNode(context, gain: 0)

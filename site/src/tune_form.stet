@@ -61,7 +61,7 @@ pub view TuneForm(on.close) {
 
     @problem = none
     seconds_per_tick = tune.seconds_per_tick(tempo)
-    Speaker.ring(chime.of_tune(melody, seconds_per_tick, lead_in_seconds))
+    Speaker.ring(chime.of_tune(melody, seconds_per_tick, Speaker.wake() + lead_in_seconds))
     await sleep(2s + 1m * melody.ticks.size / (tempo * tune.ticks_per_beat))
   }
 

@@ -101,7 +101,7 @@ test "Happy Birthday gets four bells, and is played, saved and listed like any t
     tab.press(if key == ' ' { "space" } else { "{key}" })
   }
 
-  expect tab.value("Title") == "Happy Birthday" and Speaker.ring.calls.is_empty()
+  expect tab.value("Title") == "Happy Birthday" and Speaker.wake.calls.is_empty()
   make(tab, birthday, amber: 2)
   expect tab.texts(css("h2")) == ["Happy Birthday"] and bells_of(tab) == "G4–B4 A4–C5 D5–F5 E5–G5"
   expect tab.count(css(".note")) == 25 and tab.count(css(".note.silent")) > 0
