@@ -26,6 +26,14 @@ pub port Speaker {
   time() -> F64
 }
 
+// Silences the speaker when the view that has this goes.
+pub helper hush_on_leaving() {
+  task wait_to_leave {
+    _leaving = on_exit(() => Speaker.hush())
+    await until false
+  }
+}
+
 // `ratio` is a multiple of the note's frequency, and `fade` is the time constant of its decay.
 data Partial { ratio: F64, level: F64, fade: F64 }
 

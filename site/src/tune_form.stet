@@ -11,7 +11,7 @@ import ./puzzle { Puzzle }
 import ./rack { Ringer }
 import ./search
 import ./song { Song, most_beats, quickest_pace, quickest_tempo, slowest_tempo }
-import ./speaker { Speaker }
+import ./speaker { Speaker, hush_on_leaving }
 import ./tune
 
 const lead_in_seconds = 0.1
@@ -49,6 +49,7 @@ pub view TuneForm(on.close) {
   // meanwhile.
   var wanted: Song? = none
   var submitted = Draft {}
+  live _hushes = hush_on_leaving()
 
   action hear() {
     restart if running
@@ -87,11 +88,6 @@ pub view TuneForm(on.close) {
     (@kept, @may_have_stalled) = (@submitted, false)
     router.push("?tune={progress.add(own)}")
     on.close()
-  }
-
-  task hush_on_leaving {
-    _leaving = on_exit(() => Speaker.hush())
-    await until false
   }
 
   <Dialog class="writing" aria-label="Write a tune" on.close={on.close()}>
