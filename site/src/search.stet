@@ -18,9 +18,20 @@ pub table NoPuzzle | words: Str {
   not_loaded       | "The search couldn't be loaded. Check your connection, and try again."
 }
 
-// `is_retry` says that an earlier call may have left its download hanging.
-pub fn puzzle_for(song: Song, is_retry: Bool = false) -> OwnTune {
-  await download(is_retry)
+pub fn puzzle_for(song: Song) -> OwnTune {
+  own = await load_and_search(song, () => await stall.clear()) catch why {
+    if why is not :not_loaded { stall.rule_out() }
+    fail why
+  }
+
+  stall.rule_out()
+  own
+}
+
+// `make_way` counts toward the download's time. It's passed in so that this can be tested without a
+// browser.
+fn load_and_search(song: Song, make_way: fn()) -> OwnTune {
+  await download(make_way)
   deadline = Clock.monotonic() + time_limit
   var best: OwnTune? = none
   {
@@ -44,10 +55,10 @@ pub fn puzzle_for(song: Song, is_retry: Bool = false) -> OwnTune {
 }
 
 // The jobs that follow go to the same worker, so none of them has to wait for the network.
-fn download(is_retry: Bool) {
+fn download(make_way: fn()) {
   _ = await race(
     () => {
-      if is_retry { await stall.clear() }
+      await make_way()
       await worker.run(() => casting.has_arrived()) else fail NoPuzzle.not_loaded
     },
     () => {

@@ -14,22 +14,27 @@ SlowWorkers is Workers {
   }
 }
 
+// There's no earlier download to drop. test/download.mjs tries those.
+fn search_for(song: Song) -> OwnTune {
+  load_and_search(song, () => {})
+}
+
 test "after ten seconds it settles for the fewest bells that it has found"
     with Workers = SlowWorkers { delay: 6s, arrives: Clock.monotonic() + 1s } {
   (song, start) = (song_of(birthday, amber: 2), Clock.monotonic())
   first = casting.cast(song, 8) else panic("eight bells are enough")
-  expect puzzle_for(song).solution.places == first.solution and first.solution.size > 4
+  expect search_for(song).solution.places == first.solution and first.solution.size > 4
   expect Clock.monotonic() - start == 1s + 10s
 }
 
 test "if it has found none by then, it doesn't say that there are none"
     with Workers = SlowWorkers { delay: 11s, arrives: Clock.monotonic() + 1s } {
-  expect puzzle_for(song_of(each(birthday, fur_elise))) fails NoPuzzle.out_of_time
+  expect search_for(song_of(each(birthday, fur_elise))) fails NoPuzzle.out_of_time
 }
 
 test "nor that a tune is too easy, before it has tried every set of bells"
     with Workers = SlowWorkers { delay: 6s, arrives: Clock.monotonic() + 1s } {
-  expect puzzle_for(song_of("C4")) fails NoPuzzle.out_of_time
+  expect search_for(song_of("C4")) fails NoPuzzle.out_of_time
 }
 
 type Seconds = Int where 0 <= it <= 20
@@ -38,7 +43,7 @@ type Seconds = Int where 0 <= it <= 20
 fn outcome(notes: Str, download: Duration, delay: Duration) -> (Text, Duration) {
   start = Clock.monotonic()
   with Workers = SlowWorkers { delay, arrives: start + download } {
-    words: Text = "{puzzle_for(song_of(notes)).solution.places.size} bells" catch why { why.words }
+    words: Text = "{search_for(song_of(notes)).solution.places.size} bells" catch why { why.words }
     (words, Clock.monotonic() - start)
   }
 }

@@ -5,7 +5,17 @@ import browser
 // Long enough for the browser to act on a request, without waiting for the network.
 const moment = 100ms
 
+// Whether the last search was canceled or couldn't be loaded, and so may still be downloading. It's
+// left alone until the next one, since it may only be slow.
+var may_have_stalled = false
+
+// A search that has run to its end leaves nothing downloading.
+pub fn rule_out() { @may_have_stalled = false }
+
+// Makes way for a download, which is suspected in its turn until that's ruled out.
 pub fn clear() {
+  if not replace(edit @may_have_stalled, true) { return }
+
   // This ends the page's own request, for the Wasm.
   window.stop()
   await sleep(moment)

@@ -38,10 +38,6 @@ pub fn fill_in(puzzle: Puzzle) -> Bool {
   true
 }
 
-// Whether the last search was canceled or couldn't be loaded, and so may still be downloading. It's
-// left alone until the next press, since it may only be slow.
-var may_have_stalled = false
-
 pub view TuneForm(on.close) {
   var problem: Text? = none
 
@@ -79,13 +75,12 @@ pub view TuneForm(on.close) {
     restart on @wanted
 
     song = @wanted else return
-    is_retry = replace(edit @may_have_stalled, true)
-    own = await search.puzzle_for(song, is_retry: is_retry) catch why {
-      (@problem, @wanted, @may_have_stalled) = (why.words, none, why is :not_loaded)
+    own = await search.puzzle_for(song) catch why {
+      (@problem, @wanted) = (why.words, none)
       return
     }
 
-    (@kept, @may_have_stalled) = (@submitted, false)
+    @kept = @submitted
     router.push("?tune={progress.add(own)}")
     on.close()
   }
