@@ -14,13 +14,23 @@ pub data Draft {
 
 pub data Refusal { words: Text }
 
-pub fn Draft.copy_of(puzzle: Puzzle) -> Draft {
-  Draft {
+// `kept` is what was last made into a puzzle, or copied from one, and so can be had again.
+pub data Notepad { typed: Draft = Draft {}, kept: Draft = Draft {} }
+
+pub fn Notepad.copy_of(puzzle: Puzzle) -> Notepad {
+  copied = Draft {
     title: puzzle.title,
     notes: notation.write(puzzle.tune),
     tempo: "{puzzle.beats_a_minute}",
     paces: puzzle.paces,
   }
+
+  Notepad { typed: copied, kept: copied }
+}
+
+// Whether replacing what's typed would lose a tune.
+pub fn Notepad.has_unkept_tune(self) -> Bool {
+  not unicode.trim(@typed.notes).is_empty() and @typed != @kept
 }
 
 pub fn Draft.song(self) -> Song {

@@ -5,6 +5,7 @@ import ./page_helpers {
   ambers_notes, bells_of, choose_tune, fields_of, follow_hints, hang, make, open_form,
   own_tunes_listed, tally,
 }
+import ./speaker { Speaker }
 
 with test_tabs, Speaker = FakeSpeaker {}
 
