@@ -9,14 +9,14 @@ fn remark(notes: Str, index: Int) -> Text {
 }
 
 test "a played note has its ringer and its spot" {
-  expect remark("C4:1 F4", 0) == "Amber plays C4 on beat 1, at the center of the C4–E4 bell."
-  expect remark("C4:1 F4", 1) == "Jade plays F4 on beat 1½, at the edge of the D4–F4 bell."
+  expect remark("C4:0.5 F4", 0) == "Amber plays C4 on beat 1, at the center of the C4–E4 bell."
+  expect remark("C4:0.5 F4", 1) == "Jade plays F4 on beat 1½, at the edge of the D4–F4 bell."
 }
 
 test "a silent note has the walk that's too long" {
-  expect remark("C4:3 G4", 1)
+  expect remark("C4:1.5 G4", 1)
     == "G4 on beat 2½ is silent. To get there from C4, Amber would have to walk 2 places in 1½ beats."
-  expect remark("E4:1 B4:1 B4", 0)
+  expect remark("E4:0.5 B4:0.5 B4", 0)
     == "E4 on beat 1 is silent. To go on to B4, Jade would have to walk 2 places in half a beat."
 }
 

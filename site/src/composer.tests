@@ -1,5 +1,6 @@
 import codec
 import sha256
+import ./helpers { rack_of, tune_of }
 
 test "every air begins with silent notes, and can be played with none" (number: Int) {
   puzzle = compose(number)
@@ -23,6 +24,18 @@ test "an air's id leads back to it, unless its number is negative" (number: i32)
 // People share airs by their addresses, so these have to stay as they are for good. The draft
 // that's chosen depends on the planner's count and on `random` too. A new way of composing needs a
 // new prefix for its ids, and not new answers here.
+test "a shared air keeps its rack and its tune" {
+  air = find("air-1") else panic("there's no such air")
+  expect (air.paces.amber, air.paces.jade, air.beats_a_minute) == (1, 1, 96)
+  expect air.first_rack == rack_of("C5/A4 D5/B4 D4/B3 C4/A3 B4/G4 E4/G4")
+  expect air.solution == rack_of("G4/E4 C4/A3 B4/G4 D5/B4 A4/C5 B3/D4")
+  expect air.tune == tune_of("""
+    G4 D5 E4:0.5 A4:0.5 E4 | A4 G4:0.5 A4:0.5 G4:2 | C5:1.5 D5:0.5 D5 C5 | A4 D4 C5:2
+    A4 C5 D5:0.5 C5:0.5 A4 | C5 D5:0.5 D5:0.5 C5:2
+    """)
+}
+
+// This is only ever hashed, so its lengths stay in ticks, as they were when the hash was taken.
 fn written_out(id: Str) -> Text {
   air = find(id) else panic("there's no such air")
   notes = air.tune.notes().map(note => "{pitch.name(note.pitch)}:{note.length}")
@@ -38,15 +51,6 @@ fn voices_of(rack: Rack) -> Text {
   rack.places
     .map(hung => "{pitch.name(hung.facing(:amber))}/{pitch.name(hung.facing(:jade))}")
     .join(" ")
-}
-
-test "a shared air keeps its rack and its tune" {
-  expect written_out("air-1").lines() == [
-    "paces 1 and 1, at 96 beats a minute",
-    "from C5/A4 D5/B4 D4/B3 C4/A3 B4/G4 E4/G4",
-    "to G4/E4 C4/A3 B4/G4 D5/B4 A4/C5 B3/D4",
-    "G4:2 D5:2 E4:1 A4:1 E4:2 A4:2 G4:1 A4:1 G4:4 C5:3 D5:1 D5:2 C5:2 A4:2 D4:2 C5:4 A4:2 C5:2 D5:1 C5:1 A4:2 C5:2 D5:1 D5:1 C5:4",
-  ]
 }
 
 test "so do a hundred more, from all over the numbers that the page hands out" {

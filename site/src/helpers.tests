@@ -2,14 +2,17 @@ import random
 import ./notation
 import ./piece { Pace, Paces, Piece }
 import ./rack { Bell, HungBell, Rack }
-import ./song { Song }
+import ./song { Melody, Song }
 import ./tune { Tune }
 
 pub fn rack_of(text: Str) -> Rack { Rack.parse(text) else panic("that isn't a rack") }
 
+pub fn tune_of(notes: Str) -> Melody {
+  notation.read(notes) catch _ { panic("that isn't a tune") }
+}
+
 pub fn piece_of(bells: Str, notes: Str, amber: Pace = 1, jade: Pace = 1) -> Piece {
-  tune = Tune.parse(notes) else panic("that isn't a tune")
-  Piece { rack: rack_of(bells), tune, paces: Paces { amber, jade } }
+  Piece { rack: rack_of(bells), tune: tune_of(notes), paces: Paces { amber, jade } }
 }
 
 // The pitches are few, so that bells often share one.
@@ -44,8 +47,7 @@ pub const fur_elise = """
 pub const scales: Text = "C4:0.5 D4:0.5 E4:0.5 F4:0.5 G4:0.5 A4:0.5 B4:0.5 C5:0.5 ".repeat(16)
 
 pub fn song_of(notes: Str, amber: Pace = 1, jade: Pace = 1, title: Str = "My tune") -> Song {
-  tune = notation.read(notes) catch _ { panic("that isn't a tune") }
-  Song { title, tune, beats_a_minute: 100, paces: Paces { amber, jade } }
+  Song { title, tune: tune_of(notes), beats_a_minute: 100, paces: Paces { amber, jade } }
 }
 
 pub fn every_hanging(bells: [Bell]) -> List<Rack> {

@@ -1,4 +1,5 @@
-// How a player writes a tune. Lengths are in beats here, where the songbook's are in ticks.
+// How a tune is written, by a player or in the songbook: "C4 D4:0.5 E4:0.5 | G4:2 R". A note lasts
+// for a beat, unless it gives its own number of beats.
 import unicode
 import ./pitch { Pitch }
 import ./song { Melody, most_beats, most_ticks }

@@ -1,5 +1,6 @@
 import random
 
+// Each note, times how many half beats it lasts.
 fn notes_in(text: Str) -> Text {
   read(text).notes().map(note => "{pitch.name(note.pitch)}×{note.length}").join(" ")
 }
@@ -10,6 +11,12 @@ test notes_in {
   "|C3\r\n\tC6||A4\u{a0}A4\u{3000}G4" => "C3×2 C6×2 A4×2 A4×2 G4×2"
   "C4:.5 D4:1.50 E4:02.0 F4:10"       => "C4×1 D4×3 E4×4 F4×20"
   "R:99999999999999999999 C4:63 R"    => "C4×128"
+}
+
+test "a note lasts for a beat unless it says otherwise" {
+  melody = read("C4 D4:0.5 | E4:1.5")
+  expect melody.ticks == [60, none, 62, 64, none, none]
+  expect melody.notes().map(note => (note.tick, note.length)) == [(0, 2), (2, 1), (3, 3)]
 }
 
 test "the first bad word is the one that's quoted" {
@@ -29,7 +36,8 @@ test "so is a note below C3 or above C6" {
 }
 
 test "and a length that isn't in whole halves" {
-  length = each("0.3", "0", "0.0", "", ".", "2.", "-1", "+1", "1e1", "0.55", "0.05", "1:1", "½")
+  length =
+    each("0.3", "0", "0.0", "", ".", "2.", "-1", "+1", "1e1", "0.55", "0.05", "1:1", "½", "x")
   expect read("C4:{length}") fails Mistake.bad_length("C4:{length}")
 }
 

@@ -32,10 +32,10 @@ test "a search finds a rack that misses a note, if trying every rack does" (seed
 const eight_bells = "C3/E3 D3/F3 G3/B3 A3/C4 D4/F4 E4/G4 A4/C5 B4/D5"
 
 test "of eight bells, it finds the two that have to be at the ends, facing the slower ringer" {
-  piece = piece_of(eight_bells, "G3:13 E4", amber: 2)
+  piece = piece_of(eight_bells, "G3:6.5 E4", amber: 2)
   rack = by_searching(piece) else panic("Jade can't cross the rack in time")
   expect [0, 7].map(place => rack.places[place].facing(:jade)).sorted() == [55, 64]
-  expect by_searching(piece_of(eight_bells, "G3:14 E4:1 G4", amber: 2)) is none
+  expect by_searching(piece_of(eight_bells, "G3:7 E4:0.5 G4", amber: 2)) is none
 }
 
 test "shuffling finds a rack for a tune that isn't so easy" {

@@ -1,7 +1,7 @@
 import ./helpers { piece_of }
 
 test "each note has a cue, and one that's out of reach has no strike" {
-  performance = Performance(piece_of("C4/E4 D4/F4 G4/B4", "C4 G4:1 F4:1 C4"))
+  performance = Performance(piece_of("C4/E4 D4/F4 G4/B4", "C4 G4:0.5 F4:0.5 C4"))
   expect performance.misses() == 1
   expect performance.cues() == [
     Cue { tick: 0, pitch: 60, length: 2, strike: Strike { ringer: :amber, place: 0 } },

@@ -1,5 +1,5 @@
 import ./helpers { piece_of, random_piece }
-import ./tune { Note }
+import ./tune { Note, Tune }
 
 // Writes A for each note of Amber's, J for each of Jade's, and a dot for each that's missed.
 fn division(piece: Piece) -> Text {
@@ -17,9 +17,9 @@ const three_bells = "C4/E4 D4/F4 G4/B4"
 test "a ringer covers a place in a beat, and no more" {
   expect division(piece_of(three_bells, "C4 D4 G4")) == "AAA"
   expect division(piece_of(three_bells, "C4 G4 C4")) == "A.A"
-  expect division(piece_of(three_bells, "C4:3 G4:3 C4")) == "A.A"
-  expect division(piece_of(three_bells, "C4:4 G4:4 C4")) == "AAA"
-  expect division(piece_of(three_bells, "C4:1 D4:1 C4")) == "A.A"
+  expect division(piece_of(three_bells, "C4:1.5 G4:1.5 C4")) == "A.A"
+  expect division(piece_of(three_bells, "C4:2 G4:2 C4")) == "AAA"
+  expect division(piece_of(three_bells, "C4:0.5 D4:0.5 C4")) == "A.A"
 }
 
 test "each ringer has their own pace" {
@@ -32,7 +32,7 @@ test "one ringer walks while the other plays" {
 }
 
 test "a note that could be struck is given up, if that saves two" {
-  expect division(piece_of(three_bells, "C4:1 G4:1 G4:1")) == ".AA"
+  expect division(piece_of(three_bells, "C4:0.5 G4:0.5 G4:0.5")) == ".AA"
 }
 
 test "when either of two notes has to go, it's the later one" {
@@ -40,22 +40,22 @@ test "when either of two notes has to go, it's the later one" {
 }
 
 test "a note that both ringers have goes to the one who's free" {
-  expect division(piece_of("E4/G4 D4/F4 C4/E4", "C4:1 E4:1 C4:4 G4:1 E4:1 G4")) == "AJAJAJ"
+  expect division(piece_of("E4/G4 D4/F4 C4/E4", "C4:0.5 E4:0.5 C4:2 G4:0.5 E4:0.5 G4")) == "AJAJAJ"
 }
 
 test "a tune may be empty, or have notes that no bell gives" {
-  expect division(piece_of("C4/E4", "")) == ""
+  expect division(Piece { ..piece_of("C4/E4", "C4"), tune: Tune { ticks: [] } }) == ""
   expect division(piece_of("C4/E4", "D4 E4 D4")) == ".J."
 }
 
 test "the ringers set off early, and don't wander" {
-  route = best_route(piece_of(three_bells, "G4:5 D4:1 F4:1"))
+  route = best_route(piece_of(three_bells, "G4:2.5 D4:0.5 F4:0.5"))
   expect route.map(stance => stance.amber) == [4, 3, 2, 2, 2, 2, 2]
   expect route.all(stance => stance.jade == 2)
 }
 
 test "a ringer begins at the far end, if then nobody has to walk" {
-  route = best_route(piece_of("C4/E4 D4/F4 G4/B4 A3/C4", "C4:4 D4"))
+  route = best_route(piece_of("C4/E4 D4/F4 G4/B4 A3/C4", "C4:2 D4"))
   expect route.size == 6 and route.all(stance => stance == Stance { amber: 2, jade: 6 })
 }
 

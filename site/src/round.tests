@@ -18,7 +18,7 @@ fn walk_of(round: Round, ringer: Ringer, ticks: Int) -> List<Int> {
 const four_bells = "C4/E4 D4/F4 G4/B4 A4/C5"
 
 test "rounds are a whole number of beats apart" {
-  (notes, length) = each(("C4:1", 2), ("C4", 2), ("C4:3", 4), ("C4 C4:9", 12))
+  (notes, length) = each(("C4:0.5", 2), ("C4", 2), ("C4:1.5", 4), ("C4 C4:4.5", 12))
   expect repeating(Performance(piece_of(four_bells, notes))).length == length
 }
 
@@ -48,7 +48,7 @@ test "the later Repeat is switched on, the longer the ringers need" {
 }
 
 test "once the ringers are back, the next round begins on the first beat that's still to come" {
-  var round = repeating(Performance(piece_of(four_bells, "C4 D4:4")))
+  var round = repeating(Performance(piece_of(four_bells, "C4 D4:2")))
   (tick, length) = each((6, 6), (7, 8), (8, 8), (9, 10))
   round.finish(5)
   round.go_on(tick)
@@ -56,7 +56,7 @@ test "once the ringers are back, the next round begins on the first beat that's 
 }
 
 test "in the last round, only a ringer who has already set off walks back" {
-  var round = repeating(Performance(piece_of(four_bells, "C4 D4:4")))
+  var round = repeating(Performance(piece_of(four_bells, "C4 D4:2")))
   (tick, walk) = each((2, [0, 1, 2, 2, 2, 2]), (3, [0, 1, 2, 1, 0, 0]))
   round.finish(tick)
   expect walk_of(round, :amber, 6) == walk and round.next() is none
@@ -134,7 +134,7 @@ test "however it's switched, nobody hurries, and everyone is at their bell in ti
 }
 
 test "a ringer walks evenly between ticks, and waits at each end of the tune" {
-  round = Round(Performance(piece_of("C4/E4 D4/F4", "C4 D4:1")))
+  round = Round(Performance(piece_of("C4/E4 D4/F4", "C4 D4:0.5")))
   positions = [-3.0, 0.0, 0.5, 1.0, 2.0, 9.0].map(time => round.position(:amber, time))
   expect positions == [0.0, 0.0, 0.25, 0.5, 1.0, 1.0]
 }
@@ -159,7 +159,7 @@ test "a ringer is drawn at each bell that they strike, and never outruns their p
 }
 
 test "a round's cues have its neighbors' on either side" {
-  first = repeating(Performance(piece_of(four_bells, "C4 D4:1")), from: 3)
+  first = repeating(Performance(piece_of(four_bells, "C4 D4:0.5")), from: 3)
   var second = first.next() else panic("it repeats")
   expect first.nearby_cues().map(cue => cue.tick) == [0, 2, 6, 8]
   expect second.nearby_cues().map(cue => cue.tick) == [-6, -4, 0, 2, 4, 6]

@@ -1,4 +1,5 @@
 // The tunes that come with the page, roughly from the easiest to the hardest.
+import ./notation
 import ./piece { Paces }
 import ./puzzle { Puzzle }
 import ./rack { Rack }
@@ -15,8 +16,8 @@ pub const puzzles: List<Puzzle> = [
     first_rack: read_rack("C4/E4 F4/A4 D4/B3 G4/B4"),
     solution: read_rack("B4/G4 A4/F4 C4/E4 B3/D4"),
     tune: read_tune("""
-      C4 C4 G4 G4 | A4 A4 G4:4
-      F4 F4 E4 E4 | D4 D4 C4:4
+      C4 C4 G4 G4 | A4 A4 G4:2
+      F4 F4 E4 E4 | D4 D4 C4:2
       """),
   },
   Puzzle {
@@ -29,8 +30,8 @@ pub const puzzles: List<Puzzle> = [
     first_rack: read_rack("F4/D4 A4/C5 C4/E4 G4/B4"),
     solution: read_rack("C4/E4 D4/F4 B4/G4 A4/C5"),
     tune: read_tune("""
-      G4:3 A4:1 G4 F4 | E4 F4 G4:4 | D4 E4 F4:4 | E4 F4 G4:4
-      G4:3 A4:1 G4 F4 | E4 F4 G4:4 | D4:4 G4:4 | E4 C4:6
+      G4:1.5 A4:0.5 G4 F4 | E4 F4 G4:2 | D4 E4 F4:2 | E4 F4 G4:2
+      G4:1.5 A4:0.5 G4 F4 | E4 F4 G4:2 | D4:2 G4:2 | E4 C4:3
       """),
   },
   Puzzle {
@@ -43,8 +44,8 @@ pub const puzzles: List<Puzzle> = [
     first_rack: read_rack("F4/D4 G3/B3 E4/G4 A3/C4"),
     solution: read_rack("E4/G4 D4/F4 A3/C4 B3/G3"),
     tune: read_tune("""
-      D4 D4 E4 C4 | D4 E4:1 F4:1 E4 C4 | D4 E4:1 F4:1 E4 D4 | C4 D4 G3:4
-      E4 E4 F4 G4 | G4 F4 E4 D4 | C4 C4 D4 E4 | D4:3 C4:1 C4:4
+      D4 D4 E4 C4 | D4 E4:0.5 F4:0.5 E4 C4 | D4 E4:0.5 F4:0.5 E4 D4 | C4 D4 G3:2
+      E4 E4 F4 G4 | G4 F4 E4 D4 | C4 C4 D4 E4 | D4:1.5 C4:0.5 C4:2
       """),
   },
   Puzzle {
@@ -57,8 +58,8 @@ pub const puzzles: List<Puzzle> = [
     first_rack: read_rack("D5/B4 E4/C4 C5/A4 B3/D4 F4/A4"),
     solution: read_rack("C5/A4 B4/D5 F4/A4 E4/C4 B3/D4"),
     tune: read_tune("""
-      A4 A4 B4:4 | A4 A4 B4:4 | A4 B4 C5 B4
-      A4 B4:1 A4:1 F4:4 | E4 C4 E4 F4 | E4 E4:1 C4:1 B3:4
+      A4 A4 B4:2 | A4 A4 B4:2 | A4 B4 C5 B4
+      A4 B4:0.5 A4:0.5 F4:2 | E4 C4 E4 F4 | E4 E4:0.5 C4:0.5 B3:2
       """),
   },
   Puzzle {
@@ -71,8 +72,9 @@ pub const puzzles: List<Puzzle> = [
     first_rack: read_rack("A4/F4 G3/E3 B4/G4 B3/D4 C4/E4"),
     solution: read_rack("G4/B4 F4/A4 E4/C4 G3/E3 D4/B3"),
     tune: read_tune("""
-      C4 D4 E4 C4 | C4 D4 E4 C4 | E4 F4 G4:4 | E4 F4 G4:4
-      G4:1 A4:1 G4:1 F4:1 E4 C4 | G4:1 A4:1 G4:1 F4:1 E4 C4 | C4 G3 C4:4 | C4 G3 C4:4
+      C4 D4 E4 C4 | C4 D4 E4 C4 | E4 F4 G4:2 | E4 F4 G4:2
+      G4:0.5 A4:0.5 G4:0.5 F4:0.5 E4 C4 | G4:0.5 A4:0.5 G4:0.5 F4:0.5 E4 C4
+      C4 G3 C4:2 | C4 G3 C4:2
       """),
   },
   Puzzle {
@@ -85,8 +87,8 @@ pub const puzzles: List<Puzzle> = [
     first_rack: read_rack("A4/C5 B3/D4 G4/E4 C4/E4 G4/B4"),
     solution: read_rack("C4/E4 E4/G4 A4/C5 B3/D4 B4/G4"),
     tune: read_tune("""
-      E4 E4:1 G4:1 A4:1 C5:1 C5:1 A4:1 | G4 G4:1 A4:1 G4:4 | G4 G4 G4 E4:1 G4:1
-      A4 A4 G4:4 | E4 D4:1 E4:1 G4 E4:1 D4:1 | C4 C4:1 D4:1 C4:4
+      E4 E4:0.5 G4:0.5 A4:0.5 C5:0.5 C5:0.5 A4:0.5 | G4 G4:0.5 A4:0.5 G4:2 | G4 G4 G4 E4:0.5 G4:0.5
+      A4 A4 G4:2 | E4 D4:0.5 E4:0.5 G4 E4:0.5 D4:0.5 | C4 C4:0.5 D4:0.5 C4:2
       """),
   },
   Puzzle {
@@ -99,8 +101,8 @@ pub const puzzles: List<Puzzle> = [
     first_rack: read_rack("C4/E4 C5/A4 F3/A3 E4/G4 D4/B3 E3/G3"),
     solution: read_rack("A4/C5 G3/E3 C4/E4 E4/G4 B3/D4 F3/A3"),
     tune: read_tune("""
-      G3 | C4:3 C4:1 C4 E4 | D4:3 C4:1 D4 E4 | C4:3 C4:1 E4 G4 | A4:6 A4
-      G4:3 E4:1 E4 C4 | D4:3 C4:1 D4 E4:1 D4:1 | C4:3 A3:1 A3 G3 | C4:6
+      G3 | C4:1.5 C4:0.5 C4 E4 | D4:1.5 C4:0.5 D4 E4 | C4:1.5 C4:0.5 E4 G4 | A4:3 A4
+      G4:1.5 E4:0.5 E4 C4 | D4:1.5 C4:0.5 D4 E4:0.5 D4:0.5 | C4:1.5 A3:0.5 A3 G3 | C4:3
       """),
   },
   Puzzle {
@@ -113,8 +115,8 @@ pub const puzzles: List<Puzzle> = [
     first_rack: read_rack("G♯4/E4 E5/C5 F5/D5 G4/B4 F♯4/A4"),
     solution: read_rack("F5/D5 C5/E5 B4/G4 F♯4/A4 E4/G♯4"),
     tune: read_tune("""
-      A4 | C5:4 D5 | E5:3 F5:1 E5 | D5:4 B4
-      G4:3 A4:1 B4 | C5:3 B4:1 A4 | G♯4:3 F♯4:1 G♯4 | A4:6
+      A4 | C5:2 D5 | E5:1.5 F5:0.5 E5 | D5:2 B4
+      G4:1.5 A4:0.5 B4 | C5:1.5 B4:0.5 A4 | G♯4:1.5 F♯4:0.5 G♯4 | A4:3
       """),
   },
   Puzzle {
@@ -127,8 +129,10 @@ pub const puzzles: List<Puzzle> = [
     first_rack: read_rack("C5/A4 B4/G4 E5/G5 B4/D5 D5/F5 A5/C6"),
     solution: read_rack("G4/B4 A4/C5 E5/G5 D5/F5 C6/A5 B4/D5"),
     tune: read_tune("""
-      E5 B4:1 C5:1 D5 C5:1 B4:1 | A4 A4:1 C5:1 E5 D5:1 C5:1 | B4:3 C5:1 D5 E5 | C5 A4 A4:5
-      D5 F5:1 A5 G5:1 F5:1 | E5:3 C5:1 E5 D5:1 C5:1 | B4 B4:1 C5:1 D5 E5 | C5 A4 A4:4
+      E5 B4:0.5 C5:0.5 D5 C5:0.5 B4:0.5 | A4 A4:0.5 C5:0.5 E5 D5:0.5 C5:0.5
+      B4:1.5 C5:0.5 D5 E5 | C5 A4 A4:2.5
+      D5 F5:0.5 A5 G5:0.5 F5:0.5 | E5:1.5 C5:0.5 E5 D5:0.5 C5:0.5
+      B4 B4:0.5 C5:0.5 D5 E5 | C5 A4 A4:2
       """),
   },
   Puzzle {
@@ -142,7 +146,7 @@ pub const puzzles: List<Puzzle> = [
     solution: read_rack("F♯5/A5 F♯4/D4 A4/C5 B4/G4 D5/F♯5 E5/G5"),
     tune: read_tune("""
       G4 A4 B4 | D5 C5 C5 | E5 D5 D5 | G5 F♯5 G5 | D5 B4 G4 | A4 B4 C5
-      D5 E5 D5 | C5 B4 A4 | B4 G4 F♯4 | G4 A4 D4 | F♯4 A4 C5 | B4 A4 B4 G4:4
+      D5 E5 D5 | C5 B4 A4 | B4 G4 F♯4 | G4 A4 D4 | F♯4 A4 C5 | B4 A4 B4 G4:2
       """),
   },
   Puzzle {
@@ -155,8 +159,8 @@ pub const puzzles: List<Puzzle> = [
     first_rack: read_rack("C4/D♯4 D♯4/G4 D4/A♯3 F4/A4 C4/A3 G3/A♯3 B3/D♯4 E4/G4"),
     solution: read_rack("G4/D♯4 F4/A4 G4/E4 C4/A3 B3/D♯4 C4/D♯4 D4/A♯3 A♯3/G3"),
     tune: read_tune("""
-      A3:1 B3:1 C4:1 D4:1 E4:1 C4:1 E4 | D♯4:1 B3:1 D♯4 D4:1 A♯3:1 D4
-      A3:1 B3:1 C4:1 D4:1 E4:1 C4:1 E4:1 A4:1 | G4:1 E4:1 C4:1 E4:1 G4:4
+      A3:0.5 B3:0.5 C4:0.5 D4:0.5 E4:0.5 C4:0.5 E4 | D♯4:0.5 B3:0.5 D♯4 D4:0.5 A♯3:0.5 D4
+      A3:0.5 B3:0.5 C4:0.5 D4:0.5 E4:0.5 C4:0.5 E4:0.5 A4:0.5 | G4:0.5 E4:0.5 C4:0.5 E4:0.5 G4:2
       """),
   },
   Puzzle {
@@ -169,8 +173,9 @@ pub const puzzles: List<Puzzle> = [
     first_rack: read_rack("A4/C5 E5/G5 F♯4/A4 G4/B4 G5/B5 G4/E4 F♯5/D5"),
     solution: read_rack("F♯4/A4 G4/E4 B4/G4 C5/A4 F♯5/D5 E5/G5 G5/B5"),
     tune: read_tune("""
-      D5 G4:1 A4:1 B4:1 C5:1 | D5 G4 G4 | E5 C5:1 D5:1 E5:1 F♯5:1 | G5 G4 G4
-      C5 D5:1 C5:1 B4:1 A4:1 | B4 C5:1 B4:1 A4:1 G4:1 | F♯4 G4:1 A4:1 B4:1 G4:1 | B4 A4:4
+      D5 G4:0.5 A4:0.5 B4:0.5 C5:0.5 | D5 G4 G4 | E5 C5:0.5 D5:0.5 E5:0.5 F♯5:0.5 | G5 G4 G4
+      C5 D5:0.5 C5:0.5 B4:0.5 A4:0.5 | B4 C5:0.5 B4:0.5 A4:0.5 G4:0.5
+      F♯4 G4:0.5 A4:0.5 B4:0.5 G4:0.5 | B4 A4:2
       """),
   },
 ]
@@ -187,5 +192,5 @@ fn read_rack(text: Str) -> Rack {
 }
 
 fn read_tune(text: Str) -> Tune {
-  Tune.parse(text) else panic("a tune in the songbook is misspelled")
+  notation.read(text) catch _ { panic("a tune in the songbook is misspelled") }
 }

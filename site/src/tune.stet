@@ -9,21 +9,6 @@ pub data Tune { ticks: List<Pitch?> }
 // A bell rings on, so a note lasts until the next one.
 pub data Note { key tick: Int, pitch: Pitch, length: Int }
 
-// Reads a tune such as "C4 D4:1 E4:1 | G4:4". A note lasts for a beat, unless it gives its own
-// number of ticks. The bar lines are only for the reader.
-pub fn Tune.parse(text: Str) -> Tune? {
-  var tune = Tune { ticks: [] }
-  for word in text.words() {
-    if word == "|" { continue }
-    (name, count) = word.cut(':')
-    length = if count is some(digits) { try digits.to_int() } else { ticks_per_beat }
-    if length < 1 { return none }
-    tune.add(try pitch.parse(name), length)
-  }
-
-  tune
-}
-
 pub fn Tune.add(edit self, note: Pitch, length: Int) {
   require length >= 1
 
@@ -74,14 +59,6 @@ pub fn beat_name(tick: Int) -> Text {
 }
 
 expect [0, 1, 2].map(beat_name) == ["1", "1½", "2"]
-
-test "a note lasts for a beat unless it says otherwise" {
-  tune = Tune.parse("C4 D4:1 | E4:3") else panic("that's a tune")
-  expect tune.ticks == [60, none, 62, 64, none, none]
-  expect tune.notes().map(note => (note.tick, note.length)) == [(0, 2), (2, 1), (3, 3)]
-}
-
-expect Tune.parse(each("C4:0", "C4:x", "C")) is none
 
 test "a tune may be empty, or begin with a rest" {
   expect Tune { ticks: [] }.notes().is_empty()
