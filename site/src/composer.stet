@@ -20,8 +20,8 @@ const closing_notes: List<Text> = ["C", "A"]
 const busy_bars: List<List<Int>> = [[2, 2, 2, 2], [2, 1, 1, 2, 2], [3, 1, 2, 2], [2, 2, 1, 1, 2]]
 const resting_bars: List<List<Int>> = [[2, 2, 4], [2, 1, 1, 4], [3, 1, 4]]
 
-const drafts = 6
-const shuffles_per_draft = 4
+const candidates = 6
+const shuffles_per_candidate = 4
 
 pub fn id_of(number: Int) -> Text { "{id_prefix}{number}" }
 
@@ -37,13 +37,13 @@ pub fn find(id: Str) -> Puzzle? { compose(try number_of(id)) }
 
 // A piece that's played in full, and the worst of a few shuffles of its rack. `difficulty` is how
 // many notes the best of those shuffles missed.
-data Draft { piece: Piece, first_rack: Rack, difficulty: Int }
+data Candidate { piece: Piece, first_rack: Rack, difficulty: Int }
 
 fn compose(number: Int) -> Puzzle {
   var rng = random.new(number)
-  var hardest = draft(edit rng), count = 1
-  while count < drafts or hardest.difficulty == 0 {
-    other = draft(edit rng)
+  var hardest = propose(edit rng), count = 1
+  while count < candidates or hardest.difficulty == 0 {
+    other = propose(edit rng)
     if other.difficulty > hardest.difficulty { hardest = other }
     count += 1
   }
@@ -61,18 +61,18 @@ fn compose(number: Int) -> Puzzle {
   }
 }
 
-fn draft(edit rng: Rng) -> Draft {
+fn propose(edit rng: Rng) -> Candidate {
   rack = cast_bells(edit rng)
   rhythm = choose_rhythm(edit rng)
   piece = Piece { rack, tune: improvise(rack, rhythm, edit rng), paces }
   var trials = List<(Int, Rack)>()
-  for _ in 0..shuffles_per_draft {
+  for _ in 0..shuffles_per_candidate {
     shuffled = rack.shuffled(edit rng)
     trials.push((Performance(Piece { ..piece, rack: shuffled }).misses(), shuffled))
   }
 
   trials.sort_by(((misses, _)) => misses)
-  Draft { piece, first_rack: trials[trials.size - 1].1, difficulty: trials[0].0 }
+  Candidate { piece, first_rack: trials[trials.size - 1].1, difficulty: trials[0].0 }
 }
 
 fn cast_bells(edit rng: Rng) -> Rack {

@@ -21,7 +21,7 @@ test "an air's id leads back to it, unless its number is negative" (number: i32)
   expect find(id_of(number))?.title == if number >= 0 { "Air No. {number}" } else { none }
 }
 
-// People share airs by their addresses, so these have to stay as they are for good. The draft
+// People share airs by their addresses, so these have to stay as they are for good. The candidate
 // that's chosen depends on the planner's count and on `random` too. A new way of composing needs a
 // new prefix for its ids, and not new answers here.
 test "a shared air keeps its rack and its tune" {
