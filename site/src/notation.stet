@@ -58,39 +58,13 @@ fn read_word(word: Str) -> Word {
   (name, length) = word.cut(':')
   var note: Pitch? = none
   if name is not ("R" | "r") {
-    number = number_of(name) else fail Mistake.not_a_note(word)
+    number = pitch.parse(name) else fail Mistake.not_a_note(word)
     if not song.is_in_range(number) { fail Mistake.out_of_range(word) }
     note = number
   }
 
   ticks = ticks_in(length else "1") else fail Mistake.bad_length(word)
   Word { note, ticks }
-}
-
-// The note's MIDI number, which may be out of any range.
-fn number_of(name: Str) -> Int? {
-  var rest = name
-  letter = try rest.next_char()
-  octave = try (try rest.next_back()).to_digit(10)
-  (octave + 1) * 12 + try above_c(letter.upper_ascii()) + try shift_of(rest)
-}
-
-table above_c(letter: Char) -> Int? {
-  'C'  => 0
-  'D'  => 2
-  'E'  => 4
-  'F'  => 5
-  'G'  => 7
-  'A'  => 9
-  'B'  => 11
-  else => none
-}
-
-table shift_of(accidental: Str) -> Int? {
-  ""         => 0
-  "#" or "♯" => 1
-  "b" or "♭" => -1
-  else       => none
 }
 
 // All lengths that are too long for a tune are alike, so a count stops just past the longest.

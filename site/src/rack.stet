@@ -59,7 +59,8 @@ pub fn Rack.parse(text: Str) -> Rack? {
   var places = List<HungBell>()
   for word in text.words() {
     (front, back) = word.cut('/')
-    places.push(try HungBell.giving(try pitch.parse(front), try pitch.parse(try back)))
+    (amber, jade) = (try pitch.parse(front), try pitch.parse(try back))
+    places.push(try HungBell.giving(try Pitch.of(amber), try Pitch.of(jade)))
   }
 
   if places.is_empty() { none } else { Rack { places } }
