@@ -3,7 +3,7 @@ import router
 import site
 import widgets/dialog
 import ./address
-import ./composer
+import ./catalog
 import ./help { Help }
 import ./progress
 import ./puzzle { Puzzle }
@@ -23,7 +23,7 @@ var first_unsolved: Puzzle =
   songbook.puzzles.first_where(it => not progress.was_solved(it)) else songbook.puzzles[0]
 
 live asked_for = router.query("tune") else ""
-live found = songbook.find(@asked_for) else composer.find(@asked_for) else address.find(@asked_for)
+live found = catalog.find(@asked_for)
 live puzzle = @found else @first_unsolved
 
 view Page() {

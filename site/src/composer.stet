@@ -33,13 +33,16 @@ pub fn number_of(id: Str) -> Int? {
   if number >= 0 { number } else { none }
 }
 
-pub fn find(id: Str) -> Puzzle? { compose(try number_of(id)) }
+// Early versions also had airs with negative numbers, which may still be in a save.
+pub fn is_retired(id: Str) -> Bool {
+  number_of(id) is none and number_of(id.replace("--", "-")) is not none
+}
 
 // A piece that's played in full, and the worst of a few shuffles of its rack. `difficulty` is how
 // many notes the best of those shuffles missed.
 data Candidate { piece: Piece, first_rack: Rack, difficulty: Int }
 
-fn compose(number: Int) -> Puzzle {
+pub fn compose(number: Int) -> Puzzle {
   var rng = random.new(number)
   var hardest = propose(edit rng), count = 1
   while count < candidates or hardest.difficulty == 0 {

@@ -1,5 +1,6 @@
 import codec
 import sha256
+import ./catalog { find }
 import ./helpers { rack_of, tune_of }
 
 test "every air begins with silent notes, and can be played with none" (number: Int) {

@@ -28,7 +28,7 @@ type AirNumber = Int where it >= 0
 
 test "they solve an air too" (seed: AirNumber) {
   var rng = random.new(seed)
-  air = composer.find(composer.id_of(seed)) else panic("every number has an air")
+  air = composer.compose(seed)
   expect_hints_solve(air, edit rng)
 }
 

@@ -97,7 +97,7 @@ test "each round follows as soon as a model says that it can" (seed: Int) {
 }
 
 test "the twelve tunes and some airs come round when the model says, solved or not" {
-  airs = List.filled_by(12, number => composer.find("air-{number}") else panic("that's an air"))
+  airs = List.filled_by(12, number => composer.compose(number))
   for puzzle in songbook.puzzles + airs {
     for rack in [puzzle.first_rack, puzzle.solution] {
       performance = Performance(puzzle.played_on(rack))

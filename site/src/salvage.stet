@@ -1,10 +1,9 @@
 // Picks each tune's entry out of a damaged save. One wrong character can leave no JSON to parse, so
 // it looks for the tunes' ids in the text, and reads what follows each by itself.
 import json
-import ./address
 import ./attempt { Attempt }
+import ./catalog
 import ./composer
-import ./songbook
 
 const field_names: List<Text> = [
   "attempts", "places", "was_solved", "earlier_answer", "bell", "center", "edge", "is_turned",
@@ -42,12 +41,7 @@ pub fn attempts_in(save: Str) -> Map<Text, Attempt> {
   attempts
 }
 
-// Early versions also had airs with negative numbers.
-fn is_tunes_id(id: Str) -> Bool {
-  songbook.find(id) is not none
-    or composer.number_of(id.replace("--", "-")) is not none
-    or address.summary(id) is not none
-}
+fn is_tunes_id(id: Str) -> Bool { catalog.look_up(id) is not none or composer.is_retired(id) }
 
 // An entry holds no text, so it ends where its braces balance.
 fn attempt_after_id(text: Str) -> Attempt? {
@@ -64,6 +58,6 @@ fn attempt_after_id(text: Str) -> Attempt? {
 }
 
 fn has_its_bells(id: Str, attempt: Attempt) -> Bool {
-  puzzle = songbook.find(id) else composer.find(id) else address.find(id) else return false
+  puzzle = catalog.find(id) else return false
   puzzle.first_rack.has_same_bells(attempt.places)
 }
