@@ -4,8 +4,8 @@ import ./performance { Performance }
 import ./puzzle { Puzzle }
 import ./rack { HungBell, Rack }
 
-// `earlier_answer` is the last rack before `places` that missed no note. It comes from a save, so
-// only `answer` should read it.
+// With no `places`, the tune is at its first rack. `earlier_answer` is the last rack before
+// `places` that missed no note. It comes from a save, so only `answer` should take it for one.
 pub data Attempt is Json {
   places: List<HungBell> = [],
   was_solved: Bool = false,
@@ -21,6 +21,12 @@ pub fn Attempt.answer(self, puzzle: Puzzle) -> Rack? {
   }
 
   as_answer(puzzle, @places) else as_answer(puzzle, @earlier_answer)
+}
+
+// Whether starting the tune afresh would lose anything.
+pub fn Attempt.has_work(self, first_rack: Rack) -> Bool {
+  if @was_solved { return true }
+  if @places.is_empty() { not @earlier_answer.is_empty() } else { @places != first_rack.places }
 }
 
 pub fn Attempt.record(edit self, puzzle: Puzzle, rack: Rack, is_solved: Bool) {

@@ -36,3 +36,13 @@ test "an answer that has other bells, or misses a note, is ignored" {
   attempt = Attempt { places: twinkle.first_rack.places, earlier_answer: rack_of(bells).places }
   expect attempt.answer(twinkle) is none
 }
+
+test "there's work on a tune once it has been solved, or left with another rack than its first" {
+  (first, other) = (twinkle.first_rack, twinkle.solution)
+  expect not each(Attempt {}, Attempt { places: first.places }).has_work(first)
+  expect each(
+    Attempt { places: other.places },
+    Attempt { places: first.places, was_solved: true },
+    Attempt { earlier_answer: other.places },
+  ).has_work(first)
+}

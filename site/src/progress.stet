@@ -8,15 +8,27 @@ import ./own_tune { OwnTune }
 import ./puzzle { Puzzle }
 import ./rack { HungBell, Rack }
 import ./salvage
+import ./songbook
 
 // The attempts are in the order that their racks were last changed. `is_salvaged` says that the
 // saved text is damaged, which the next change mends.
 pub data Progress { attempts: Map<Text, Attempt> = Map(), is_salvaged: Bool = false }
 pub Progress is Json { skip is_salvaged }
 
+// The fields' names are taken from a save that has something of every saved type.
+const known_names: List<Text> = Set.of(salvage.names_in(sample_save()).map(name => "{name}")).keys()
+
+fn sample_save() -> Text {
+  puzzle = songbook.puzzles[0]
+  var sample = Progress {}
+  sample.record(puzzle, puzzle.first_rack, false)
+  json.encode(sample)
+}
+
 // It always gives something, or the next change would be saved over all that's left.
 pub fn read(text: Str) -> Progress? {
-  if salvage.knows_every_name(text) and json.try_decode<Progress>(text) is some(whole) {
+  if salvage.knows_every_name(text, known_names)
+      and json.try_decode<Progress>(text) is some(whole) {
     return whole
   }
 
@@ -115,11 +127,8 @@ pub fn add(own: OwnTune) -> Text {
   id
 }
 
-// A blank attempt is what's left of one that couldn't be read.
 fn has_work(id: Str, first_rack: Rack) -> Bool {
-  @saved.value.attempts.get(id) is some(attempt)
-    and attempt != Attempt {}
-    and (attempt.was_solved or attempt.places != first_rack.places)
+  @saved.value.attempts.get(id) is some(attempt) and attempt.has_work(first_rack)
 }
 
 pub fn forget(id: Str) { @saved.change(it => it.forget(id)) }

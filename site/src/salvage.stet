@@ -5,19 +5,15 @@ import ./attempt { Attempt }
 import ./catalog
 import ./composer
 
-const field_names: List<Text> = [
-  "attempts", "places", "was_solved", "earlier_answer", "bell", "center", "edge", "is_turned",
-]
+pub fn names_in(save: Str) -> List<Str> {
+  parts = save.split('"').list()
+  List.filled_by(parts.size / 2, pair => parts[2 * pair + 1])
+}
 
 // Decoding would skip a misspelled name without a word. The strict decoder wouldn't, but it adds a
 // sixth to the page's download.
-pub fn knows_every_name(save: Str) -> Bool {
-  for at, part in save.split('"').list() {
-    is_quoted = at % 2 == 1
-    if is_quoted and not field_names.has(part) and not is_tunes_id(part) { return false }
-  }
-
-  true
+pub fn knows_every_name(save: Str, fields: [Text]) -> Bool {
+  names_in(save).all(name => fields.has(name) or is_tunes_id(name))
 }
 
 // A tune whose entry can't be read starts afresh. It keeps its place, since the id of a tune of
