@@ -1,16 +1,11 @@
-import icons { Icon }
 import widgets/dialog { Dialog }
 import widgets/shortcuts
+import ./dialog_header { DialogHeader }
 import ./puzzle_screen
 
 pub view Help(on.close) {
   <Dialog class="help" aria-label="How to play" on.close={on.close()}>
-    <header>
-      <h2>"How to play"</h2>
-      <button class="ghost icon" aria-label="Close" on.click={on.close()}>
-        <Icon name={icons.x}/>
-      </button>
-    </header>
+    <DialogHeader title="How to play" on.close={on.close()}/>
     <p class="story">
       "In about 433 BC, Marquis Yi of Zeng was buried with a great rack of bronze bells. They're "
       "almond-shaped rather than round, and so sound one note at the center and another near the "

@@ -3,6 +3,7 @@ import icons { Icon }
 import router
 import widgets/dialog { Dialog }
 import ./audition { audition }
+import ./dialog_header { DialogHeader }
 import ./draft { Notepad }
 import ./maker { Made, maker }
 import ./progress
@@ -49,12 +50,7 @@ pub view TuneForm(on.close) {
   }
 
   <Dialog class="writing" aria-label="Write a tune" on.close={on.close()}>
-    <header>
-      <h2>"Write a tune"</h2>
-      <button class="ghost icon" aria-label="Close" on.click={on.close()}>
-        <Icon name={icons.x}/>
-      </button>
-    </header>
+    <DialogHeader title="Write a tune" on.close={on.close()}/>
     <form on.submit={make()}>
       <TuneFields draft={edit @notepad.typed}/>
       <footer>

@@ -2,6 +2,7 @@ import icons { Icon }
 import router
 import widgets/dialog { Dialog }
 import ./composer
+import ./dialog_header { DialogHeader }
 import ./progress { ListedTune }
 import ./puzzle { Puzzle }
 import ./songbook
@@ -11,12 +12,7 @@ const air_count = 99_999
 
 pub view TuneList(current_id: Str, on.close, on.write) {
   <Dialog class="tunes" aria-label="Tunes" on.close={on.close()}>
-    <header>
-      <h2>"Choose a tune"</h2>
-      <button class="ghost icon" aria-label="Close" on.click={on.close()}>
-        <Icon name={icons.x}/>
-      </button>
-    </header>
+    <DialogHeader title="Choose a tune" on.close={on.close()}/>
     <ol>
       for index, puzzle in songbook.puzzles {
         <li>
