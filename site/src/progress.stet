@@ -3,7 +3,6 @@ import json { Json }
 import storage
 import ./address
 import ./attempt { Attempt }
-import ./composer
 import ./own_tune { OwnTune }
 import ./puzzle { Puzzle }
 import ./rack { HungBell, Rack }
@@ -54,9 +53,6 @@ fn Progress.forget(edit self, id: Str) {
   @is_salvaged = false
 }
 
-pub data ListedTune { key id: Text, title: Text, bells: Int, was_solved: Bool }
-pub data BegunAir { key id: Text, title: Text, was_solved: Bool }
-
 const slot_name = "bells-with-two-voices"
 
 live saved = storage.slot(slot_name, Progress {}, from_text: read)
@@ -96,24 +92,10 @@ pub fn answer(puzzle: Puzzle) -> Rack? {
   attempt.answer(puzzle)
 }
 
-// The one that was changed last comes first. None is composed, since that takes a while.
-pub fn begun_airs() -> List<BegunAir> {
-  airs = @saved.value.attempts.filter_map((id, attempt) => {
-    title = composer.title_of(try composer.number_of(id))
-    BegunAir { id, title, was_solved: attempt.was_solved }
-  })
-
-  airs.reversed()
-}
-
-// The one that was made or changed last comes first.
-pub fn own_tunes() -> List<ListedTune> {
-  tunes = @saved.value.attempts.filter_map((id, attempt) => {
-    (title, bells) = try address.summary(id)
-    ListedTune { id, title, bells, was_solved: attempt.was_solved }
-  })
-
-  tunes.reversed()
+// Each tune that has been begun, and whether it was solved. The one that was made or changed last
+// comes first.
+pub fn begun() -> List<(Text, Bool)> {
+  @saved.value.attempts.map((id, attempt) => (id, attempt.was_solved)).reversed()
 }
 
 // Lists a tune that has just been made, and gives its id. If there's work on the same puzzle

@@ -1,34 +1,59 @@
 import icons { Icon }
 import router
 import widgets/dialog { Dialog }
+import ./catalog
 import ./composer
 import ./dialog_header { DialogHeader }
-import ./progress { ListedTune }
-import ./puzzle { Puzzle }
+import ./progress
 import ./songbook
 import ./tune { Tune }
 
 const air_count = 99_999
 
+// These come after the twelve tunes. Each name is also its list's class.
+table Shelf | heading: Str {
+  own       | "Tunes of your own"
+  airs      | "Airs that you've begun"
+}
+
+// An air has no count of bells, since composing it would take a while.
+data Row { key id: Text, title: Text, bells: Int?, was_solved: Bool }
+
+fn Row.details(self) -> Text? {
+  match (@bells, @was_solved) {
+    (some(bells), true) => "{bells} bells · Solved"
+    (some(bells), false) => "{bells} bells"
+    (none, true) => "Solved"
+    (none, false) => none
+  }
+}
+
+fn shelve(id: Str, was_solved: Bool) -> (Shelf, Row)? {
+  match try catalog.look_up(id) {
+    :in_songbook(_) => none
+    :air(number) => (:airs, Row { id, title: composer.title_of(number), bells: none, was_solved })
+    :own(title, bells) => (:own, Row { id, title, bells, was_solved })
+  }
+}
+
 pub view TuneList(current_id: Str, on.close, on.write) {
+  live shelved = progress.begun().filter_map(((id, was_solved)) => shelve(id, was_solved))
+
   <Dialog class="tunes" aria-label="Tunes" on.close={on.close()}>
     <DialogHeader title="Choose a tune" on.close={on.close()}/>
     <ol>
       for index, puzzle in songbook.puzzles {
+        row = Row {
+          id: puzzle.id,
+          title: "{index + 1}. {puzzle.title}",
+          bells: puzzle.first_rack.places.size,
+          was_solved: progress.was_solved(puzzle),
+        }
+
         <li>
-          <a
-            href="?tune={puzzle.id}"
-            class.solved={progress.was_solved(puzzle)}
-            aria-current={if puzzle.id == current_id { "page" }}
-            on.click={on.close()}
-          >
+          <TuneLink row={row} current_id={current_id} on.choose={on.close()}>
             <Outline tune={puzzle.tune}/>
-            <b>"{index + 1}. {puzzle.title}"</b>
-            <small>
-              "{puzzle.first_rack.places.size} bells"
-              if progress.was_solved(puzzle) { " · Solved" }
-            </small>
-          </a>
+          </TuneLink>
         </li>
       }
     </ol>
@@ -39,73 +64,55 @@ pub view TuneList(current_id: Str, on.close, on.write) {
       </button>
       <NewAirButton/>
     </footer>
-    <OwnTunes current_id={current_id} on.choose={on.close()}/>
-    <BegunAirs current_id={current_id} on.choose={on.close()}/>
+    for shelf in Shelf.all {
+      rows = @shelved.filter(((its_shelf, _)) => its_shelf == shelf).map(((_, row)) => row)
+      <ShelfList shelf={shelf} rows={rows} current_id={current_id} on.choose={on.close()}/>
+    }
   </Dialog>
 }
 
-view OwnTunes(current_id: Str, on.choose) {
-  live tunes = progress.own_tunes()
-
-  action remove(tune: ListedTune) {
+view ShelfList(shelf: Shelf, rows: [Row], current_id: Str, on.choose) {
+  action remove(row: Row) {
     skip if running
 
     is_sure = await dialog.confirm(
-      "Remove “{tune.title}”?",
+      "Remove “{row.title}”?",
       detail: "Your work on it will be forgotten. Its link will still open it.",
       accept: "Remove",
       is_destructive: true,
     )
-    if is_sure { progress.forget(tune.id) }
+    if is_sure { progress.forget(row.id) }
   }
 
-  if not @tunes.is_empty() {
-    <h3>"Tunes of your own"</h3>
-    <ol class="own">
-      for tune in @tunes {
+  if not rows.is_empty() {
+    <h3>{shelf.heading}</h3>
+    <ol class="{shelf.name}">
+      for row in rows {
         <li>
-          <a
-            href="?tune={tune.id}"
-            class.solved={tune.was_solved}
-            aria-current={if tune.id == current_id { "page" }}
-            on.click={on.choose()}
-          >
-            <b>{tune.title}</b>
-            <small>
-              "{tune.bells} bells"
-              if tune.was_solved { " · Solved" }
-            </small>
-          </a>
-          <button class="ghost" aria-label="Remove {tune.title}" on.click={remove(tune)}>
-            "Remove"
-          </button>
+          <TuneLink row={row} current_id={current_id} on.choose={on.choose()}/>
+          if shelf == :own {
+            <button class="ghost" aria-label="Remove {row.title}" on.click={remove(row)}>
+              "Remove"
+            </button>
+          }
         </li>
       }
     </ol>
   }
 }
 
-view BegunAirs(current_id: Str, on.choose) {
-  live airs = progress.begun_airs()
-
-  if not @airs.is_empty() {
-    <h3>"Airs that you've begun"</h3>
-    <ol class="airs">
-      for air in @airs {
-        <li>
-          <a
-            href="?tune={air.id}"
-            class.solved={air.was_solved}
-            aria-current={if air.id == current_id { "page" }}
-            on.click={on.choose()}
-          >
-            <b>{air.title}</b>
-            if air.was_solved { <small>"Solved"</small> }
-          </a>
-        </li>
-      }
-    </ol>
-  }
+// `children` is a picture to go above the title.
+view TuneLink(row: Row, current_id: Str, children: view(), on.choose) {
+  <a
+    href="?tune={row.id}"
+    class.solved={row.was_solved}
+    aria-current={if row.id == current_id { "page" }}
+    on.click={on.choose()}
+  >
+    children()
+    <b>{row.title}</b>
+    if row.details() is some(details) { <small>{details}</small> }
+  </a>
 }
 
 pub view NewAirButton() {
