@@ -19,15 +19,6 @@ table Shelf | heading: Str {
 // An air has no count of bells, since composing it would take a while.
 data Row { key id: Text, title: Text, bells: Int?, was_solved: Bool }
 
-fn Row.details(self) -> Text? {
-  match (@bells, @was_solved) {
-    (some(bells), true) => "{bells} bells · Solved"
-    (some(bells), false) => "{bells} bells"
-    (none, true) => "Solved"
-    (none, false) => none
-  }
-}
-
 fn shelve(id: Str, was_solved: Bool) -> (Shelf, Row)? {
   match try catalog.look_up(id) {
     :in_songbook(_) => none
@@ -111,7 +102,14 @@ view TuneLink(row: Row, current_id: Str, children: view(), on.choose) {
   >
     children()
     <b>{row.title}</b>
-    if row.details() is some(details) { <small>{details}</small> }
+    if row.bells is some(bells) {
+      <small>
+        "{bells} bells"
+        if row.was_solved { " · Solved" }
+      </small>
+    } else if row.was_solved {
+      <small>"Solved"</small>
+    }
   </a>
 }
 
