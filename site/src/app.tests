@@ -1,10 +1,36 @@
 import random
 import test_tabs { css, open_blank_tab, open_tab, wait }
-import ./fake_speaker { FakeSpeaker, names_of }
+import ./fake_speaker { FakeSpeaker, chimes_heard, listen, names_of }
 import ./page_helpers { ambers_notes, choose_tune, jades_notes, open_tunes, tally }
 import ./songbook
 
 with test_tabs
+
+test "README.md's example goes as it says" with Speaker = FakeSpeaker {} {
+  set_time_limit(120s)
+  tab = open_tab("/")
+  expect tab.texts(css("h2")) == ["Twinkle, Twinkle"] and tally(tab) == "3 silent of 14 notes"
+  expect ambers_notes(tab) == "C4 F4 D4 G4"
+  tab.click("G4 on beat 3, silent")
+  expect tab.is_visible(
+    "G4 on beat 3 is silent. To get there from C4, Amber would have to walk 3 places in 1 beat."
+  )
+
+  tab.click("Turn the C4–E4 bell")
+  expect tally(tab) == "1 silent of 14 notes"
+  tab.drag("Turn the B3–D4 bell", "Turn the C4–E4 bell")
+  expect ambers_notes(tab) == "D4 E4 F4 G4" and tally(tab) == "Every note is in reach"
+  expect tab.is_visible("Tunes 1/12")
+
+  tab.set_frame_rate(2)
+  tab.click("Perform")
+  before = chimes_heard().size
+  listen(11s)
+  expect names_of(chimes_heard()[before..]) == "C4 C4 G4 G4 A4 A4 G4 F4 F4 E4 E4 D4 D4 C4"
+  expect tab.is_visible("Perform")
+  tab.click("Next tune")
+  expect tab.texts(css("h2")) == ["London Bridge"]
+}
 
 test "turning a bell swaps the ringers' notes, and the tally follows" {
   tab = open_tab("/")
